@@ -1,0 +1,58 @@
+// Works out the words that a cell or a caption holds, from the tags and text inside it.
+import unicode
+import ./tokenizer { Tag }
+
+pub type Content { text: Text = "", inner_label: Text = "" }
+
+// The words on the two sides of these tags don't run together.
+const separators: Set<Text> = Set.of([
+  "address", "article", "blockquote", "br", "button", "dd", "details", "div", "dl", "dt",
+  "figcaption", "figure", "h1", "h2", "h3", "h4", "h5", "h6", "hr", "li", "ol", "option", "p",
+  "pre", "section", "summary", "ul",
+])
+
+pub fn Content.new() -> Content { Content {} }
+
+pub fn Content.add_text(edit self, text: Str) { @text.add(text) }
+
+pub fn Content.add_start(edit self, tag: Tag) {
+  if stand_in(tag) is some(words) { @text.add(" {words} ") }
+  if separators.has(tag.name) { @text.push(' ') }
+  if @inner_label.is_empty() {
+    @inner_label = tidy(tag.get("aria-label") else tag.get("title") else "")
+  }
+}
+
+pub fn Content.add_end(edit self, name: Str) {
+  if separators.has(name) { @text.push(' ') }
+}
+
+// An icon often has no text, and then its label is all that there is to hear.
+pub fn Content.words(self) -> Text {
+  text = tidy(@text)
+  if text.is_empty() { @inner_label } else { text }
+}
+
+// Returns what to say for an element that has no text of its own.
+fn stand_in(tag: Tag) -> Text? {
+  match tag.name {
+    "img" => tag.get("alt") else tag.get("aria-label") else "[image]"
+    "input" if tag.get("type") is some(kind) and kind.equals_no_case_ascii("hidden") => none
+    "input" | "select" | "textarea" | "iframe" | "video" | "audio" | "meter"
+      | "progress" => if tag.get("aria-label") is some(label) {
+        "[{tag.name} {label}]"
+      } else {
+        "[{tag.name}]"
+      }
+    else => none
+  }
+}
+
+// Collapses white space. Text with nothing to hear, such as a no-break space, becomes empty.
+pub fn tidy(text: Str) -> Text {
+  if text.chars.all(char => char.is_space() or unicode.is_default_ignorable(char)) { return "" }
+  unicode.words(text).join(" ")
+}
+
+expect tidy(" a\n\u{a0}b ") == "a b"
+expect tidy("\u{a0}\u{200b} ") == ""

@@ -1,0 +1,182 @@
+// Finds a page's tables in its stream of tags. It closes the cells, rows and row groups whose end
+// tags were left out, and opens those whose start tags were, as a browser does.
+import ./content { Content }
+import ./stream { Stream }
+import ./tokenizer { Position, Tag }
+
+// Tables that are nested deeper than this aren't checked.
+pub const max_nesting = 32
+
+pub data Element { at: Position, tag: Tag }
+pub data Cell { at: Position, tag: Tag, text: Text }
+pub type GroupKind = thead | tbody | tfoot
+pub data RowGroup { kind: GroupKind, rows: List<List<Cell>> = [] }
+
+// `element` is none if the columns had no <colgroup> around them.
+pub data ColumnGroup { element: Element?, columns: List<Element> = [] }
+
+// A table holds only its own cells, and nothing of the tables inside it or around it.
+pub data Table {
+  number: Int,  // This counts from 1, in the order of the start tags.
+  at: Position,
+  tag: Tag,
+  parent: Int?,  // This is the number of the table around it.
+  depth: Int,    // This is 1 for a table that has no parent.
+  caption: Text = "",
+  column_groups: List<ColumnGroup> = [],
+  row_groups: List<RowGroup> = [],
+  has_end_tag: Bool = false,
+}
+
+pub data Page {
+  tables: List<Table> = [],
+  ids: Map<Text, Position> = Map(),  // This has the first element with each id.
+  stray_cells: List<Position> = [],  // These are cells outside any table.
+}
+
+pub fn Page.parse(tags: Stream) -> Page {
+  var reader = Reader {}, template_depth = 0
+  for token in tags.tokens {
+    // What a <template> holds isn't part of the page.
+    match token.event {
+      :start(tag) if tag.name == "template" => template_depth += 1
+      :end(name) if name == "template" and template_depth > 0 => template_depth -= 1
+      _ if template_depth > 0 => {}
+      :start(tag) => reader.start(token.at, tag)
+      :end(name) => reader.end(name)
+      :text(text) => if edit reader.content() is some(inside) { inside.add_text(text) }
+    }
+  }
+
+  while not reader.open.is_empty() { reader.close_table(has_end_tag: false) }
+  reader.page.tables.sort_by_int(table => table.number)
+  take reader.page
+}
+
+type Reader { page: Page = Page {}, open: List<OpenTable> = [] }
+
+// The innermost element of a table that's still open.
+type Inside = table | caption | column_group | row_group | row | cell(Element)
+
+type OpenTable { table: Table, inside: Inside = :table, content: Content = Content.new() }
+
+// Text goes to the innermost table alone. Outside its cells and caption, nothing keeps it.
+fn Reader.content(self) -> edit Content? {
+  edit current = try @open.last()
+  if current.inside is not :cell(_) | :caption { return none }
+  current.content
+}
+
+fn Reader.start(edit self, at: Position, tag: Tag) {
+  if tag.get("id") is some(id) and not @page.ids.has(id) { @page.ids[id] = at }
+  match tag.name {
+    "table" => @open_table(at, tag)
+    "caption" | "colgroup" | "col" | "thead" | "tbody" | "tfoot" | "tr" | "td" | "th" => {
+      if edit @open.last() is some(current) {
+        current.start_part(Element { at, tag })
+      } else if tag.name is "td" | "th" {
+        @page.stray_cells.push(at)
+      }
+    }
+    else => if edit @content() is some(inside) { inside.add_start(tag) }
+  }
+}
+
+fn Reader.end(edit self, name: Str) {
+  edit current = @open.last() else return
+  if name == "table" { return @close_table(has_end_tag: true) }
+  current.end_part(name)
+  if edit @content() is some(inside) { inside.add_end(name) }
+}
+
+fn Reader.open_table(edit self, at: Position, tag: Tag) {
+  // Only a cell or a caption can hold a table. Anywhere else, a new table ends the open one.
+  if not @open.is_empty() and @content() is none { @close_table(has_end_tag: false) }
+
+  number = @page.tables.size + @open.size + 1
+  if edit @content() is some(inside) { inside.add_text(" [table {number}] ") }
+  parent = if @open.last() is some(outer) { some(outer.table.number) } else { none }
+  @open.push(OpenTable { table: Table { number, at, tag, parent, depth: @open.size + 1 } })
+}
+
+fn Reader.close_table(edit self, has_end_tag: Bool) {
+  var current = @open.pop() else panic("a table is only closed while it's open")
+  current.close_content()
+  current.table.has_end_tag = has_end_tag
+  @page.tables.push(take current.table)
+}
+
+fn OpenTable.start_part(edit self, take element: Element) {
+  @close_content()
+  match element.tag.name {
+    "caption" => @inside = :caption
+    "colgroup" => @open_column_group(element)
+    "col" => {
+      if @inside is not :column_group { @open_column_group(none) }
+      @table.column_groups[@table.column_groups.size - 1].columns.push(element)
+    }
+    "tr" => @open_row()
+    "td" | "th" => {
+      if @inside is not :row { @open_row() }
+      @inside = :cell(element)
+    }
+    name => @open_row_group(GroupKind.from_name(name) else panic("the other parts are row groups"))
+  }
+}
+
+// An end tag that matches nothing that's open is ignored, as is </td> after <th>.
+fn OpenTable.end_part(edit self, name: Str) {
+  match @inside {
+    :cell(element) if name == element.tag.name => @close_content()
+    :cell(_) | :row if name == "tr" => @close_to(:row_group)
+    :cell(_) | :row | :row_group if name == @row_group().kind.name => @close_to(:table)
+    :caption if name == "caption" => @close_content()
+    :column_group if name == "colgroup" => @inside = :table
+    else => {}
+  }
+}
+
+fn OpenTable.row_group(self) -> edit RowGroup {
+  @table.row_groups.last() else panic("a row is always in a row group")
+}
+
+fn OpenTable.open_column_group(edit self, take element: Element?) {
+  @table.column_groups.push(ColumnGroup { element })
+  @inside = :column_group
+}
+
+fn OpenTable.open_row_group(edit self, kind: GroupKind) {
+  @table.row_groups.push(RowGroup { kind })
+  @inside = :row_group
+}
+
+fn OpenTable.open_row(edit self) {
+  if @inside is not :row_group | :row { @open_row_group(:tbody) }
+  @row_group().rows.push([])
+  @inside = :row
+}
+
+fn OpenTable.close_to(edit self, take outer: Inside) {
+  @close_content()
+  @inside = outer
+}
+
+// Closes the open cell or caption, if there is one.
+fn OpenTable.close_content(edit self) {
+  match @inside {
+    :cell(element) => {
+      label = content.tidy(element.tag.get("aria-label") else "")
+      text = if label.is_empty() { @content.words() } else { label }
+      edit row = @row_group().rows.last() else panic("a cell is always in a row")
+      row.push(Cell { at: element.at, tag: element.tag, text })
+      @inside = :row
+    }
+    :caption => {
+      if @table.caption.is_empty() { @table.caption = @content.words() }
+      @inside = :table
+    }
+    else => return
+  }
+
+  @content = Content.new()
+}

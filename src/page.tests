@@ -1,0 +1,98 @@
+fn read_page(html: Str) -> Page { Page.parse(Stream.read(html)) }
+
+// Writes each table as in "thead(a,b) tbody(c,d/e,f)", with " | " between tables.
+fn outline(html: Str) -> Text {
+  read_page(html).tables
+    .map(
+      table => table.row_groups
+        .map(group => {
+          rows = group.rows.map(row => row.map(cell => cell.text).join(","))
+          "{group.kind.name}({rows.join("/")})"
+        })
+        .join(" ")
+    )
+    .join(" | ")
+}
+
+fn cell_text(html: Str) -> Text {
+  read_page("<table><td>{html}").tables[0].row_groups[0].rows[0][0].text
+}
+
+test "end tags and the start tags of rows and bodies can be left out" {
+  expect outline("<table><thead><th>a<th>b<tbody><tr><td>c<td>d<tr><td>e</table>")
+    == "thead(a,b) tbody(c,d/e)"
+  expect outline("<table><td>a</tr><td>b</tbody><td>c<tfoot><tr>") == "tbody(a/b) tbody(c) tfoot()"
+}
+
+test "an end tag that matches nothing is ignored" {
+  expect outline("</table></td><table><th>a</td>b</thead></caption>c</th>lost<td>d")
+    == "tbody(abc,d)"
+}
+
+test "a nested table keeps its cells and end tags to itself" {
+  html = "<table><tr><td>a<table></td></tr><td>x<td>y</table>b<td>c</table><table><td>z"
+  expect outline(html) == "tbody(a [table 2] b,c) | tbody(x,y) | tbody(z)"
+  expect read_page(html).tables.map(table => (table.parent, table.depth, table.has_end_tag))
+    == [(none, 1, true), (some(1), 2, true), (none, 1, false)]
+}
+
+test "a table that isn't in a cell ends the one before" {
+  expect outline("<table><td>a</td><table><td>b</table><td>c") == "tbody(a) | tbody(b)"
+}
+
+test "captions, column groups, ids and stray cells are recorded" {
+  page = read_page("<td id=a><table id=a><caption>One<caption>Two<col><col><colgroup><td>x")
+  expect page.tables[0].caption == "One"
+  expect page.tables[0].column_groups.map(group => group.columns.size) == [2, 0]
+  expect page.ids.get("a") == Position { line: 1, column: 1 }
+  expect page.stray_cells == [Position { line: 1, column: 1 }]
+}
+
+test "templates aren't part of the page" {
+  expect outline("<table><template><td>x<template></template><td>y</template><td>a") == "tbody(a)"
+}
+
+test "a cell's text is what a listener would hear" {
+  expect cell_text(" <b>Net</b>work<br>load<p>now</p>&nbsp;") == "Network load now"
+  expect cell_text("<img alt=Yes><img alt=''><img>") == "Yes [image]"
+  expect cell_text("<input type=HIDDEN><input aria-label=Age>") == "[input Age]"
+  expect cell_text("<i aria-label=Done></i>") == "Done"
+  expect cell_text("<a title=More>Go</a>") == "Go"
+  expect outline("<table><th aria-label=Number>#") == "tbody(Number)"
+}
+
+data SampleCell { is_header: Bool, has_table: Bool, has_end_tag: Bool }
+data SampleRow { cells: List<SampleCell>, has_end_tag: Bool }
+data SampleGroup { kind: GroupKind, rows: List<SampleRow>, has_end_tag: Bool }
+
+fn sample_html(groups: [SampleGroup], all_end_tags: Bool) -> Text {
+  var html = "<table>"
+  for group in groups {
+    html.add("<{group.kind.name}>")
+    for row in group.rows {
+      html.add("<tr>")
+      for index, cell in row.cells {
+        name = if cell.is_header { "th" } else { "td" }
+        html.add("<{name}>{index}")
+        if cell.has_table {
+          html.add(if all_end_tags { "<table><td>x</td></table>" } else { "<table><td>x</table>" })
+        }
+
+        if cell.has_end_tag or all_end_tags { html.add("</{name}>") }
+      }
+
+      if row.has_end_tag or all_end_tags { html.add("</tr>") }
+    }
+
+    if group.has_end_tag or all_end_tags { html.add("</{group.kind.name}>") }
+  }
+
+  html + "</table>"
+}
+
+test "leaving out optional end tags changes nothing" (groups: List<SampleGroup>) {
+  short = sample_html(groups, all_end_tags: false)
+  expect outline(short) == outline(sample_html(groups, all_end_tags: true))
+  expect read_page(short).tables[0].row_groups.map(group => group.rows.map(row => row.size))
+    == groups.map(group => group.rows.map(row => row.cells.size))
+}
