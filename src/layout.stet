@@ -52,7 +52,10 @@ pub fn place(shapes: [Shape]) -> List<Area> {
     invariant areas.size == done and 0 <= passed <= open.size and column >= 0
     invariant row == if done == 0 { 0 } else { shapes[done - 1].rows.start }
     invariant every i in 0..done { begins_in_first_free_slot(areas[..i], areas[i]) }
-    invariant every area in areas { if area.rows.end > row { open.has(area) } }
+    invariant every area in areas {
+      if area.rows.end > row { open.has(area) }
+    }
+
     invariant every area in open { areas.has(area) and area.rows.has(row) }
     invariant is_left_to_right(open)
     invariant every i in 0..passed { open[i].columns.end <= column }

@@ -1,0 +1,45 @@
+import ./samples { lay_out }
+
+fn addresses(html: Str) -> Text {
+  lay_out(html).0.cells.map(cell => "{cell.text} {cell.address()}").join(", ")
+}
+
+fn messages(html: Str) -> List<Text> { lay_out(html).1.map(problem => problem.message) }
+
+test "the head is first and the foot is last, wherever they're written" {
+  expect addresses("<tfoot><td>f<tbody><tbody><td>b<thead><td>h<thead><td>i")
+    == "h R1 C1, b R2 C1, i R3 C1, f R4 C1"
+}
+
+test "a rowspan stays in its row group" {
+  html = "<thead><td rowspan=3>a<td>b<tr><td>c<tbody><td rowspan=0>d<td>e<tr><tr><td>f"
+  expect addresses(html) == "a R1-2 C1, b R1 C2, c R2 C2, d R3-5 C1, e R3 C2, f R5 C2"
+  expect messages(html) == ["rowspan=\"3\" runs past the end of its row group, so it counts as 2"]
+}
+
+test "an absurd span earns a warning, and the other rows are untouched" {
+  html = "<td colspan=99999999999999999999>a<td rowspan=70000>b<tr><td colspan=x>c<td>d"
+  expect addresses(html) == "a R1 C1-1000, b R1-2 C1001, c R2 C1, d R2 C2"
+  expect messages(html) == [
+    "colspan=\"99999999999999999999\" is absurdly large, so it counts as 1000",
+    "rowspan=\"70000\" is absurdly large, so it counts as 2",
+    "colspan=\"x\" isn't a valid span, so it counts as 1",
+  ]
+}
+
+test "a span that's wider than the table earns a warning" {
+  expect messages("<td colspan=100>a<tr><td>b<td>c")
+    == ["R1 C1-100 \"a\" spans 100 columns, but the table's cells begin in only 2"]
+  expect messages("<td colspan=2>a<tr><td>b<td>c").is_empty()
+}
+
+test "cells that overlap are reported" {
+  expect messages("<td>a<td rowspan=2>b<tr><td colspan=2>c<tr><td colspan=2>d")
+    == ["R2 C1-2 \"c\" overlaps R1-2 C2 \"b\", so screen readers may disagree on their headers"]
+}
+
+test "column groups take their width from their columns, or else from their span" {
+  (laid_out, _) = lay_out("<col><colgroup span=2><colgroup span=9><col span=2><col><tr><td>")
+  expect laid_out.column_groups == [Extent { start: 1, end: 3 }, Extent { start: 3, end: 6 }]
+  expect lay_out("<colgroup span=5000>").1.map(problem => problem.kind) == [:absurd_span]
+}

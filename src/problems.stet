@@ -1,0 +1,53 @@
+// The kinds of problem that the report can point out, and how much each one matters.
+import unicode
+import ./tokenizer { Position }
+
+// An error leaves a listener with no header or a wrong one. A warning is markup that screen readers
+// may take in different ways. A note is worth a look, and may be harmless.
+pub table Severity | rank: Int {
+  error            | 0
+  warning          | 1
+  note             | 2
+}
+
+pub table Kind | severity: Severity {
+  overlap      | :error
+  absurd_span  | :warning
+  invalid_span | :warning
+  long_span    | :warning
+}
+
+// `table` is the table's number, if the problem is in one.
+pub data Problem { kind: Kind, at: Position, message: Text, table: Int? = none }
+
+// Sorts by severity, and then by place in the page.
+pub fn worst_first(problems: [Problem]) -> List<Problem> {
+  claim is_permutation(result, problems)
+  claim every i in 1..result.size {
+    result[i - 1].kind.severity.rank <= result[i].kind.severity.rank
+  }
+
+  problems.sorted_by(problem => (problem.kind.severity.rank, problem.at.line, problem.at.column))
+}
+
+const max_quoted_chars = 80
+
+// Quotes text from the page. Long text is cut, since a header is repeated for each of its cells.
+pub fn quote(text: Str) -> Text {
+  var quoted = "\"", length = 0
+  for char in text.chars {
+    if length == max_quoted_chars { return quoted + "…\"" }
+    if char is '"' | '\\' { quoted.push('\\') }
+    if not unicode.is_default_ignorable(char) or not char.is_unsafe_to_print() {
+      quoted.push_char(if char.is_unsafe_to_print() { '\u{fffd}' } else { char })
+    }
+
+    length += 1
+  }
+
+  quoted + "\""
+}
+
+expect quote("5\" \u{1b}[2J\u{200f}") == "\"5\\\" \u{fffd}[2J\""
+expect quote("é".repeat(80)) == "\"{"é".repeat(80)}\""
+expect quote("é".repeat(81)) == "\"{"é".repeat(80)}…\""
