@@ -25,3 +25,6 @@ pub port Tokenizer {
 pub fn Tag.get(self, name: Str) -> Str? {
   (try @attributes.first_where(attribute => attribute.name == name)).value[..]
 }
+
+// The words after the first are fallbacks, for browsers that don't know it.
+pub fn Tag.role(self) -> Text? { (try (try @get("role")).words().first()).lower_ascii() }
