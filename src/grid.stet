@@ -124,6 +124,8 @@ fn find_wide_cells(cells: [Cell], edit found: List<Problem>) {
   }
 }
 
+pub fn Cell.is_blank(self) -> Bool { @text.is_empty() }
+
 // Writes where a cell is, as in "R2 C3-4".
 pub fn Cell.address(self) -> Text { "R{numbers(@area.rows)} C{numbers(@area.columns)}" }
 

@@ -10,14 +10,16 @@ pub table Severity | rank: Int {
   note             | 2
 }
 
-pub table Kind   | severity: Severity {
-  overlap        | :error
-  absurd_span    | :warning
-  invalid_span   | :warning
-  too_deep       | :warning
-  unclosed_table | :warning
-  stray_cell     | :warning
-  long_span      | :warning
+pub table Kind    | severity: Severity {
+  overlap         | :error
+  absurd_span     | :warning
+  invalid_span    | :warning
+  invalid_scope   | :warning
+  data_cell_scope | :warning
+  too_deep        | :warning
+  unclosed_table  | :warning
+  stray_cell      | :warning
+  long_span       | :warning
 }
 
 // `table` is the table's number, if the problem is in one.

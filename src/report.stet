@@ -1,42 +1,52 @@
 // Writes a review as plain lines, which read as well through a screen reader as on a screen.
 import printf
-import ./grid { Cell }
 import ./problems { Problem, Severity, quote }
-import ./review { Review, TableReview }
+import ./review { Checked, Review, TableReview }
 
 pub const caveat = "Actual screen readers vary. These are the headers that should be announced, so confirm what matters with a real one."
 
-pub fn write<E>(file_name: Str, checked: Review, print: fn(Str) fails E) fails E {
+pub fn write<E>(file_name: Str, page: Review, print: fn(Str) fails E) fails E {
   name = printf.replace_control_chars(file_name)
   print("Page {name}")
-  if checked.tables.is_empty() { print("It has no tables.") }
-  for table in checked.tables {
+  if page.tables.is_empty() { print("It has no tables.") }
+  for table in page.tables {
     print("")
     print(title(table))
-    :checked(laid_out) = table.outcome else continue
-    for cell in laid_out.cells { print("  {cell_line(cell)}") }
+    :checked(checked) = table.outcome else continue
+    for index in 0..checked.grid.cells.size { print("  {cell_line(checked, index)}") }
   }
 
   print("")
-  print("Problems: {totals(checked.problems)}")
-  for problem in checked.problems { print("  {problem_line(name, problem)}") }
+  print("Problems: {totals(page.problems)}")
+  for problem in page.problems { print("  {problem_line(name, problem)}") }
   print("")
 }
 
-fn title(checked: TableReview) -> Text {
-  table = checked.table
+fn title(reviewed: TableReview) -> Text {
+  table = reviewed.table
   var line = "Table {table.number}"
   if not table.caption.is_empty() { line.add(" {quote(table.caption)}") }
   line.add(" at line {table.at.line}")
   if table.parent is some(parent) { line.add(", inside table {parent}") }
-  line + ": " + match checked.outcome {
-    :checked(laid_out) => "{laid_out.row_count.with_noun("row", "rows")}, {laid_out.column_count.with_noun("column", "columns")}"
+  "{line}: {summary(reviewed.outcome)}"
+}
+
+fn summary(outcome: review.Outcome) -> Text {
+  match outcome {
+    :checked(checked) => {
+      rows = checked.grid.row_count.with_noun("row", "rows")
+      "{rows}, {checked.grid.column_count.with_noun("column", "columns")}"
+    }
     :for_layout => "marked as layout, so no headers are announced"
     :too_deep => "nested too deeply to check"
   }
 }
 
-fn cell_line(cell: Cell) -> Text { cell.name() }
+fn cell_line(table: Checked, index: Int) -> Text {
+  var line = table.grid.cells[index].name()
+  if table.roles[index] is some(role) { line.add(" ({role.scope.label})") }
+  line
+}
 
 fn totals(found: [Problem]) -> Text {
   if found.is_empty() { return "none" }

@@ -2,8 +2,12 @@
 import ./grid { Grid }
 import ./page { Page, Table, max_nesting }
 import ./problems { Problem }
+import ./roles { Role }
 
-pub type Outcome = checked(Grid) | for_layout | too_deep
+// `roles` has an item for each cell of the grid.
+pub data Checked { grid: Grid, roles: List<Role?> }
+
+pub type Outcome = checked(Checked) | for_layout | too_deep
 pub data TableReview { table: read Table, outcome: Outcome }
 pub data Review { tables: List<TableReview>, problems: List<Problem> }
 
@@ -42,5 +46,7 @@ fn check_table(table: Table, edit found: List<Problem>) -> Outcome {
   }
 
   if table.tag.role() is some("presentation" | "none") { return :for_layout }
-  :checked(Grid.of(table, edit found))
+  laid_out = Grid.of(table, edit found)
+  cell_roles = roles.assign(laid_out, edit found)
+  :checked(Checked { grid: laid_out, roles: cell_roles })
 }

@@ -7,5 +7,6 @@ test "nesting is bounded, and the page goes on after it" {
   checked = Review.of(html)
   expect checked.problems.count(problem => problem.kind == :too_deep) == 1
   expect checked.tables.count(table => table.outcome is :checked(_)) == max_nesting + 1
-  expect checked.tables[max_nesting + 1].outcome is :checked(last) and last.cells[0].text == "last"
+  expect checked.tables[max_nesting + 1].outcome is :checked(last)
+    and last.grid.cells[0].text == "last"
 }

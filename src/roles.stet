@@ -1,0 +1,122 @@
+// Decides which cells are headers, and which way each one faces. All of the guessing is here.
+import ./grid { Cell, Grid }
+import ./problems { Problem, quote }
+
+pub table Scope | label: Str {
+  col           | "column header"
+  colgroup      | "column group header"
+  row           | "row header"
+  rowgroup      | "row group header"
+}
+
+pub data Role { scope: Scope, is_guess: Bool }
+
+// Returns a role for each cell, which is none for a data cell.
+pub fn assign(table: Grid, edit found: List<Problem>) -> List<Role?> {
+  claim result.size == table.cells.size
+
+  // A scope that the author gave is never overruled by a guess.
+  claim every i, cell in table.cells {
+    if stated_scope(cell) is some(scope) { result[i] == Role { scope, is_guess: false } }
+  }
+
+  for cell in table.cells { check_scope(cell, edit found) }
+  survey = Survey.of(table)
+  table.cells.map(cell => role_of(cell, survey))
+}
+
+fn role_of(cell: Cell, survey: Survey) -> Role? {
+  if stated_scope(cell) is some(scope) { return Role { scope, is_guess: false } }
+  if not is_header(cell) { return none }
+  Role { scope: survey.guess(cell), is_guess: true }
+}
+
+fn is_header(cell: Cell) -> Bool { cell.tag.name == "th" or stated_scope(cell) is not none }
+
+fn stated_scope(cell: Cell) -> Scope? {
+  written = Scope.from_name((cell.tag.get("scope") else "").lower_ascii())
+  match cell.tag.role() else "" {
+    "columnheader" => if written == :colgroup { :colgroup } else { :col }
+    "rowheader" => if written == :rowgroup { :rowgroup } else { :row }
+    else => if cell.tag.name == "th" { written } else { none }
+  }
+}
+
+fn check_scope(cell: Cell, edit found: List<Problem>) {
+  scope = cell.tag.get("scope") else return
+  if not is_header(cell) {
+    message = "{cell.name()} is a <td>, so its scope is ignored; make it a <th>"
+    found.push(Problem { kind: :data_cell_scope, at: cell.at, message })
+  } else if Scope.from_name(scope.lower_ascii()) is none {
+    message = "{cell.name()} has scope={quote(scope)}, which isn't col, row, colgroup or rowgroup"
+    found.push(Problem { kind: :invalid_scope, at: cell.at, message })
+  }
+}
+
+// What the guesses go by. The lists have an item for each row.
+type Survey {
+  has_data: List<Bool>,
+  cell_counts: List<Int>,
+  last_data_row: Int?,
+  column_count: Int,
+  has_sections: Bool = false,
+}
+
+fn Survey.of(table: Grid) -> Survey {
+  var last_headers = List.filled(table.row_count, 0)
+  for index, cell in table.cells {
+    if is_header(cell) { last_headers[cell.area.rows.start] = index }
+  }
+
+  var has_data = List.filled(table.row_count, false), cell_counts = List.filled(table.row_count, 0)
+  for index, cell in table.cells {
+    rows = cell.area.rows
+    is_data = not is_header(cell) and not is_padding(cell, index < last_headers[rows.start])
+    for row in rows.start..rows.end {
+      cell_counts[row] += 1
+      if is_data { has_data[row] = true }
+    }
+  }
+
+  last_data_row = has_data.find_last_where(is_data => is_data)
+  var survey = Survey { has_data, cell_counts, last_data_row, column_count: table.column_count }
+  survey.has_sections = table.cells.any(cell => cell.area.rows.start > 0 and survey.is_banner(cell))
+  survey
+}
+
+// A row of headers often has a <td> in the corner, or a blank one as a spacer.
+fn is_padding(cell: Cell, is_before_header: Bool) -> Bool {
+  in_first_row = cell.area.rows.start == 0
+  is_corner = in_first_row and cell.area.columns.start == 0
+  if cell.is_blank() { in_first_row or is_before_header } else { is_corner and is_before_header }
+}
+
+fn Survey.guess(self, cell: Cell) -> Scope {
+  rows = cell.area.rows
+  if cell.group.kind == :thead { return :col }
+
+  // A banner in the first row is the table's title, unless more of them divide it into sections.
+  if @is_banner(cell) {
+    return if @has_sections { :rowgroup } else { :col }
+  }
+
+  if @has_data[rows.start..rows.end].has(true) { return :row }
+  if rows.start == 0 { return :col }
+
+  // This is a row whose data was left out.
+  if @is_alone(cell) and @column_count > 1 { return :row }
+
+  // With no data below, this is a row of totals, or a table that's all <th>.
+  if @last_data_row is some(last) and last >= rows.end { :col } else { :row }
+}
+
+fn Survey.is_alone(self, cell: Cell) -> Bool { @cell_counts[cell.area.rows.start] == 1 }
+
+// A banner is a wide header that has a row to itself.
+fn Survey.is_banner(self, cell: Cell) -> Bool {
+  is_header(cell)
+    and cell.group.kind != :thead
+    and @is_alone(cell)
+    and cell.area.rows.size() == 1
+    and cell.area.columns.size() > 1
+}
