@@ -124,6 +124,11 @@ fn find_wide_cells(cells: [Cell], edit found: List<Problem>) {
   }
 }
 
+pub fn Grid.column_group(self, column: Int) -> Extent? {
+  group = try @column_groups.get(@column_groups.partition_point(each => each.end <= column))
+  if group.has(column) { group } else { none }
+}
+
 pub fn Cell.is_blank(self) -> Bool { @text.is_empty() }
 
 // Writes where a cell is, as in "R2 C3-4".

@@ -1,0 +1,104 @@
+import ./problems { Problem }
+import ./samples { lay_out }
+
+// Lists each data cell as "text=column headers/row headers".
+fn heard(html: Str) -> Text {
+  var problems = List<Problem>(), words = List<Text>()
+  (table, _) = lay_out(html)
+  cell_roles = roles.assign(table, edit problems)
+  columns = headers_on(:column, table, cell_roles)
+  rows = headers_on(:row, table, cell_roles)
+  for index, cell in table.cells {
+    if cell_roles[index] is not none { continue }
+    words.push("{cell.text}={texts(table, columns[index])}/{texts(table, rows[index])}")
+  }
+
+  words.join(" ")
+}
+
+fn texts(table: Grid, found: Found) -> Text {
+  found.headers.map(index => table.cells[index].text).join(",")
+}
+
+test "merged cells leave their neighbors under the right headings" {
+  expect heard(
+    "<th>A<th>B<th>C<tr><th rowspan=2>r<td>1<td rowspan=2>2<tr><td>3<tr><td colspan=2>4<td>5"
+  ) == "1=B/r 2=C/r 3=B/r 4=A,B/ 5=C/"
+}
+
+test "levels of headers are announced from the outside in" {
+  expect heard("<th rowspan=2>N<th colspan=2>Y<tr><th>a<th>b<tr><th>r<td>1<td>2")
+    == "1=Y,a/r 2=Y,b/r"
+}
+
+test "the neighbor of an absurd span gets no heading, and not a wrong one" {
+  expect heard("<th>A<th>B<tr><td colspan=99999>1<td>2<tr><td>3<td>4") == "1=A,B/ 2=/ 3=A/ 4=B/"
+}
+
+test "later headers take over, even blank ones" {
+  expect heard("<th>A<th>B<tr><td>1<td>2<tr><th>C<th><tr><td>3<td>4") == "1=A/ 2=B/ 3=C/ 4=/"
+  expect heard("<th>a<td>1<th>b<td>2") == "1=/a 2=/b"
+}
+
+test "a row group header reaches the end of its group, or the next one" {
+  expect heard("<th scope=rowgroup>G<td>1<tr><td>2<tr><th scope=rowgroup>H<td>3<tbody><td>4")
+    == "1=/G 2=/G 3=/H 4=/"
+  expect heard(
+    "<th>A<th>B<tr><th colspan=2>S<tr><td>1<td>2<tr><th colspan=2>T<tr><td>3<tfoot><td>4"
+  ) == "1=A/S 2=B/S 3=A/T 4=A/"
+}
+
+test "a column group header reaches its group, or else its own columns" {
+  cells = "<tr><th scope=colgroup>G<td>x<th scope=colgroup>H<tr><td>1<td>2<td>3<td>4"
+  expect heard("<colgroup span=2><colgroup span=2>{cells}") == "x=G/ 1=G/ 2=G/ 3=H/ 4=H/"
+  expect heard(cells) == "x=/ 1=G/ 2=/ 3=H/ 4=/"
+}
+
+type Small = Int where 1 <= it <= 3
+type SampleKind = data | col | row
+data Sample { kind: SampleKind, height: Small, width: Small }
+
+// Walks back from the cell through each of its lanes, one slot at a time.
+fn model(areas: [Area], is_header: [Bool], cell: Int, is_down: Bool) -> List<Int> {
+  turned =
+    areas.map(area => if is_down { area } else { Area { rows: area.columns, columns: area.rows } })
+  var headers = Set<Int>()
+  for x in turned[cell].columns.start..turned[cell].columns.end {
+    var passed = List<Extent>(), blocked = List<Extent>()
+    for y in reverse 0..turned[cell].rows.start {
+      for other, area in turned {
+        if area.rows.start != y or not area.columns.start <= x < area.columns.end { continue }
+        if not is_header[other] {
+          blocked.extend(passed)
+        } else {
+          if not blocked.has(area.columns) { headers.add(other) }
+          passed.push(area.columns)
+        }
+      }
+    }
+  }
+
+  headers.keys().sorted()
+}
+
+test "agrees with a walk through every slot" (rows: List<List<Sample>>) {
+  var html = "", kinds = List<SampleKind>(), problems = List<Problem>()
+  for row in rows.first_items(6) {
+    html.add("<tr>")
+    for cell in row.first_items(6) {
+      name = if cell.kind == :data { "td" } else { "th scope={cell.kind.name}" }
+      html.add("<{name} rowspan={cell.height} colspan={cell.width}>x")
+      kinds.push(cell.kind)
+    }
+  }
+
+  (table, _) = lay_out(html)
+  areas = table.cells.map(cell => cell.area)
+  cell_roles = roles.assign(table, edit problems)
+  for (axis, kind) in [(Axis.column, SampleKind.col), (Axis.row, SampleKind.row)] {
+    for index, found in headers_on(axis, table, cell_roles) {
+      expect found.headers.sorted()
+        == model(areas, kinds.map(each => each == kind), index, axis == :column)
+    }
+  }
+}
