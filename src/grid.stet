@@ -129,6 +129,11 @@ pub fn Grid.column_group(self, column: Int) -> Extent? {
   if group.has(column) { group } else { none }
 }
 
+pub fn Cell.id(self) -> Str? { @tag.get("id") }
+
+// Returns the ids in the cell's headers attribute.
+pub fn Cell.named_ids(self) -> List<Str> { (@tag.get("headers") else "").words().list() }
+
 pub fn Cell.is_blank(self) -> Bool { @text.is_empty() }
 
 // Writes where a cell is, as in "R2 C3-4".

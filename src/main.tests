@@ -16,7 +16,7 @@ test "the report has the cells, then the problems, and says that screen readers 
 
     Table 1 "Stock" at line 1: 2 rows, 1 column
       R1 C1 "Item" (column header)
-      R2 C1 "Pen"
+      R2 C1 "Pen" | column: "Item" (guess)
 
     Table 2 at line 2: marked as layout, so no headers are announced
 

@@ -1,5 +1,7 @@
 // Writes a review as plain lines, which read as well through a screen reader as on a screen.
 import printf
+import ./content
+import ./headers { Header, Relation }
 import ./problems { Problem, Severity, quote }
 import ./review { Checked, Review, TableReview }
 
@@ -45,7 +47,24 @@ fn summary(outcome: review.Outcome) -> Text {
 fn cell_line(table: Checked, index: Int) -> Text {
   var line = table.grid.cells[index].name()
   if table.roles[index] is some(role) { line.add(" ({role.scope.label})") }
+  for relation in Relation.all {
+    heard = table.assigned[index].headers.filter(header => header.relation == relation)
+    if heard.is_empty() { continue }
+    line.add(" | {relation.name}: {heard.map(header => header_text(table, header)).join(", ")}")
+  }
+
+  if table.assigned[index].headers.is_empty() and table.roles[index] is none {
+    line.add(" | no headers")
+  }
+
   line
+}
+
+// A <th> with an abbr attribute is announced by that.
+fn header_text(table: Checked, header: Header) -> Text {
+  cell = table.grid.cells[header.cell]
+  abbreviation = content.tidy(if cell.tag.name == "th" { cell.tag.get("abbr") else "" } else { "" })
+  "{quote(if abbreviation.is_empty() { cell.text } else { abbreviation })} ({header.basis.name})"
 }
 
 fn totals(found: [Problem]) -> Text {

@@ -1,11 +1,12 @@
 // Checks each table of a page on its own, and gathers the problems.
 import ./grid { Grid }
+import ./headers { Assigned }
 import ./page { Page, Table, max_nesting }
 import ./problems { Problem }
 import ./roles { Role }
 
-// `roles` has an item for each cell of the grid.
-pub data Checked { grid: Grid, roles: List<Role?> }
+// `roles` and `assigned` have an item for each cell of the grid.
+pub data Checked { grid: Grid, roles: List<Role?>, assigned: List<Assigned> }
 
 pub type Outcome = checked(Checked) | for_layout | too_deep
 pub data TableReview { table: read Table, outcome: Outcome }
@@ -48,5 +49,6 @@ fn check_table(table: Table, edit found: List<Problem>) -> Outcome {
   if table.tag.role() is some("presentation" | "none") { return :for_layout }
   laid_out = Grid.of(table, edit found)
   cell_roles = roles.assign(laid_out, edit found)
-  :checked(Checked { grid: laid_out, roles: cell_roles })
+  assigned = headers.assign(laid_out, cell_roles)
+  :checked(Checked { grid: laid_out, roles: cell_roles, assigned })
 }

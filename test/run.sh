@@ -20,7 +20,7 @@ expect_text() {
 
 echo '<table><tr><th>Item<tr><td>Pen</table>' > sound.html
 expect_exit 0 "$PROGRAM" sound.html
-expect_text out 'R2 C1 "Pen"'
+expect_text out 'R2 C1 "Pen" | column: "Item" (guess)'
 expect_text out 'Actual screen readers vary'
 
 expect_exit 2 "$PROGRAM" missing

@@ -1,0 +1,145 @@
+// Gives each cell of one table its headers. It sees no other table, so it can't borrow from one.
+import ./grid { Cell, Grid }
+import ./position
+import ./roles { Role }
+import ./sweep { Found }
+
+// `other` is a named header that's in line with neither the cell's row nor its column.
+pub type Relation = row | column | other
+
+// Says why the cell has this header.
+pub type Basis = named | scope | guess
+
+// `cell` is the header's index among the table's cells.
+pub data Header { cell: Int, relation: Relation, basis: Basis }
+pub data Assigned { headers: List<Header>, is_cut_short: Bool = false }
+
+spec fn is_first_with_id(cells: [Cell], index: Int, id: Str) -> Bool {
+  0 <= index < cells.size
+    and cells[index].id() == id
+    and every earlier in 0..index { cells[earlier].id() != id }
+}
+
+// Whether one of `ids` names `target`, and it's a cell that could be announced for the one at
+// `index`.
+spec fn is_named(cells: [Cell], index: Int, ids: [Str], target: Int) -> Bool {
+  (any id in ids { is_first_with_id(cells, target, id) })
+    and target != index
+    and not cells[target].is_blank()
+}
+
+spec fn are_as_named(cells: [Cell], index: Int, headers: [Header]) -> Bool {
+  ids = cells[index].named_ids()
+  (every header in headers {
+    header.basis == :named and is_named(cells, index, ids, header.cell)
+  })
+    and every target in 0..cells.size {
+      if is_named(cells, index, ids, target) {
+        any header in headers { header.cell == target }
+      }
+    }
+}
+
+// Finds a table's cells by their ids. Of two with the same id, it has the first in reading order.
+pub fn index_ids(cells: [Cell]) -> Map<Text, Int> {
+  claim every id, index in result { is_first_with_id(cells, index, id) }
+  claim every cell in cells {
+    if cell.id() is some(id) { result.has(id) }
+  }
+
+  var ids = Map<Text, Int>()
+  for index, cell in cells {
+    invariant every id, first in ids { is_first_with_id(cells, first, id) }
+    invariant every earlier in 0..index {
+      if cells[earlier].id() is some(id) { ids.has(id) }
+    }
+
+    if cell.id() is some(id) and not ids.has(id) { ids[id] = index }
+  }
+
+  ids
+}
+
+pub fn assign(table: Grid, cell_roles: [Role?]) -> List<Assigned> {
+  require cell_roles.size == table.cells.size
+  claim result.size == table.cells.size
+
+  // **Named headers win.** A cell that names its headers gets just those.
+  claim every index, cell in table.cells {
+    if not cell.named_ids().is_empty() { are_as_named(table.cells, index, result[index].headers) }
+  }
+
+  ids = index_ids(table.cells)
+  rows = position.headers_on(:row, table, cell_roles)
+  columns = position.headers_on(:column, table, cell_roles)
+  var assigned = List<Assigned>()
+  for index, cell in table.cells {
+    invariant assigned.size == index
+    invariant every done in 0..index {
+      if not table.cells[done].named_ids().is_empty() {
+        are_as_named(table.cells, done, assigned[done].headers)
+      }
+    }
+
+    assigned.push(
+      if cell.named_ids().is_empty() {
+        Assigned {
+          headers: by_position(rows[index], :row, cell_roles)
+            + by_position(columns[index], :column, cell_roles),
+          is_cut_short: rows[index].is_cut_short or columns[index].is_cut_short,
+        }
+      } else {
+        Assigned { headers: by_name(index, table.cells, cell_roles, ids) }
+      }
+    )
+  }
+
+  assigned
+}
+
+fn by_position(found: Found, relation: Relation, cell_roles: [Role?]) -> List<Header> {
+  found.headers.map(cell => {
+    role = cell_roles[cell] else panic("only headers are carried to other cells")
+    Header { cell, relation, basis: if role.is_guess { :guess } else { :scope } }
+  })
+}
+
+// The headers come once each, in the author's order. They don't bring their own headers with them.
+fn by_name(index: Int, cells: [Cell], cell_roles: [Role?], ids: Map<Text, Int>) -> List<Header> {
+  require 0 <= index < cells.size
+  proved require every id, first in ids { is_first_with_id(cells, first, id) }
+  proved require every cell in cells {
+    if cell.id() is some(id) { ids.has(id) }
+  }
+
+  claim are_as_named(cells, index, result)
+
+  names = cells[index].named_ids()
+  var targets = Set<Int>()
+  for done, id in names {
+    invariant every target in targets { is_named(cells, index, names, target) }
+    invariant every target in 0..cells.size {
+      if is_named(cells, index, names[..done], target) { targets.has(target) }
+    }
+
+    if ids.get(id) is some(target) and target != index and not cells[target].is_blank() {
+      targets.add(target)
+    }
+  }
+
+  targets.keys().map(cell => {
+    Header {
+      cell,
+      relation: relation_of(cells[cell], cell_roles[cell], cells[index]),
+      basis: :named,
+    }
+  })
+}
+
+fn relation_of(header: Cell, role: Role?, cell: Cell) -> Relation {
+  // A group header may be out of line with its cells, or above them and still head their rows.
+  if role?.scope == :rowgroup { return :row }
+  if role?.scope == :colgroup { return :column }
+  if header.area.rows.meets(cell.area.rows) { return :row }
+  if header.area.columns.meets(cell.area.columns) { :column } else { :other }
+}

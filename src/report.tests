@@ -1,0 +1,51 @@
+import ./page { Page }
+import ./stream { Stream }
+
+// Returns the report's line for each cell that has this text.
+fn lines_for(html: Str, text: Str) -> List<Text> {
+  var lines = List<Text>()
+  write("page", Review.of(Page.parse(Stream.read(html))), line => {
+    (address, some(rest)) = line.cut_text(" \"{text}\" | ") else return
+    if address.starts_with("  R") { lines.push(rest) }
+  })
+
+  lines
+}
+
+const top = "<table><tr><th id=a>A<th id=b scope=col>B<th id=c>C<th id=blank><tr><th id=r>R"
+
+test "each header says whether it comes from a scope or a guess" {
+  expect lines_for("{top}<td>x", "x") == [`row: "R" (guess) | column: "B" (scope)`]
+}
+
+test "named headers win over scope and guesses" {
+  expect lines_for("{top}<td headers=c>x", "x") == [`other: "C" (named)`]
+  expect lines_for("{top}<td headers=' b\n r b'>x", "x")
+    == [`row: "R" (named) | column: "B" (named)`]
+}
+
+test "a header can be named before it's written, and doesn't bring its own" {
+  expect lines_for("<table><td headers=p>x<tr><td id=p headers=q>P<th id=q>Q", "x")
+    == [`column: "P" (named)`]
+}
+
+test "names that can't be used aren't replaced by guesses" {
+  expect lines_for("{top}<td id=me headers='B me blank'>x", "x") == ["no headers"]
+}
+
+test "an empty headers attribute names nothing, so position still applies" {
+  expect lines_for("{top}<td headers=' '>x", "x") == lines_for("{top}<td>x", "x")
+}
+
+test "a nested table neither borrows nor lends" {
+  expect lines_for("{top}<td><table><td>x<td headers='a r'>x</table>", "x")
+    == ["no headers", "no headers"]
+  expect lines_for(
+    "{top}<td><table><th id=in>I<th id=b>J<td headers=b>y</table><td headers=in>y",
+    "y",
+  ) == ["no headers", `row: "J" (named)`]
+}
+
+test "a header is announced by its abbreviation" {
+  expect lines_for("<table><th abbr=Qty>Quantity ordered<td>x", "x") == [`row: "Qty" (guess)`]
+}
