@@ -10,16 +10,21 @@ pub table Severity | rank: Int {
   note             | 2
 }
 
-pub table Kind    | severity: Severity {
-  overlap         | :error
-  absurd_span     | :warning
-  invalid_span    | :warning
-  invalid_scope   | :warning
-  data_cell_scope | :warning
-  too_deep        | :warning
-  unclosed_table  | :warning
-  stray_cell      | :warning
-  long_span       | :warning
+pub table Kind     | severity: Severity {
+  broken_reference | :error
+  shadowed_id      | :error
+  overlap          | :error
+  absurd_span      | :warning
+  invalid_span     | :warning
+  invalid_scope    | :warning
+  data_cell_scope  | :warning
+  duplicate_id     | :warning
+  weak_reference   | :warning
+  too_deep         | :warning
+  unclosed_table   | :warning
+  stray_cell       | :warning
+  long_span        | :warning
+  empty_reference  | :note
 }
 
 // `table` is the table's number, if the problem is in one.

@@ -3,7 +3,9 @@ import ./grid { Grid }
 import ./headers { Assigned }
 import ./page { Page, Table, max_nesting }
 import ./problems { Problem }
+import ./references
 import ./roles { Role }
+import ./tokenizer { Position }
 
 // `roles` and `assigned` have an item for each cell of the grid.
 pub data Checked { grid: Grid, roles: List<Role?>, assigned: List<Assigned> }
@@ -19,7 +21,7 @@ pub fn Review.of(html: Page) -> Review {
     if table.depth > max_nesting + 1 { continue }
 
     var found = List<Problem>()
-    tables.push(TableReview { table, outcome: check_table(table, edit found) })
+    tables.push(TableReview { table, outcome: check_table(table, html.ids, edit found) })
     for problem in take found { all_found.push(Problem { ..problem, table: table.number }) }
   }
 
@@ -33,7 +35,7 @@ pub fn Review.of(html: Page) -> Review {
 
 pub fn Review.has_errors(self) -> Bool { @problems.any(problem => problem.kind.severity == :error) }
 
-fn check_table(table: Table, edit found: List<Problem>) -> Outcome {
+fn check_table(table: Table, page_ids: Map<Text, Position>, edit found: List<Problem>) -> Outcome {
   if table.depth > max_nesting {
     message =
       "tables are nested more than {max_nesting} deep, so this one and any inside it aren't checked"
@@ -49,6 +51,7 @@ fn check_table(table: Table, edit found: List<Problem>) -> Outcome {
   if table.tag.role() is some("presentation" | "none") { return :for_layout }
   laid_out = Grid.of(table, edit found)
   cell_roles = roles.assign(laid_out, edit found)
+  references.check(laid_out.cells, cell_roles, page_ids, edit found)
   assigned = headers.assign(laid_out, cell_roles)
   :checked(Checked { grid: laid_out, roles: cell_roles, assigned })
 }

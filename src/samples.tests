@@ -2,6 +2,7 @@
 import ./grid { Grid }
 import ./page { Page }
 import ./problems { Problem }
+import ./review { Review }
 import ./stream { Stream }
 
 // Lays out a table that has this inside it.
@@ -9,4 +10,12 @@ pub fn lay_out(html: Str) -> (Grid, List<Problem>) {
   var found = List<Problem>()
   laid_out = Grid.of(Page.parse(Stream.read("<table>{html}</table>")).tables[0], edit found)
   (laid_out, found)
+}
+
+// Returns the page's problems of these kinds, as "kind: message".
+pub fn problems_in(html: Str, kinds: [problems.Kind]) -> List<Text> {
+  parsed = Page.parse(Stream.read(html))
+  Review.of(parsed).problems
+    .filter(problem => kinds.has(problem.kind))
+    .map(problem => "{problem.kind.name}: {problem.message}")
 }

@@ -1,0 +1,78 @@
+// Points out what's wrong with the headers attributes of one table.
+import ./grid { Cell }
+import ./headers
+import ./problems { Kind, Problem, quote }
+import ./roles { Role }
+import ./tokenizer { Position }
+
+// `page_ids` has the first element with each id in the whole page. It only serves to explain a
+// problem, and never supplies a header.
+pub fn check(
+  cells: [Cell],
+  cell_roles: [Role?],
+  page_ids: Map<Text, Position>,
+  edit found: List<Problem>,
+) {
+  ids = headers.index_ids(cells)
+  var all_named = Set<Text>()
+  for index, cell in cells {
+    names = cell.named_ids()
+    if names.is_empty() and cell.tag.get("headers") is not none {
+      message = "{cell.name()} has an empty headers attribute, so its position is used"
+      found.push(Problem { kind: :empty_reference, at: cell.at, message })
+    }
+
+    for id in Set.of(names) {
+      if why_broken(index, ids.get(id), page_ids.get(id)) is some(reason) {
+        message = "{cell.name()} names the header {quote(id)}, but {reason}"
+        found.push(Problem { kind: :broken_reference, at: cell.at, message })
+      } else {
+        all_named.add(id)
+      }
+    }
+  }
+
+  // A fault in a header is reported once, however many cells name it.
+  for index, cell in cells {
+    id = cell.id() else continue
+    if not all_named.has(id) { continue }
+    first_in_page = page_ids.get(id) else panic("the page has the ids of its cells")
+    (kind, fault) =
+      header_fault(cell, cell_roles[index], ids.get(id) == index, first_in_page) else continue
+    message = "{cell.name()} is named as the header {quote(id)}, but {fault}"
+    found.push(Problem { kind, at: cell.at, message })
+  }
+}
+
+fn why_broken(index: Int, in_table: Int?, in_page: Position?) -> Text? {
+  claim (result is none) == (in_table is some(target) and target != index)
+
+  if in_table is some(target) {
+    return if target == index { "that's its own id" } else { none }
+  }
+
+  at = in_page else return "nothing has that id"
+  "the element with that id, at {at}, isn't a cell of this table"
+}
+
+fn header_fault(
+  cell: Cell,
+  role: Role?,
+  is_chosen: Bool,
+  first_in_page: Position,
+) -> (Kind, Text)? {
+  if not is_chosen {
+    return (:duplicate_id, "another cell of this table has that id, and is used")
+  }
+
+  if first_in_page != cell.at {
+    return (:shadowed_id, "a browser finds the element with that id at {first_in_page} first")
+  }
+
+  if cell.is_blank() { return (:weak_reference, "it has nothing to announce") }
+  if role is none {
+    return (:weak_reference, "it's a <td>, which some screen readers skip")
+  }
+
+  none
+}
