@@ -11,9 +11,14 @@ pub table Severity | rank: Int {
 }
 
 pub table Kind     | severity: Severity {
+  no_headers       | :error
+  orphan           | :error
   broken_reference | :error
   shadowed_id      | :error
   overlap          | :error
+  no_column_header | :warning
+  blank_header     | :warning
+  too_many_headers | :warning
   absurd_span      | :warning
   invalid_span     | :warning
   invalid_scope    | :warning
@@ -24,6 +29,9 @@ pub table Kind     | severity: Severity {
   unclosed_table   | :warning
   stray_cell       | :warning
   long_span        | :warning
+  no_row_header    | :note
+  unused_header    | :note
+  no_column_group  | :note
   empty_reference  | :note
 }
 

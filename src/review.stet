@@ -1,4 +1,5 @@
 // Checks each table of a page on its own, and gathers the problems.
+import ./context
 import ./grid { Grid }
 import ./headers { Assigned }
 import ./page { Page, Table, max_nesting }
@@ -7,8 +8,8 @@ import ./references
 import ./roles { Role }
 import ./tokenizer { Position }
 
-// `roles` and `assigned` have an item for each cell of the grid.
 pub data Checked { grid: Grid, roles: List<Role?>, assigned: List<Assigned> }
+  where roles.size == grid.cells.size and assigned.size == grid.cells.size
 
 pub type Outcome = checked(Checked) | for_layout | too_deep
 pub data TableReview { table: read Table, outcome: Outcome }
@@ -53,5 +54,7 @@ fn check_table(table: Table, page_ids: Map<Text, Position>, edit found: List<Pro
   cell_roles = roles.assign(laid_out, edit found)
   references.check(laid_out.cells, cell_roles, page_ids, edit found)
   assigned = headers.assign(laid_out, cell_roles)
-  :checked(Checked { grid: laid_out, roles: cell_roles, assigned })
+  checked = Checked { grid: laid_out, roles: cell_roles, assigned }
+  found.append(context.check(checked, table.at))
+  :checked(checked)
 }

@@ -1,0 +1,127 @@
+// Points out the cells that are left without context, and the headers that give none.
+import ./headers { Relation }
+import ./problems { Kind, Problem }
+import ./review { Checked }
+import ./sweep { max_headers }
+import ./tokenizer { Position }
+
+spec fn is_orphan(table: Checked, index: Int) -> Bool {
+  0 <= index < table.grid.cells.size
+    and table.roles[index] is none
+    and table.grid.cells[index].text.size > 0
+    and table.assigned[index].headers.size == 0
+}
+
+// The cell has an error of its own, or else the table has no header cells, and has an error for
+// that.
+spec fn is_flagged(table: Checked, index: Int, found: [Problem]) -> Bool {
+  0 <= index < table.grid.cells.size and any problem in found {
+    (problem.kind == :orphan and problem.at == table.grid.cells[index].at)
+      or (problem.kind == :no_headers and every role in table.roles { role is none })
+  }
+}
+
+spec fn flags_every_orphan(table: Checked, found: [Problem]) -> Bool {
+  every index in 0..table.grid.cells.size {
+    if is_orphan(table, index) { is_flagged(table, index, found) }
+  }
+}
+
+pub fn check(table: Checked, table_at: Position) -> List<Problem> {
+  // **No orphan is missed.**
+  claim flags_every_orphan(table, result)
+
+  orphans(table, table_at) + gaps(table) + idle_headers(table)
+}
+
+// A blank cell has nothing that needs explaining, and is often just a corner or a spacer.
+fn holds_data(table: Checked, index: Int) -> Bool {
+  table.roles[index] is none and not table.grid.cells[index].is_blank()
+}
+
+fn about(table: Checked, index: Int, kind: Kind, fault: Str) -> Problem {
+  cell = table.grid.cells[index]
+  Problem { kind, at: cell.at, message: "{cell.name()} {fault}" }
+}
+
+fn orphans(table: Checked, table_at: Position) -> List<Problem> {
+  claim flags_every_orphan(table, result)
+
+  var found = List<Problem>()
+  for index, assigned in table.assigned {
+    invariant every done in 0..index {
+      if is_orphan(table, done) { is_flagged(table, done, found) }
+    }
+
+    if holds_data(table, index) and assigned.headers.is_empty() {
+      found.push(about(table, index, :orphan, "has no headers"))
+    }
+  }
+
+  has_headers = table.roles.any(role => role is not none)
+    or table.assigned.any(assigned => not assigned.headers.is_empty())
+  if has_headers or found.is_empty() { return found }
+
+  message = "there are no headers, which orphans {found.size.with_noun("cell", "cells")}; add <th> cells, or role=\"presentation\" if the table is only for layout"
+  [Problem { kind: :no_headers, at: table_at, message }]
+}
+
+// A list with column headers alone is fine, so a missing header counts only if other cells have
+// one.
+fn gaps(table: Checked) -> List<Problem> {
+  var found = List<Problem>()
+  for (relation, kind) in [
+    (Relation.column, Kind.no_column_header),
+    (Relation.row, Kind.no_row_header),
+  ] {
+    var lacking = List<Int>(), is_expected = false
+    for index, assigned in table.assigned {
+      if not holds_data(table, index) or assigned.headers.is_empty() { continue }
+      if assigned.headers.any(header => header.relation == relation) {
+        is_expected = true
+      } else if assigned.headers.all(header => header.relation != :other) {
+        lacking.push(index)
+      }
+    }
+
+    fault = "has no {relation.name} header, though other cells do"
+    if is_expected {
+      found.append(lacking.map(index => about(table, index, kind, fault)))
+    }
+  }
+
+  // One warning is enough, since the cells after such a cell usually have as many.
+  if table.assigned.find_where(assigned => assigned.is_cut_short) is some(index) {
+    fault = "is the first cell with over {max_headers} row or column headers; only {max_headers} are shown"
+    found.push(about(table, index, :too_many_headers, fault))
+  }
+
+  found
+}
+
+fn idle_headers(table: Checked) -> List<Problem> {
+  var found = List<Problem>(), is_used = List.filled(table.grid.cells.size, false)
+  for assigned in table.assigned {
+    for header in assigned.headers { is_used[header.cell] = true }
+  }
+
+  for index, cell in table.grid.cells {
+    role = table.roles[index] else continue
+    first_column = cell.area.columns.start
+    if cell.is_blank() {
+      is_corner = first_column == 0 and role.scope == :col
+      if not is_corner {
+        found.push(about(table, index, :blank_header, "is a header with nothing to announce"))
+      }
+    } else if not is_used[index] {
+      found.push(about(table, index, :unused_header, "is a header, but heads no cell"))
+    }
+
+    if role.scope == :colgroup and table.grid.column_group(first_column) is none {
+      fault = "has scope=\"colgroup\" but is in no <colgroup>, so it heads just its own columns"
+      found.push(about(table, index, :no_column_group, fault))
+    }
+  }
+
+  found
+}

@@ -1,0 +1,43 @@
+import ./samples
+
+fn faults(html: Str) -> List<Text> { samples.problems_in("<table>{html}</table>", Kind.all) }
+
+test "a sound table has no problems, whatever its corner is" {
+  for corner in ["<td>", "<th>", "<th>Name"] {
+    expect faults("{corner}<th>A<th>B<tr><th>r<td>1<td>2").is_empty()
+  }
+
+  expect faults("<th>A<th>B<tr><td>1<td>2").is_empty()
+  expect faults("").is_empty()
+}
+
+test "a cell past the last header is an orphan, unless it's blank" {
+  expect faults("<th>A<tr><td>1<td>2<td>") == [`orphan: R2 C2 "2" has no headers`]
+}
+
+test "a table with no headers gets one error, and not one for each cell" {
+  [fault] = faults("<td>1<td>2<tr><td>3<td>") else panic("there's one problem")
+  expect fault.starts_with("no_headers: there are no headers, which orphans 3 cells")
+}
+
+test "a cell that lacks a header which others have is pointed out, after worse problems" {
+  expect faults("<td><th>A<tr><td><td>1<tr><th>r<td>2<td>3<tr><td><td><td>4") == [
+    `orphan: R4 C3 "4" has no headers`,
+    `no_column_header: R3 C3 "3" has no column header, though other cells do`,
+    `no_row_header: R2 C2 "1" has no row header, though other cells do`,
+  ]
+}
+
+test "a header that gives no context is pointed out" {
+  expect faults("<th scope=colgroup>A<th>&nbsp;<th>C<tr><td>1<td>") == [
+    `blank_header: R1 C2 "" is a header with nothing to announce`,
+    `no_column_group: R1 C1 "A" has scope="colgroup" but is in no <colgroup>, so it heads just its own columns`,
+    `unused_header: R1 C3 "C" is a header, but heads no cell`,
+  ]
+}
+
+test "a pile of headers earns one warning" {
+  expect faults("{"<tr><th scope=col>h".repeat(60)}<tr><td>1") == [
+    `too_many_headers: R52 C1 "h" is the first cell with over 50 row or column headers; only 50 are shown`,
+  ]
+}
