@@ -29,7 +29,7 @@ table Verdict | exit_code: u8 {
 
 fn read_page(file: cli.FileOrDash) -> Page {
   source = io.reader_or_stdin(file.path()).read_all()
-  Page.parse(Stream.read(source.utf8_lossy()))
+  Page.parse(Stream.read(source))
 }
 
 fn check_page(file: cli.FileOrDash, print: fn(Str) fails io.Error) -> Verdict {

@@ -16,9 +16,19 @@ pub StreamError is Shown {
   }
 }
 
-pub fn Stream.read(source: Str) -> Stream {
+// Valid UTF-8 is taken as that whatever the page declares, since saving a page often converts it.
+fn decode(source: [u8]) -> Text {
+  if source.utf8() is some(text) { return text.trim_prefix("\u{feff}") }
+  match take Tokenizer.decode(source) {
+    :ok(text) => text
+    :failed(e) => fail StreamError.parser_failed(e.message)
+    :timed_out | :canceled | :malformed => fail StreamError.no_answer
+  }
+}
+
+pub fn Stream.read(source: [u8]) -> Stream {
   // html.parser counts lines by LF alone.
-  page = source.replace("\r\n", "\n").replace("\r", "\n")
+  page = decode(source).replace("\r\n", "\n").replace("\r", "\n")
   tokens = match take Tokenizer.tokenize(page) {
     :ok(found) => found
     :failed(e) => fail StreamError.parser_failed(e.message)

@@ -33,6 +33,24 @@ test "markup that makes a plain html.parser raise an exception is read" {
   expect summary("&#{"9".repeat(5000)};") == "1:1 \u{fffd}"
 }
 
+test "a page is decoded by its byte-order mark, its declaration or else as Windows-1252" {
+  expect decode("\u{feff}<meta charset=koi8-r>é") == "<meta charset=koi8-r>é"
+  expect decode([0xff, 0xfe, 'a', 0, 0xe9, 0]) == "aé"
+  expect decode([0x80, 0xe9]) == "€é"
+  expect decode(concat(["<META charset='KOI8-R'>", [0xc4, 0xc1]])).ends_with(">да")
+  expect decode(concat([`<meta content="text/html; charset=Shift_JIS">`, [0x95, 0x5c]]))
+    .ends_with(">表")
+  expect decode(concat(["<meta charset=utf-8>é", [0xff]])).ends_with(">é\u{fffd}")
+}
+
+test "a page can't choose a codec that isn't an encoding of the web" {
+  for label in ["unicode_escape", "hex", "utf-16", "nonsense"] {
+    expect decode(concat(["<meta charset={label}>", [0xe9]])).ends_with(">é")
+  }
+}
+
+test "any bytes can be read" (source: List<u8>) { _ = Stream.read(source) }
+
 const scraps: List<Text> = [
   "<",
   "</",

@@ -1,5 +1,5 @@
 // Asks Python's html.parser for a page's tags and text. tokenizer.py answers the port, and nothing
-// uses its answer until stream.stet has checked it.
+// uses its tokens until stream.stet has checked them.
 import glue
 
 // Both count from 1, and the column counts characters.
@@ -17,6 +17,10 @@ pub type Event = start(Tag) | end(Text) | text(Text)
 pub data Token { at: Position, event: Event }
 
 pub port Tokenizer {
+  // Decodes a page that isn't valid UTF-8, by its byte-order mark or its <meta>, or else as
+  // Windows-1252.
+  decode(source: [u8]) readonly within 2m -> ok(Text) | failed(glue.LibraryError)
+
   // html.parser takes quadratic time on some broken markup, so the call has a time limit.
   tokenize(page: Str) readonly within 2m -> ok(List<Token>) | failed(glue.LibraryError)
 }
