@@ -1,7 +1,8 @@
 // Writes a review as plain lines, which read as well through a screen reader as on a screen.
 import printf
 import ./content
-import ./headers { Header, Relation }
+import ./grid { Cell }
+import ./headers { Relation }
 import ./problems { Problem, Severity, quote }
 import ./review { Checked, Review, TableReview }
 
@@ -15,7 +16,10 @@ pub fn write<E>(file_name: Str, page: Review, print: fn(Str) fails E) fails E {
     print("")
     print(title(table))
     :checked(checked) = table.outcome else continue
-    for index in 0..checked.grid.cells.size { print("  {cell_line(checked, index)}") }
+    announcements = checked.grid.cells.map(cell => announcement(cell))
+    for index in 0..checked.grid.cells.size {
+      print("  {cell_line(checked, index, announcements)}")
+    }
   }
 
   print("")
@@ -44,13 +48,14 @@ fn summary(outcome: review.Outcome) -> Text {
   }
 }
 
-fn cell_line(table: Checked, index: Int) -> Text {
+fn cell_line(table: Checked, index: Int, announcements: [Text]) -> Text {
   var line = table.grid.cells[index].name()
   if table.roles[index] is some(role) { line.add(" ({role.scope.label})") }
   for relation in Relation.all {
     heard = table.assigned[index].headers.filter(header => header.relation == relation)
     if heard.is_empty() { continue }
-    line.add(" | {relation.name}: {heard.map(header => header_text(table, header)).join(", ")}")
+    texts = heard.map(header => "{quote(announcements[header.cell])} ({header.basis.name})")
+    line.add(" | {relation.name}: {texts.join(", ")}")
   }
 
   if table.assigned[index].headers.is_empty() and table.roles[index] is none {
@@ -61,10 +66,9 @@ fn cell_line(table: Checked, index: Int) -> Text {
 }
 
 // A <th> with an abbr attribute is announced by that.
-fn header_text(table: Checked, header: Header) -> Text {
-  cell = table.grid.cells[header.cell]
+fn announcement(cell: Cell) -> Text {
   abbreviation = content.tidy(if cell.tag.name == "th" { cell.tag.get("abbr") else "" } else { "" })
-  "{quote(if abbreviation.is_empty() { cell.text } else { abbreviation })} ({header.basis.name})"
+  if abbreviation.is_empty() { cell.text } else { abbreviation }
 }
 
 fn totals(found: [Problem]) -> Text {

@@ -1,5 +1,6 @@
 """The Python side of tokenizer.stet. It reports what html.parser sees, and decides nothing about tables."""
 import codecs
+import gc
 import re
 import sys
 from html.parser import HTMLParser
@@ -8,6 +9,9 @@ from stet import Attribute, Event, Position, Tag, Token
 
 # html.unescape converts the digits of "&#...;" with int(), which would refuse a very long number.
 sys.set_int_max_str_digits(0)
+
+# Tokens form no cycles, and searching millions of them for some would take much of the time.
+gc.disable()
 
 
 class Recorder(HTMLParser):
