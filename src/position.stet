@@ -33,7 +33,12 @@ pub fn headers_on(axis: Axis, table: Grid, cell_roles: [Role?]) -> List<Found> {
     var stop = Stop { lanes: axis.lanes(cell.area), heading: none }
     if cell_roles[index] is some(role) and axis_of(role.scope) == axis {
       is_group = role.scope is :colgroup | :rowgroup
-      stop.heading = Heading { reach: reaches[index], is_group, is_blank: cell.is_blank() }
+      stop.heading = Heading {
+        reach: reaches[index],
+        is_group,
+        is_guess: role.is_guess,
+        is_blank: cell.is_blank(),
+      }
     }
 
     stop

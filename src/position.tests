@@ -40,6 +40,11 @@ test "later headers take over, even blank ones" {
   expect heard("<th>a<td>1<th>b<td>2") == "1=/a 2=/b"
 }
 
+test "a row of subtotals in <th> cells doesn't take over from headers that have a scope" {
+  expect heard("<th scope=col>A<th scope=col>B<tr><td>1<td>2<tr><th>Sum<th>9<tr><td>3<td>4")
+    == "1=A/ 2=B/ 3=A,Sum/ 4=B,9/"
+}
+
 test "a row group header reaches the end of its group, or the next one" {
   expect heard("<th scope=rowgroup>G<td>1<tr><td>2<tr><th scope=rowgroup>H<td>3<tbody><td>4")
     == "1=/G 2=/G 3=/H 4=/"

@@ -6,7 +6,7 @@ import ./layout { Extent }
 pub const max_headers = 50
 
 // `reach` is the lanes that a header heads. A blank one isn't announced, but does replace others.
-pub data Heading { reach: Extent, is_group: Bool, is_blank: Bool }
+pub data Heading { reach: Extent, is_group: Bool, is_guess: Bool, is_blank: Bool }
 
 // A cell, which has a `heading` if it's a header that faces the way of the sweep.
 pub data Stop { lanes: Extent, heading: Heading? }
@@ -141,6 +141,7 @@ fn Lane.pass(edit self, stop: Int, heading: Heading?) {
   @open.push(Opened { stop, heading: new })
 }
 
+// A guess never takes over from a header whose scope the author gave.
 fn Heading.replaces(self, older: Heading) -> Bool {
-  @reach == older.reach and @is_group == older.is_group
+  @reach == older.reach and @is_group == older.is_group and (older.is_guess or not @is_guess)
 }

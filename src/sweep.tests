@@ -1,7 +1,13 @@
 fn extent(start: Int, size: Int) -> Extent { Extent { start, end: start + size } }
 
 fn header(start: Int, size: Int) -> Stop {
-  heading = Heading { reach: extent(start, size), is_group: false, is_blank: false }
+  heading = Heading {
+    reach: extent(start, size),
+    is_group: false,
+    is_guess: false,
+    is_blank: false,
+  }
+
   Stop { lanes: extent(start, size), heading }
 }
 
