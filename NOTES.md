@@ -13,3 +13,45 @@
 5. Every cell that's left without context, and every broken reference, is pointed out, with the worst problems first.
 6. Leaving out an optional end tag changes nothing in the report.
 7. No report is made from a stream of tags that doesn't match the page.
+
+## Other rules
+### Reading a page
+- A page that's valid UTF-8 is read as that. Any other goes by its byte-order mark, then its `<meta>`, and otherwise is Windows-1252. Bytes that don't decode become U+FFFD.
+- Python gets two minutes for a page, since html.parser is very slow on some broken markup. After that, the page counts as not checked.
+- Scripts and style sheets aren't run. What's hidden, by CSS, `hidden` or `aria-hidden`, is checked as if it were shown. What's in a `<template>` is skipped.
+- Only `<table>` elements are tables. One with `role="presentation"` or `role="none"` is listed, but its cells aren't. The tables inside it are checked.
+- Tables may nest 32 deep. Deeper ones get one warning, and aren't checked.
+- A cell's text is its `aria-label`, or else its text with images' `alt`, or else the `aria-label` or `title` of something inside it. Controls, images with no `alt` and nested tables appear in brackets. A cell with none of these is blank.
+- Quoted text is cut at 80 characters, and control characters are replaced.
+
+### The grid
+- The first `<thead>` is at the top and every `<tfoot>` is at the bottom, wherever they're written.
+- A colspan over 1,000 or a rowspan over 65,534 is absurd, and is cut to that. A rowspan stops at the end of its row group, and `rowspan=0` goes that far. An invalid span counts as 1.
+- A colspan that's more than the number of columns in which cells begin is kept, with a warning.
+- Cells that overlap both keep their size.
+
+### Guessing a `<th>` with no valid scope
+The first rule that fits applies.
+1. In a `<thead>`, it heads its column.
+2. If it's wide and has a row to itself, it heads the section below, as a row group header. But if the only such header is in the first row, it's a title, and heads its columns.
+3. If data shares its rows, it heads them. A `<td>` isn't data if it's blank and in the first row, or if it's blank or in the top left corner and a header follows it in its row.
+4. In the first row, it heads its column.
+5. If it's alone in its row of a wider table, or there's no data below it, it heads its row.
+6. Otherwise it heads its column.
+
+### Headers from position and scope
+- A column header heads the cells below it, and a row header those after it. Headers get headers too. The outermost is listed first.
+- A later header replaces an earlier one that reaches the same columns or rows, if another cell is between them. A guess doesn't replace a header that has a scope.
+- A group header reaches the end of its `<colgroup>` or row group, or the next group header that's as far out. With no `<colgroup>`, it heads its own columns.
+- `role="columnheader"` and `role="rowheader"` count as scopes, even on a `<td>`. A `scope` on any other `<td>` is ignored.
+- A blank header isn't announced, but still replaces others. A `<th>` with `abbr` is announced by that.
+- A cell gets at most 50 row headers and 50 column headers in this way, and the table gets a warning if there were more.
+
+### Named headers
+- An id is looked up in the cell's own table, where the first cell in reading order counts. If an earlier element of the page has that id too, the header is still shown, with an error, since a browser would find the other.
+- A named `<td>` is announced, with a warning. A named header doesn't bring its own headers with it.
+
+### Problems
+- A blank cell or a header is never an orphan. A table with no headers at all gets one error, and not one for each cell.
+- A cell that has some headers is reported for lacking a row or a column header only if another data cell of its table has one.
+- A blank column header in the first column is taken for a corner, and isn't reported.

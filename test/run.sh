@@ -23,6 +23,11 @@ expect_exit 0 "$PROGRAM" sound.html
 expect_text out 'R2 C1 "Pen" | column: "Item" (guess)'
 expect_text out 'Actual screen readers vary'
 
+# In Shift JIS, the bytes 225 and 134 (in octal) are one character.
+printf '<meta charset=Shift_JIS><table><td headers=gone>\225\134</table>' > broken.html
+expect_exit 1 "$PROGRAM" sound.html - < broken.html
+expect_text out '-:1:32: error: table 1: R1 C1 "表" names the header "gone"'
+
 expect_exit 2 "$PROGRAM" missing
 expect_text err 'no such file or folder'
 

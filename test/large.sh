@@ -1,0 +1,32 @@
+#!/bin/sh
+# Runs the built program, $PROGRAM, on a large page and on hostile ones. Each ends with a small table,
+# which still has to be checked.
+set -eu
+
+repeat() { yes "$2" | head -n "$1"; }
+
+# Reads a page from standard input, and expects this exit code, and this text in its report.
+check() {
+  { cat; echo '<table><tr><th>Last<tr><td>checked</table>'; } > page.html
+  code=0
+  "$PROGRAM" page.html > out || code=$?
+  [ "$code" = "$1" ] || { echo "exit code $code, when looking for: $2"; exit 1; }
+  for text in "$2" 'R2 C1 "checked" | column: "Last" (guess)'; do
+    grep -qF -- "$text" out || { echo "the report lacks: $text"; exit 1; }
+  done
+}
+
+{ echo '<table><tr><td><th>A<th>B<th>C'; repeat 25000 '<tr><th>r<td>1<td>2<td>3'; echo '</table>'; } |
+  check 0 'R25001 C4 "3" | row: "r" (guess) | column: "C" (guess)'
+
+{ echo '<table><tr>'; repeat 10000 '<th colspan=99999999>h'; echo '<tr><td>x</table>'; } |
+  check 0 '2 rows, 10,000,000 columns'
+
+{ echo '<table>'; repeat 3000 '<tr><th>r<td rowspan=99999999>x'; echo '</table>'; } |
+  check 0 'R3000 C3001 "x" | row: "r" (guess)'
+
+{ repeat 30000 '<table><td>'; repeat 30000 '</table>'; } |
+  check 1 '[too-deep]'
+
+{ echo '<table><tr><th abbr="'; repeat 50000 word; echo '">h'; repeat 20000 '<tr><td>1'; echo '</table>'; } |
+  check 0 'R20001 C1 "1" | column: "word word'
