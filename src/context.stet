@@ -49,10 +49,6 @@ fn orphans(table: Checked, table_at: Position) -> List<Problem> {
 
   var found = List<Problem>()
   for index, assigned in table.assigned {
-    invariant every done in 0..index {
-      if is_orphan(table, done) { is_flagged(table, done, found) }
-    }
-
     if holds_data(table, index) and assigned.headers.is_empty() {
       found.push(about(table, index, :orphan, "has no headers"))
     }

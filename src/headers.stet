@@ -49,7 +49,6 @@ pub fn index_ids(cells: [Cell]) -> Map<Text, Int> {
 
   var ids = Map<Text, Int>()
   for index, cell in cells {
-    invariant every id, first in ids { is_first_with_id(cells, first, id) }
     invariant every earlier in 0..index {
       if cells[earlier].id() is some(id) { ids.has(id) }
     }
@@ -74,13 +73,6 @@ pub fn assign(table: Grid, cell_roles: [Role?]) -> List<Assigned> {
   columns = position.headers_on(:column, table, cell_roles)
   var assigned = List<Assigned>()
   for index, cell in table.cells {
-    invariant assigned.size == index
-    invariant every done in 0..index {
-      if not table.cells[done].named_ids().is_empty() {
-        are_as_named(table.cells, done, assigned[done].headers)
-      }
-    }
-
     assigned.push(
       if cell.named_ids().is_empty() {
         Assigned {

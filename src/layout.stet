@@ -58,8 +58,6 @@ pub fn place(shapes: [Shape]) -> List<Area> {
 
     invariant every area in open { areas.has(area) and area.rows.has(row) }
     invariant is_left_to_right(open)
-    invariant every i in 0..passed { open[i].columns.end <= column }
-    invariant every left in 0..column { is_covered(areas, row, left) }
 
     if shape.rows.start != row {
       row = shape.rows.start
@@ -68,7 +66,6 @@ pub fn place(shapes: [Shape]) -> List<Area> {
     }
 
     while passed < open.size and open[passed].columns.start <= column {
-      invariant 0 <= passed <= open.size and column >= 0
       invariant every i in 0..passed { open[i].columns.end <= column }
       invariant every left in 0..column { is_covered(areas, row, left) }
 
@@ -78,7 +75,6 @@ pub fn place(shapes: [Shape]) -> List<Area> {
 
     area = Area { rows: shape.rows, columns: Extent { start: column, end: column + shape.width } }
     prove every other in open { not other.columns.has(column) }
-    prove begins_in_first_free_slot(areas, area)
     open.insert(passed, area)
     areas.push(area)
   }

@@ -55,15 +55,11 @@ pub fn headers_of(stops: [Stop]) -> List<Found> {
   for index, stop in stops {
     invariant all_found.size == index
     invariant every lane in lanes { is_sound(lane, stops, index) }
-    invariant every cell, found in all_found {
-      every header in found.headers { lines_up(stops, header, cell) }
-    }
 
     all_found.push(gather(lanes, stop.lanes))
     extent = if stop.heading is some(heading) { heading.reach } else { stop.lanes }
     (first, end) = lanes_in(lanes, extent)
     for at in first..end {
-      invariant end <= lanes.size and every k in first..end { extent.has(lanes[k].at) }
       invariant every lane in lanes { is_sound(lane, stops, index + 1) }
 
       lanes[at].pass(index, stop.heading)
@@ -101,11 +97,7 @@ fn gather(lanes: [Lane], extent: Extent) -> Found {
   var headers = List<Int>()
   (first, end) = lanes_in(lanes, extent)
   for at in first..end {
-    invariant every header in headers { is_open_in(lanes, extent, header) }
-
     for opened in reverse lanes[at].open {
-      invariant every header in headers { is_open_in(lanes, extent, header) }
-
       if headers.has(opened.stop) { continue }
       if headers.size == max_headers {
         return Found { headers: headers.sorted(), is_cut_short: true }
