@@ -22,7 +22,10 @@ pub fn parse(value: Str?) -> Written {
 pub fn across(written: Written) -> Span {
   claim result.size <= 1000
   claim if written is :number(n) and 1 <= n <= 1000 { result.size == n and result.flaw is none }
-  claim if written is :number(n) and n > 1000 { result.flaw == :absurd }
+  claim (result.flaw == :absurd) == (written is :number(n) and n > 1000)
+  claim if result.flaw == :absurd { result.size == 1000 }
+  claim if written is :absent { result == Span { size: 1 } }
+  claim if written is :invalid | :number(0) { result == Span { size: 1, flaw: :invalid } }
 
   match written {
     :absent => Span { size: 1 }
@@ -42,7 +45,12 @@ pub fn down(written: Written, rows_left: Int) -> Span {
     result.size == n and result.flaw is none
   }
 
-  claim if written is :number(n) and n > min(rows_left, 65534) { result.flaw is not none }
+  claim (result.flaw == :absurd) == (written is :number(n) and n > 65534)
+  claim (result.flaw == :past_group) == (written is :number(n) and rows_left < n <= 65534)
+  claim if result.flaw is some(:absurd | :past_group) { result.size == min(rows_left, 65534) }
+  claim if written is :number(0) { result.size == rows_left and result.flaw is none }
+  claim if written is :absent { result == Span { size: 1 } }
+  claim if written is :invalid { result == Span { size: 1, flaw: :invalid } }
 
   match written {
     :absent => Span { size: 1 }
