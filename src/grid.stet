@@ -1,7 +1,7 @@
 // Lays out one table: puts its row groups in order, bounds its spans and gives each cell its area.
-import ./layout { Area, Extent, Shape }
+import ./layout { Area, Extent, Shape, is_unshifted }
 import ./page { ColumnGroup, Element, GroupKind, RowGroup, Table }
-import ./problems { Kind, Problem, quote }
+import ./problems { Kind, Problem, is_reported, quote }
 import ./spans { Span }
 import ./tokenizer { Position, Tag }
 
@@ -11,56 +11,178 @@ pub data Cell { at: Position, tag: Tag, text: Text, area: Area, group: Group }
 // The cells are in reading order: by their first row, and then by their first column.
 pub data Grid { cells: List<Cell>, column_groups: List<Extent>, row_count: Int, column_count: Int }
 
+// A cell as it's written, with the row that it begins in.
+data Source { cell: read page.Cell, row: Int, group: Group } where group.rows.has(row)
+
+spec fn is_written_in(groups: [RowGroup], cell: page.Cell) -> Bool {
+  any group in groups {
+    any row in group.rows { row.has(cell) }
+  }
+}
+
+spec fn are_listed(rows: [List<page.Cell>], sources: [Source]) -> Bool {
+  every row in rows {
+    every written in row {
+      any source in sources { source.cell == written }
+    }
+  }
+}
+
+spec fn Cell.is_from(self, written: page.Cell) -> Bool {
+  @at == written.at and @tag == written.tag and @text == written.text
+}
+
+spec fn Cell.has_its_spans(self) -> Bool {
+  rows_left = @group.rows.end - @area.rows.start
+  @group.rows.has(@area.rows.start)
+    and @area.columns.size() == spans.across(spans.parse(@tag.get("colspan"))).size
+    and @area.rows.size() == spans.down(spans.parse(@tag.get("rowspan")), rows_left).size
+}
+
+pub spec fn has_absurd_span(tag: Tag) -> Bool {
+  (spans.parse(tag.get("colspan")) is :number(width) and width > 1000)
+    or (spans.parse(tag.get("rowspan")) is :number(height) and height > 65534)
+}
+
+pub spec fn flags_every_absurd_span(cells: [Cell], found: [Problem]) -> Bool {
+  every cell in cells {
+    if has_absurd_span(cell.tag) { is_reported(found, :absurd_span, cell.at) }
+  }
+}
+
 pub fn Grid.of(table: Table, edit found: List<Problem>) -> Grid {
-  var shapes = List<Shape>(), sources = List<(read page.Cell, Group)>(), row = 0
-  for index in display_order(table.row_groups) {
-    rows = table.row_groups[index].rows
-    if rows.is_empty() { continue }
-    group = Group {
-      kind: table.row_groups[index].kind,
-      rows: Extent { start: row, end: row + rows.size },
-    }
-
-    for cells in rows {
-      for cell in cells {
-        shapes.push(shape_of(cell, row, group, edit found))
-        sources.push((cell, group))
+  // The grid has all of the table's cells, and no others, whatever their spans are.
+  claim every group in table.row_groups {
+    every row in group.rows {
+      every written in row {
+        any cell in result.cells { cell.is_from(written) }
       }
-
-      row += 1
     }
   }
 
-  var cells = List<Cell>()
-  for index, area in layout.place(shapes) {
-    (source, group) = sources[index]
-    cells.push(Cell { at: source.at, tag: source.tag, text: source.text, area, group })
+  claim every cell in result.cells {
+    any group in table.row_groups {
+      any row in group.rows {
+        any written in row { cell.is_from(written) }
+      }
+    }
   }
 
+  // **No shifting.** Each has the size that its spans give it, and begins in the first free slot.
+  claim every cell in result.cells { cell.has_its_spans() }
+  claim is_unshifted(result.cells.map(cell => cell.area))
+
+  // **An absurd span earns a warning.**
+  claim flags_every_absurd_span(result.cells, found)
+
+  (sources, row_count) = reading_order(table.row_groups)
+  cells = place(sources)
+  find_flawed_spans(cells, edit found)
   find_overlaps(cells, edit found)
   find_wide_cells(cells, edit found)
   Grid {
     column_groups: column_groups(table.column_groups, edit found),
-    row_count: row,
+    row_count,
     column_count: cells.map(cell => cell.area.columns.end).max() else 0,
     cells,
   }
 }
 
+// Returns the cells from the top row down, and the number of rows.
+fn reading_order(groups: [RowGroup]) -> (List<Source>, Int) {
+  claim every group in groups { are_listed(group.rows, result.0) }
+  claim every source in result.0 { is_written_in(groups, source.cell) }
+
+  var sources = List<Source>(), row = 0
+  order = display_order(groups)
+  for done, index in order {
+    invariant every earlier in 0..done { are_listed(groups[order[earlier]].rows, sources) }
+    invariant every source in sources { is_written_in(groups, source.cell) }
+
+    sources.append(cells_of(groups[index], row))
+    row += groups[index].rows.size
+  }
+
+  prove every index in 0..groups.size {
+    order.has(index) and are_listed(groups[index].rows, sources)
+  }
+
+  (sources, row)
+}
+
+fn cells_of(written: RowGroup, first_row: Int) -> List<Source> {
+  claim are_listed(written.rows, result)
+  claim every source in result {
+    any row in written.rows { row.has(source.cell) }
+  }
+
+  var sources = List<Source>()
+  for index, cells in written.rows {
+    invariant are_listed(written.rows[..index], sources)
+
+    rows = Extent { start: first_row, end: first_row + written.rows.size }
+    group = Group { kind: written.kind, rows }
+    for done, cell in cells {
+      invariant are_listed(written.rows[..index], sources)
+      invariant every earlier in cells[..done] {
+        any source in sources { source.cell == earlier }
+      }
+
+      sources.push(Source { cell, row: first_row + index, group })
+    }
+  }
+
+  sources
+}
+
+fn place(sources: [Source]) -> List<Cell> {
+  claim result.size == sources.size
+  claim every i, cell in result { cell.is_from(sources[i].cell) and cell.has_its_spans() }
+  claim is_unshifted(result.map(cell => cell.area))
+
+  areas = layout.place(sources.map(source => shape_of(source)))
+  cells = List.filled_by(sources.size, index => {
+    Source { cell, group, .. } = sources[index]
+    Cell { at: cell.at, tag: cell.tag, text: cell.text, area: areas[index], group }
+  })
+
+  prove cells.map(cell => cell.area) == areas
+  cells
+}
+
 // Wherever they're written, the first <thead> is at the top, and each <tfoot> is at the bottom.
 fn display_order(groups: [RowGroup]) -> List<Int> {
+  claim every index in 0..groups.size { result.has(index) }
+  claim every index in result { 0 <= index < groups.size }
+
   head = groups.find_where(group => group.kind == :thead)
   List
     .filled_by(groups.size, index => index)
     .sorted_by(index => (head != index, groups[index].kind == :tfoot))
 }
 
-fn shape_of(cell: page.Cell, row: Int, group: Group, edit found: List<Problem>) -> Shape {
-  width = spans.across(spans.parse(cell.tag.get("colspan")))
-  height = spans.down(spans.parse(cell.tag.get("rowspan")), group.rows.end - row)
-  report_flaw(cell.at, cell.tag, "colspan", width, edit found)
-  report_flaw(cell.at, cell.tag, "rowspan", height, edit found)
-  Shape { rows: Extent { start: row, end: row + height.size }, width: width.size }
+fn width_of(tag: Tag) -> Span { spans.across(spans.parse(tag.get("colspan"))) }
+
+fn height_of(tag: Tag, row: Int, group: Group) -> Span {
+  spans.down(spans.parse(tag.get("rowspan")), group.rows.end - row)
+}
+
+fn shape_of(source: Source) -> Shape {
+  Source { cell, row, group } = source
+  rows = Extent { start: row, end: row + height_of(cell.tag, row, group).size }
+  Shape { rows, width: width_of(cell.tag).size }
+}
+
+fn find_flawed_spans(cells: [Cell], edit found: List<Problem>) {
+  claim flags_every_absurd_span(cells, found)
+
+  for done, cell in cells {
+    invariant flags_every_absurd_span(cells[..done], found)
+
+    height = height_of(cell.tag, cell.area.rows.start, cell.group)
+    report_flaw(cell.at, cell.tag, "colspan", width_of(cell.tag), edit found)
+    report_flaw(cell.at, cell.tag, "rowspan", height, edit found)
+  }
 }
 
 table explain(flaw: spans.Flaw) -> (Kind, Str) {
@@ -117,7 +239,7 @@ fn find_overlaps(cells: [Cell], edit found: List<Problem>) {
 fn find_wide_cells(cells: [Cell], edit found: List<Problem>) {
   used = Set.of(cells.map(cell => cell.area.columns.start)).size
   for cell in cells {
-    span = spans.across(spans.parse(cell.tag.get("colspan")))
+    span = width_of(cell.tag)
     if span.size <= used or span.flaw is not none { continue }
     message = "{cell.name()} spans {span.size} columns, but the table's cells begin in only {used}"
     found.push(Problem { kind: :long_span, at: cell.at, message })

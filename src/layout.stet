@@ -24,6 +24,10 @@ spec fn begins_in_first_free_slot(earlier: [Area], area: Area) -> Bool {
     and every column in 0..area.columns.start { is_covered(earlier, area.rows.start, column) }
 }
 
+pub spec fn is_unshifted(areas: [Area]) -> Bool {
+  every i in 0..areas.size { begins_in_first_free_slot(areas[..i], areas[i]) }
+}
+
 spec fn is_left_to_right(areas: [Area]) -> Bool {
   every i in 0..areas.size {
     every j in i..areas.size { areas[i].columns.start <= areas[j].columns.start }
@@ -42,7 +46,7 @@ pub fn place(shapes: [Shape]) -> List<Area> {
   }
 
   // **No shifting.** A cell begins in the leftmost slot of its row that no earlier cell covers.
-  claim every i in 0..shapes.size { begins_in_first_free_slot(result[..i], result[i]) }
+  claim is_unshifted(result)
 
   var areas = List<Area>(), row = 0, column = 0
 

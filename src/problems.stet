@@ -38,6 +38,10 @@ pub table Kind     | severity: Severity {
 // `table` is the table's number, if the problem is in one.
 pub data Problem { kind: Kind, at: Position, message: Text, table: Int? = none }
 
+pub spec fn is_reported(found: [Problem], kind: Kind, at: Position) -> Bool {
+  any problem in found { problem.kind == kind and problem.at == at }
+}
+
 // Sorts by severity, and then by place in the page.
 pub fn worst_first(problems: [Problem]) -> List<Problem> {
   claim is_permutation(result, problems)
