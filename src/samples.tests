@@ -2,7 +2,7 @@
 import ./grid { Grid }
 import ./page { Page }
 import ./problems { Problem }
-import ./review { Review }
+import ./review { Checked, Review }
 import ./stream { Stream }
 
 // Lays out a table that has this inside it.
@@ -10,6 +10,14 @@ pub fn lay_out(html: Str) -> (Grid, List<Problem>) {
   var found = List<Problem>()
   laid_out = Grid.of(Page.parse(Stream.read("<table>{html}</table>")).tables[0], edit found)
   (laid_out, found)
+}
+
+// Returns the page's first table, and all of the page's problems.
+pub fn check(html: Str) -> (Checked, List<Problem>) {
+  parsed = Page.parse(Stream.read(html))
+  reviewed = Review.of(parsed)
+  :checked(table) = reviewed.tables[0].outcome else panic("the first table is checked")
+  (table, reviewed.problems)
 }
 
 // Returns the page's problems of these kinds, as "kind: message".
