@@ -1,4 +1,5 @@
-// Tables for Stet to generate, with all the markup that decides a cell's place and its headers.
+// Random tables, with all the markup that decides a cell's place and its headers.
+import random { Rng }
 import ./page { GroupKind }
 
 pub table Span | written: Str {
@@ -26,16 +27,71 @@ pub table Kind | element: Str | attribute: Str {
 
 // There are few ids, so that cells often share one, and often name one that's there.
 pub type Id = a | b | c
-pub type Ids = List<Id> where it.size <= 3
 
-pub data Cell { kind: Kind, is_blank: Bool, colspan: Span, rowspan: Span, id: Id?, names: Ids? }
-pub type Row = List<Cell> where it.size <= 4
-pub type Rows = List<Row> where it.size <= 4
-pub data Group { kind: GroupKind, rows: Rows }
-pub type Groups = List<Group> where it.size <= 3
-pub type Width = Int where 1 <= it <= 3
-pub type Widths = List<Width> where it.size <= 3
-pub data Table { column_groups: Widths, groups: Groups }
+pub data Cell {
+  kind: Kind,
+  is_blank: Bool,
+  colspan: Span,
+  rowspan: Span,
+  id: Id?,
+  names: List<Id>?,
+}
+
+pub data Group { kind: GroupKind, rows: List<List<Cell>> }
+
+// `column_groups` has the width of each.
+pub data Table { column_groups: List<Int> = [], groups: List<Group> = [] }
+
+// Stet could generate a Table by itself, but its tables have too few cells for one header to get in
+// the way of another. These come smallest first, so that a failure is as plain as it can be.
+pub fn tables(seed: u64, count: Int) -> List<Table> {
+  var rng = random.new(seed), all = List<Table>()
+  for _ in 0..count { all.push(draw_table(edit rng)) }
+  all.sorted_by(table => table.groups.sum(group => group.rows.sum(row => row.size)))
+}
+
+// What the cells of one table have in common. With only a few kinds, like headers often meet.
+data Style { kinds: List<Kind>, blanks: F64, spans: F64, names: F64 }
+
+fn draw_table(edit rng: Rng) -> Table {
+  style = Style {
+    kinds: rng.sample([Kind.td, :td, :th, :th], 3) + rng.sample(Kind.all, rng.between(0, 3)),
+    blanks: pick(edit rng, [0.0, 0.3]),
+    spans: pick(edit rng, [0.05, 0.2, 0.4]),
+    names: pick(edit rng, [0.0, 0.0, 0.4]),
+  }
+
+  var table = Table {}
+  for _ in 0..rng.between(0, 3) { table.column_groups.push(rng.between(1, 3)) }
+
+  longest_row = rng.between(1, 5)
+  for _ in 0..rng.between(1, 3) {
+    var group = Group { kind: pick(edit rng, [GroupKind.thead, :tbody, :tbody, :tfoot]), rows: [] }
+    for _ in 0..rng.between(0, 5) {
+      group.rows.push(List.filled_by(rng.between(0, longest_row), _ => draw_cell(edit rng, style)))
+    }
+
+    table.groups.push(group)
+  }
+
+  table
+}
+
+fn draw_cell(edit rng: Rng, style: Style) -> Cell {
+  names = List.filled_by(rng.between(0, 3), _ => pick(edit rng, Id.all))
+  Cell {
+    kind: pick(edit rng, style.kinds),
+    is_blank: rng.chance(style.blanks),
+    colspan: if rng.chance(style.spans) { pick(edit rng, Span.all) } else { :absent },
+    rowspan: if rng.chance(style.spans) { pick(edit rng, Span.all) } else { :absent },
+    id: if rng.chance(style.names) { pick(edit rng, Id.all) } else { none },
+    names: if rng.chance(style.names) { names } else { none },
+  }
+}
+
+pub fn pick<T: Copy>(edit rng: Rng, choices: [T]) -> T {
+  rng.choice(choices) else panic("there's something to choose")
+}
 
 // A cell's text says where it's written, so no two are the same.
 pub fn Cell.text(self, group: Int, row: Int, index: Int) -> Text {

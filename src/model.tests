@@ -1,9 +1,11 @@
 // A slow, plain version of the rules in NOTES.md, to compare the program with. It starts from a
 // drawn table and not from its HTML, and mustn't call the code that it checks.
 import ./drawn
+import ./headers { Basis, Header, Relation }
 import ./page { GroupKind, Page }
 import ./review { Checked, Review }
 import ./problems { Problem }
+import ./roles { Role, Scope }
 import ./samples
 
 // The rows or the columns from `first` to `last`, which is included.
@@ -80,6 +82,136 @@ fn lay_out(table: drawn.Table) -> List<Cell> {
   cells
 }
 
+table stated_scope(kind: drawn.Kind) -> Scope? {
+  :col or :aria_column => :col
+  :row or :aria_row    => :row
+  :colgroup            => :colgroup
+  :rowgroup            => :rowgroup
+  else                 => none
+}
+
+fn Cell.is_header(self) -> Bool { @written.kind is not :td | :scoped_td }
+
+fn Cell.is_data(self, cells: [Cell]) -> Bool {
+  is_top_left = @rows.first == 0 and @columns.first == 0
+  header_follows = cells.any(other => {
+    other.is_header() and other.rows.first == @rows.first and other.columns.first > @columns.first
+  })
+
+  not @is_header()
+    and not (@written.is_blank and @rows.first == 0)
+    and not ((@written.is_blank or is_top_left) and header_follows)
+}
+
+fn Cell.is_alone(self, cells: [Cell]) -> Bool {
+  cells.count(other => other.rows.has(@rows.first)) == 1
+}
+
+fn Cell.is_banner(self, cells: [Cell]) -> Bool {
+  is_wide = @columns.last > @columns.first and @rows.last == @rows.first
+  @is_header() and @group_kind != :thead and is_wide and @is_alone(cells)
+}
+
+fn Cell.guess(self, cells: [Cell]) -> Scope {
+  data_cells = cells.filter(other => other.is_data(cells))
+  if @group_kind == :thead { return :col }
+  if @is_banner(cells) {
+    is_title = @rows.first == 0 and cells.count(other => other.is_banner(cells)) == 1
+    return if is_title { :col } else { :rowgroup }
+  }
+
+  if data_cells.any(other => other.rows.meets(@rows)) { return :row }
+  if @rows.first == 0 { return :col }
+  if @is_alone(cells) and cells.any(other => other.columns.last > 0) { return :row }
+  if data_cells.any(other => other.rows.first > @rows.last) { :col } else { :row }
+}
+
+fn Cell.role(self, cells: [Cell]) -> Role? {
+  if stated_scope(@written.kind) is some(scope) { return Role { scope, is_guess: false } }
+  if @is_header() { Role { scope: @guess(cells), is_guess: true } } else { none }
+}
+
+// A cell as it's met on the way down the columns, or along the rows. It has a `role` only if it's a
+// header that faces that way.
+data Met { index: Int, depth: Int, lanes: Range, reach: Range, role: Role?, is_blank: Bool }
+
+fn Met.heads_group(self) -> Bool { @role?.scope is some(:colgroup | :rowgroup) }
+
+fn last_in_column_group(table: drawn.Table, column: Int) -> Int {
+  var last = -1
+  for size in table.column_groups {
+    last += size
+    if column <= last { return last }
+  }
+
+  column
+}
+
+fn walk(table: drawn.Table, cells: [Cell], is_down: Bool) -> List<Met> {
+  var path = List<Met>()
+  for index, cell in cells {
+    (lanes, along) = if is_down { (cell.columns, cell.rows) } else { (cell.rows, cell.columns) }
+    var role = cell.role(cells)
+    if (role?.scope is some(:col | :colgroup)) != is_down { role = none }
+    is_blank = cell.written.is_blank
+    path.push(Met { index, depth: along.first, lanes, reach: lanes, role, is_blank })
+  }
+
+  group_headers = path.filter(met => met.heads_group())
+  for header in group_headers {
+    var last = if is_down {
+      last_in_column_group(table, header.lanes.first)
+    } else {
+      cells[header.index].group_rows.last
+    }
+
+    for next in group_headers {
+      if next.lanes.first > header.lanes.first and next.depth <= header.depth {
+        last = min(last, next.lanes.first - 1)
+      }
+    }
+
+    path[header.index].reach.last = max(last, header.lanes.last)
+  }
+
+  path.sorted_by(met => (met.depth, met.lanes.first))
+}
+
+fn Met.replaces(self, earlier: Met) -> Bool {
+  is_weaker = @role?.is_guess == true and earlier.role?.is_guess == false
+  @role?.scope == earlier.role?.scope and @reach == earlier.reach and not is_weaker
+}
+
+fn heads(header: Met, between: [Met], cell: Met) -> Bool {
+  if header.role is none or header.is_blank or not header.reach.meets(cell.lanes) { return false }
+  successor = between.find_last_where(met => met.replaces(header)) else return true
+  for lane in max(header.reach.first, cell.lanes.first)..=min(header.reach.last, cell.lanes.last) {
+    if not between[..successor].any(met => met.role is none and met.lanes.has(lane)) { return true }
+  }
+
+  false
+}
+
+fn by_position(path: [Met], index: Int, relation: Relation) -> List<Header> {
+  var found = List<Header>()
+  end = path.find_where(met => met.index == index) else panic("a walk meets every cell")
+  for step, header in path[..end] {
+    if not heads(header, path[step + 1..end], path[end]) { continue }
+    basis: Basis = if header.role?.is_guess == true { :guess } else { :scope }
+    found.push(Header { cell: header.index, relation, basis })
+  }
+
+  found
+}
+
+fn Cell.names(self) -> List<drawn.Id> { Set.of(@written.names else return []).keys() }
+
+// Returns none if the reference is broken.
+fn look_up(cells: [Cell], from: Int, id: drawn.Id) -> Int? {
+  target = try cells.find_where(cell => cell.written.id == id)
+  if target == from { none } else { target }
+}
+
 // Returns the index of the cell that each problem of this kind points to.
 fn flagged(checked: Checked, found: [Problem], kind: problems.Kind) -> List<Int> {
   found
@@ -91,30 +223,76 @@ fn flagged(checked: Checked, found: [Problem], kind: problems.Kind) -> List<Int>
     .sorted()
 }
 
-test "each cell is where the model puts it, with a problem if it's absurd or overlaps" (
-  table: drawn.Table,
-) {
-  (checked, found) = samples.check(table.html())
-  cells = lay_out(table)
-  expect checked.grid.cells.size == cells.size
+test "each cell is where the model puts it, with a problem if it's absurd or overlaps" (seed: u64) {
+  for table in drawn.tables(seed, 10) {
+    (checked, found) = samples.check(table.html())
+    cells = lay_out(table)
+    expect checked.grid.cells.size == cells.size
 
-  var absurd = List<Int>(), overlapping = List<Int>()
-  for index, cell in cells {
-    area = checked.grid.cells[index].area
-    expect checked.grid.cells[index].text == cell.text
-    expect Range { first: area.rows.start, last: area.rows.end - 1 } == cell.rows
-    expect Range { first: area.columns.start, last: area.columns.end - 1 } == cell.columns
-    for span in [cell.written.colspan, cell.written.rowspan] {
-      if span == :absurd { absurd.push(index) }
+    var absurd = List<Int>(), overlapping = List<Int>()
+    for index, cell in cells {
+      area = checked.grid.cells[index].area
+      expect checked.grid.cells[index].text == cell.text
+      expect Range { first: area.rows.start, last: area.rows.end - 1 } == cell.rows
+      expect Range { first: area.columns.start, last: area.columns.end - 1 } == cell.columns
+      for span in [cell.written.colspan, cell.written.rowspan] {
+        if span == :absurd { absurd.push(index) }
+      }
+
+      if cells[..index].any(
+        other => other.rows.meets(cell.rows) and other.columns.meets(cell.columns)
+      ) {
+        overlapping.push(index)
+      }
     }
 
-    if cells[..index].any(
-      other => other.rows.meets(cell.rows) and other.columns.meets(cell.columns)
-    ) {
-      overlapping.push(index)
-    }
+    expect flagged(checked, found, :absurd_span) == absurd
+    expect flagged(checked, found, :overlap) == overlapping
   }
+}
 
-  expect flagged(checked, found, :absurd_span) == absurd
-  expect flagged(checked, found, :overlap) == overlapping
+test "each cell has the model's role and headers, with a problem if it's an orphan" (seed: u64) {
+  for table in drawn.tables(seed, 10) {
+    (checked, found) = samples.check(table.html())
+    cells = lay_out(table)
+    expect checked.roles == cells.map(cell => cell.role(cells))
+
+    var orphans = List<Int>()
+    (along, down) = (walk(table, cells, is_down: false), walk(table, cells, is_down: true))
+    for index, cell in cells {
+      given = checked.assigned[index].headers
+      if cell.names().is_empty() {
+        expect given == by_position(along, index, :row) + by_position(down, index, :column)
+      } else {
+        targets = cell.names().filter_map(id => look_up(cells, index, id))
+        expect given.map(header => header.cell)
+          == targets.filter(target => not cells[target].written.is_blank)
+      }
+
+      if given.is_empty() and not cell.is_header() and not cell.written.is_blank {
+        orphans.push(index)
+      }
+    }
+
+    has_headers = cells.any(cell => cell.is_header())
+      or checked.assigned.any(assigned => not assigned.headers.is_empty())
+    expect flagged(checked, found, :orphan) == if has_headers { orphans } else { [] }
+    expect found.count(problem => problem.kind == :no_headers)
+      == if has_headers or orphans.is_empty() { 0 } else { 1 }
+  }
+}
+
+test "each broken reference is one problem, and no other reference is" (seed: u64) {
+  for table in drawn.tables(seed, 10) {
+    (checked, found) = samples.check(table.html())
+    cells = lay_out(table)
+    var broken = List<Int>()
+    for index, cell in cells {
+      for id in cell.names() {
+        if look_up(cells, index, id) is none { broken.push(index) }
+      }
+    }
+
+    expect flagged(checked, found, :broken_reference) == broken
+  }
 }
