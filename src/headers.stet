@@ -1,6 +1,6 @@
 // Gives each cell of one table its headers. It sees no other table, so it can't borrow from one.
 import ./grid { Cell, Grid }
-import ./position
+import ./position { Axis, is_fit_header }
 import ./roles { Role }
 import ./sweep { Found }
 
@@ -40,6 +40,16 @@ spec fn are_as_named(cells: [Cell], index: Int, headers: [Header]) -> Bool {
     }
 }
 
+spec fn are_in_line(table: Grid, cell_roles: [Role?], index: Int, headers: [Header]) -> Bool {
+  every header in headers {
+    axis = if header.relation == :row { Axis.row } else { Axis.column }
+    header.relation != :other
+      and is_fit_header(axis, table, cell_roles, header.cell, index)
+      and header.basis
+        == if cell_roles[header.cell]?.is_guess == true { Basis.guess } else { Basis.scope }
+  }
+}
+
 // Finds a table's cells by their ids. Of two with the same id, it has the first in reading order.
 pub fn index_ids(cells: [Cell]) -> Map<Text, Int> {
   claim every id, index in result { is_first_with_id(cells, index, id) }
@@ -66,6 +76,11 @@ pub fn assign(table: Grid, cell_roles: [Role?]) -> List<Assigned> {
   // **Named headers win.** A cell that names its headers gets just those.
   claim every index, cell in table.cells {
     if not cell.named_ids().is_empty() { are_as_named(table.cells, index, result[index].headers) }
+  }
+
+  // **No wrong heading.** Any other cell only gets headers of its own rows, columns or groups.
+  claim every index, cell in table.cells {
+    if cell.named_ids().is_empty() { are_in_line(table, cell_roles, index, result[index].headers) }
   }
 
   ids = index_ids(table.cells)

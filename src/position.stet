@@ -1,5 +1,5 @@
 // Finds the headers that each cell gets from its position and from their scopes.
-import ./grid { Grid }
+import ./grid { Cell, Grid }
 import ./layout { Area, Extent }
 import ./roles { Role, Scope }
 import ./sweep { Found, Heading, Stop }
@@ -21,51 +21,137 @@ fn Axis.depth(self, area: Area) -> Int {
   if self == :column { area.rows.start } else { area.columns.start }
 }
 
+// Whether `header` is in line with `cell`, or is a group header earlier in the cell's group.
+pub spec fn may_head(table: Grid, header: Cell, scope: Scope, cell: Cell) -> Bool {
+  (from, to) = (header.area, cell.area)
+  match scope {
+    :col => from.rows.start <= to.rows.start and overlap(from.columns, to.columns)
+    :row => from.columns.start <= to.columns.start and overlap(from.rows, to.rows)
+    :colgroup => from.rows.start <= to.rows.start
+      and (overlap(from.columns, to.columns)
+        or any group in table.column_groups { begin_in(group, from.columns, to.columns) })
+    :rowgroup => from.columns.start <= to.columns.start
+      and (overlap(from.rows, to.rows) or from.rows.start <= to.rows.start < header.group.rows.end)
+  }
+}
+
+spec fn overlap(a: Extent, b: Extent) -> Bool { max(a.start, b.start) < min(a.end, b.end) }
+
+spec fn begin_in(group: Extent, first: Extent, second: Extent) -> Bool {
+  group.start <= first.start <= second.start < group.end
+}
+
+pub spec fn is_fit_header(
+  axis: Axis,
+  table: Grid,
+  cell_roles: [Role?],
+  header: Int,
+  cell: Int,
+) -> Bool {
+  0 <= header < min(table.cells.size, cell_roles.size)
+    and 0 <= cell < table.cells.size
+    and header != cell
+    and table.cells[header].text.size > 0
+    and cell_roles[header] is some(role)
+    and (axis == :column) == (role.scope is :col | :colgroup)
+    and may_head(table, table.cells[header], role.scope, table.cells[cell])
+}
+
+// Whether `reach` begins with the header, and stops by its end or the end of its group.
+spec fn is_fair_reach(axis: Axis, table: Grid, header: Cell, role: Role?, reach: Extent) -> Bool {
+  own = axis.lanes(header.area)
+  reach.start == own.start
+    and (reach.end <= own.end or match axis {
+      :row => role?.scope == :rowgroup and reach.end <= header.group.rows.end
+      :column => role?.scope == :colgroup
+        and any group in table.column_groups { group.start <= own.start and reach.end <= group.end }
+    })
+}
+
 // Returns the headers of each cell on one axis, as indexes of the table's cells.
 pub fn headers_on(axis: Axis, table: Grid, cell_roles: [Role?]) -> List<Found> {
   require cell_roles.size == table.cells.size
+  claim result.size == table.cells.size
+  claim every cell, found in result {
+    every header in found.headers { is_fit_header(axis, table, cell_roles, header, cell) }
+  }
 
   reaches = reaches_on(axis, table, cell_roles)
-  var order = List.filled_by(table.cells.size, index => index)
-  order.sort_by_int(index => axis.depth(table.cells[index].area))
-  stops = order.map(index => {
-    cell = table.cells[index]
-    var stop = Stop { lanes: axis.lanes(cell.area), heading: none }
-    if cell_roles[index] is some(role) and axis_of(role.scope) == axis {
-      is_group = role.scope is :colgroup | :rowgroup
-      stop.heading = Heading {
-        reach: reaches[index],
-        is_group,
-        is_guess: role.is_guess,
-        is_blank: cell.is_blank(),
-      }
-    }
-
-    stop
-  })
+  order = sweep_order(axis, table.cells)
+  stops = order.map(index => stop_at(axis, table.cells[index], cell_roles[index], reaches[index]))
 
   var by_cell = List.filled(order.size, Found { headers: [], is_cut_short: false })
   for stop, found in sweep.headers_of(stops) {
+    invariant by_cell.size == order.size
+    invariant every cell, given in by_cell {
+      every header in given.headers { is_fit_header(axis, table, cell_roles, header, cell) }
+    }
+
+    prove every header in found.headers {
+      is_fit_header(axis, table, cell_roles, order[header], order[stop])
+    }
+
     by_cell[order[stop]] = Found { ..found, headers: found.headers.map(header => order[header]) }
   }
 
   by_cell
 }
 
+// Returns the cells' indexes, from the top down or from left to right.
+fn sweep_order(axis: Axis, cells: [Cell]) -> List<Int> {
+  claim result.size == cells.size
+  claim every index in result { 0 <= index < cells.size }
+  claim every j in 0..result.size {
+    every i in 0..j {
+      result[i] != result[j]
+        and axis.depth(cells[result[i]].area) <= axis.depth(cells[result[j]].area)
+    }
+  }
+
+  var order = List.filled_by(cells.size, index => index)
+  order.sort_by_int(index => axis.depth(cells[index].area))
+  order
+}
+
+fn stop_at(axis: Axis, cell: Cell, maybe_role: Role?, reach: Extent) -> Stop {
+  var stop = Stop { lanes: axis.lanes(cell.area), heading: none }
+  if maybe_role is some(role) and axis_of(role.scope) == axis {
+    is_group = role.scope is :colgroup | :rowgroup
+    stop.heading = Heading { reach, is_group, is_guess: role.is_guess, is_blank: cell.is_blank() }
+  }
+
+  stop
+}
+
 // A plain header reaches its own lanes. A group header goes on to the end of its group, or to the
 // next group header that's as far out as it is, since authors often put several in one group.
 fn reaches_on(axis: Axis, table: Grid, cell_roles: [Role?]) -> List<Extent> {
+  require cell_roles.size == table.cells.size
+  claim result.size == table.cells.size
+  claim every i, reach in result {
+    is_fair_reach(axis, table, table.cells[i], cell_roles[i], reach)
+  }
+
   var reaches = table.cells.map(cell => axis.lanes(cell.area)), group_headers = List<Int>()
+  group_scope = if axis == :column { Scope.colgroup } else { Scope.rowgroup }
   for index, role in cell_roles {
-    if role?.scope == (if axis == :column { Scope.colgroup } else { Scope.rowgroup }) {
-      group_headers.push(index)
+    invariant every header in group_headers {
+      0 <= header < index and cell_roles[header]?.scope == group_scope
     }
+
+    if role?.scope == group_scope { group_headers.push(index) }
   }
 
   // `later` has the later headers that could end an earlier one's reach, with the nearest last.
   group_headers.sort_by_int(index => reaches[index].start)
   var later = List<Area>()
   for index in reverse group_headers {
+    invariant reaches.size == table.cells.size
+    invariant every i, reach in reaches {
+      is_fair_reach(axis, table, table.cells[i], cell_roles[i], reach)
+    }
+
+    prove group_headers.has(index) and cell_roles[index]?.scope == group_scope
     cell = table.cells[index]
     own = axis.lanes(cell.area)
     while later.last() is some(next) and axis.depth(next) > axis.depth(cell.area) {
@@ -80,6 +166,7 @@ fn reaches_on(axis: Axis, table: Grid, cell_roles: [Role?]) -> List<Extent> {
     }
 
     reaches[index] = Extent { start: own.start, end: max(own.end, end) }
+    prove is_fair_reach(axis, table, cell, cell_roles[index], reaches[index])
     later.push(cell.area)
   }
 
