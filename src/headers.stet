@@ -14,7 +14,7 @@ pub type Basis = named | scope | guess
 pub data Header { cell: Int, relation: Relation, basis: Basis }
 pub data Assigned { headers: List<Header>, is_cut_short: Bool = false }
 
-spec fn is_first_with_id(cells: [Cell], index: Int, id: Str) -> Bool {
+pub spec fn is_first_with_id(cells: [Cell], index: Int, id: Str) -> Bool {
   0 <= index < cells.size
     and cells[index].id() == id
     and every earlier in 0..index { cells[earlier].id() != id }

@@ -1,28 +1,54 @@
 // Points out what's wrong with the headers attributes of one table.
 import ./grid { Cell }
-import ./headers
-import ./problems { Kind, Problem, quote }
+import ./headers { is_first_with_id }
+import ./problems { Kind, Problem, is_reported, quote }
 import ./roles { Role }
 import ./tokenizer { Position }
 
+// A reference is sound if the table's first cell with that id isn't the one that names it.
+spec fn is_broken(cells: [Cell], index: Int, id: Str) -> Bool {
+  not any target in 0..cells.size { target != index and is_first_with_id(cells, target, id) }
+}
+
+spec fn has_broken_reference(cells: [Cell], index: Int) -> Bool {
+  0 <= index < cells.size and any id in cells[index].named_ids() { is_broken(cells, index, id) }
+}
+
+pub spec fn flags_every_broken_reference(cells: [Cell], found: [Problem]) -> Bool {
+  every index, cell in cells {
+    if has_broken_reference(cells, index) { is_reported(found, :broken_reference, cell.at) }
+  }
+}
+
 // `page_ids` has the first element with each id in the whole page. It only serves to explain a
 // problem, and never supplies a header.
-pub fn check(
-  cells: [Cell],
-  cell_roles: [Role?],
-  page_ids: Map<Text, Position>,
-  edit found: List<Problem>,
-) {
+pub fn check(cells: [Cell], cell_roles: [Role?], page_ids: Map<Text, Position>) -> List<Problem> {
+  // **No broken reference is missed.**
+  claim flags_every_broken_reference(cells, result)
+
   ids = headers.index_ids(cells)
-  var all_named = Set<Text>()
+  var found = List<Problem>(), all_named = Set<Text>()
   for index, cell in cells {
+    invariant every earlier in 0..index {
+      if has_broken_reference(cells, earlier) {
+        is_reported(found, :broken_reference, cells[earlier].at)
+      }
+    }
+
     names = cell.named_ids()
     if names.is_empty() and cell.tag.get("headers") is not none {
       message = "{cell.name()} has an empty headers attribute, so its position is used"
       found.push(Problem { kind: :empty_reference, at: cell.at, message })
     }
 
-    for id in Set.of(names) {
+    spec before = found
+    distinct = Set.of(names).keys()
+    for done, id in distinct {
+      invariant before.is_prefix_of(found)
+      invariant every name in distinct[..done] {
+        if is_broken(cells, index, name) { is_reported(found, :broken_reference, cell.at) }
+      }
+
       if why_broken(index, ids.get(id), page_ids.get(id)) is some(reason) {
         message = "{cell.name()} names the header {quote(id)}, but {reason}"
         found.push(Problem { kind: :broken_reference, at: cell.at, message })
@@ -42,6 +68,8 @@ pub fn check(
     message = "{cell.name()} is named as the header {quote(id)}, but {fault}"
     found.push(Problem { kind, at: cell.at, message })
   }
+
+  found
 }
 
 fn why_broken(index: Int, in_table: Int?, in_page: Position?) -> Text? {

@@ -52,7 +52,7 @@ fn check_table(table: Table, page_ids: Map<Text, Position>, edit found: List<Pro
   if table.tag.role() is some("presentation" | "none") { return :for_layout }
   laid_out = Grid.of(table, edit found)
   cell_roles = roles.assign(laid_out, edit found)
-  references.check(laid_out.cells, cell_roles, page_ids, edit found)
+  found.append(references.check(laid_out.cells, cell_roles, page_ids))
   assigned = headers.assign(laid_out, cell_roles)
   checked = Checked { grid: laid_out, roles: cell_roles, assigned }
   found.append(context.check(checked, table.at))
