@@ -21,7 +21,7 @@ spec fn is_flagged(table: Checked, index: Int, found: [Problem]) -> Bool {
   }
 }
 
-spec fn flags_every_orphan(table: Checked, found: [Problem]) -> Bool {
+pub spec fn flags_every_orphan(table: Checked, found: [Problem]) -> Bool {
   every index in 0..table.grid.cells.size {
     if is_orphan(table, index) { is_flagged(table, index, found) }
   }

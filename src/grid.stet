@@ -1,6 +1,6 @@
 // Lays out one table: puts its row groups in order, bounds its spans and gives each cell its area.
 import ./layout { Area, Extent, Shape, is_unshifted }
-import ./page { ColumnGroup, Element, GroupKind, RowGroup, Table }
+import ./page { ColumnGroup, Element, GroupKind, RowGroup }
 import ./problems { Kind, Problem, is_reported, quote }
 import ./spans { Span }
 import ./tokenizer { Position, Tag }
@@ -50,9 +50,9 @@ pub spec fn flags_every_absurd_span(cells: [Cell], found: [Problem]) -> Bool {
   }
 }
 
-pub fn Grid.of(table: Table, edit found: List<Problem>) -> Grid {
+pub fn Grid.of(row_groups: [RowGroup], columns: [ColumnGroup], edit found: List<Problem>) -> Grid {
   // The grid has all of the table's cells, and no others, whatever their spans are.
-  claim every group in table.row_groups {
+  claim every group in row_groups {
     every row in group.rows {
       every written in row {
         any cell in result.cells { cell.is_from(written) }
@@ -61,7 +61,7 @@ pub fn Grid.of(table: Table, edit found: List<Problem>) -> Grid {
   }
 
   claim every cell in result.cells {
-    any group in table.row_groups {
+    any group in row_groups {
       any row in group.rows {
         any written in row { cell.is_from(written) }
       }
@@ -75,13 +75,13 @@ pub fn Grid.of(table: Table, edit found: List<Problem>) -> Grid {
   // **An absurd span earns a warning.**
   claim flags_every_absurd_span(result.cells, found)
 
-  (sources, row_count) = reading_order(table.row_groups)
+  (sources, row_count) = reading_order(row_groups)
   cells = place(sources)
   find_flawed_spans(cells, edit found)
   find_overlaps(cells, edit found)
   find_wide_cells(cells, edit found)
   Grid {
-    column_groups: column_groups(table.column_groups, edit found),
+    column_groups: column_groups(columns, edit found),
     row_count,
     column_count: cells.map(cell => cell.area.columns.end).max() else 0,
     cells,

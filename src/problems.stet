@@ -42,12 +42,16 @@ pub spec fn is_reported(found: [Problem], kind: Kind, at: Position) -> Bool {
   any problem in found { problem.kind == kind and problem.at == at }
 }
 
+pub spec fn is_worst_first(found: [Problem]) -> Bool {
+  every i in 1..found.size {
+    found[i - 1].kind.severity.rank <= found[i].kind.severity.rank
+  }
+}
+
 // Sorts by severity, and then by place in the page.
 pub fn worst_first(problems: [Problem]) -> List<Problem> {
   claim is_permutation(result, problems)
-  claim every i in 1..result.size {
-    result[i - 1].kind.severity.rank <= result[i].kind.severity.rank
-  }
+  claim is_worst_first(result)
 
   problems.sorted_by(problem => (problem.kind.severity.rank, problem.at.line, problem.at.column))
 }

@@ -1,10 +1,10 @@
 // Checks each table of a page on its own, and gathers the problems.
-import ./context
-import ./grid { Grid }
+import ./context { flags_every_orphan }
+import ./grid { Grid, flags_every_absurd_span }
 import ./headers { Assigned }
-import ./page { Page, Table, max_nesting }
-import ./problems { Problem }
-import ./references
+import ./page { ColumnGroup, Page, RowGroup, Table, max_nesting }
+import ./problems { Problem, is_reported }
+import ./references { flags_every_broken_reference }
 import ./roles { Role }
 import ./tokenizer { Position }
 
@@ -15,46 +15,129 @@ pub type Outcome = checked(Checked) | for_layout | too_deep
 pub data TableReview { table: read Table, outcome: Outcome }
 pub data Review { tables: List<TableReview>, problems: List<Problem> }
 
+// The cells get their headers here, where nothing is known of any other table or of the page.
+fn Checked.of(row_groups: [RowGroup], column_groups: [ColumnGroup]) -> (Checked, List<Problem>) {
+  claim flags_every_absurd_span(result.0.grid.cells, result.1)
+
+  var found = List<Problem>()
+  laid_out = Grid.of(row_groups, column_groups, edit found)
+  cell_roles = roles.assign(laid_out, edit found)
+  assigned = headers.assign(laid_out, cell_roles)
+  (Checked { grid: laid_out, roles: cell_roles, assigned }, found)
+}
+
+spec fn flags_every_fault(outcome: Outcome, found: [Problem]) -> Bool {
+  :checked(table) = outcome else return true
+  flags_every_orphan(table, found)
+    and flags_every_broken_reference(table.grid.cells, found)
+    and flags_every_absurd_span(table.grid.cells, found)
+}
+
+spec fn are_all_reported(part: [Problem], whole: [Problem]) -> Bool {
+  every problem in part { is_reported(whole, problem.kind, problem.at) }
+}
+
+proof fn faults_stay_flagged(outcome: Outcome, part: [Problem], whole: [Problem]) {
+  require flags_every_fault(outcome, part), are_all_reported(part, whole)
+  claim flags_every_fault(outcome, whole)
+}
+
+spec fn is_checked_alone(table: Table, outcome: Outcome) -> Bool {
+  if table.depth > 32 { return outcome is :too_deep }
+  if table.tag.role() is some("presentation" | "none") { return outcome is :for_layout }
+  outcome is :checked(checked) and checked == Checked.of(table.row_groups, table.column_groups).0
+}
+
 pub fn Review.of(html: Page) -> Review {
+  // **No table is skipped, and none borrows.** Whatever else is in the page, each one gets what its
+  // own rows and columns give it.
+  claim every table in html.tables {
+    if table.depth <= 32 {
+      any reviewed in result.tables { reviewed.table == table }
+    }
+  }
+
+  claim every reviewed in result.tables { is_checked_alone(reviewed.table, reviewed.outcome) }
+
+  // **No orphan, broken reference or absurd span is missed,** and the worst problems come first.
+  claim every reviewed in result.tables { flags_every_fault(reviewed.outcome, result.problems) }
+  claim problems.is_worst_first(result.problems)
+
   var tables = List<TableReview>(), all_found = List<Problem>()
-  for table in html.tables {
+  for done, table in html.tables {
+    invariant every earlier in html.tables[..done] {
+      if earlier.depth <= 32 {
+        any reviewed in tables { reviewed.table == earlier }
+      }
+    }
+
+    invariant every reviewed in tables { is_checked_alone(reviewed.table, reviewed.outcome) }
+    invariant every reviewed in tables { flags_every_fault(reviewed.outcome, all_found) }
+
     // One warning stands for a table that's too deep and for all those inside it.
     if table.depth > max_nesting + 1 { continue }
 
-    var found = List<Problem>()
-    tables.push(TableReview { table, outcome: check_table(table, html.ids, edit found) })
-    for problem in take found { all_found.push(Problem { ..problem, table: table.number }) }
+    (outcome, found) = check_table(table, html.ids)
+    spec before = all_found
+    add_problems(edit all_found, found, table.number)
+    prove every reviewed in tables { flags_every_fault(reviewed.outcome, all_found) } by {
+      faults_stay_flagged(reviewed.outcome, before, all_found)
+    }
+
+    proof faults_stay_flagged(outcome, found, all_found)
+    tables.push(TableReview { table, outcome })
   }
 
-  for at in html.stray_cells {
+  spec in_tables = all_found
+  all_found.append(html.stray_cells.map(at => {
     message = "this cell isn't in a table, so it's read as plain text"
-    all_found.push(Problem { kind: :stray_cell, at, message })
+    Problem { kind: :stray_cell, at, message }
+  }))
+
+  sorted = problems.worst_first(all_found)
+  prove every problem in in_tables { all_found.has(problem) }
+  prove every problem in all_found { sorted.has(problem) }
+  prove every reviewed in tables { flags_every_fault(reviewed.outcome, sorted) } by {
+    faults_stay_flagged(reviewed.outcome, in_tables, sorted)
   }
 
-  Review { tables, problems: problems.worst_first(all_found) }
+  Review { tables, problems: sorted }
 }
 
-pub fn Review.has_errors(self) -> Bool { @problems.any(problem => problem.kind.severity == :error) }
+fn add_problems(edit all_found: List<Problem>, found: [Problem], table: Int) {
+  claim are_all_reported(old all_found, all_found) and are_all_reported(found, all_found)
 
-fn check_table(table: Table, page_ids: Map<Text, Position>, edit found: List<Problem>) -> Outcome {
+  for problem in found { all_found.push(Problem { ..problem, table }) }
+}
+
+pub fn Review.has_errors(self) -> Bool {
+  claim every problem in @problems {
+    if problem.kind is :orphan | :no_headers | :broken_reference { result }
+  }
+
+  @problems.any(problem => problem.kind.severity == :error)
+}
+
+fn check_table(table: Table, page_ids: Map<Text, Position>) -> (Outcome, List<Problem>) {
+  claim is_checked_alone(table, result.0)
+  claim flags_every_fault(result.0, result.1)
+
   if table.depth > max_nesting {
     message =
       "tables are nested more than {max_nesting} deep, so this one and any inside it aren't checked"
-    found.push(Problem { kind: :too_deep, at: table.at, message })
-    return :too_deep
+    return (:too_deep, [Problem { kind: :too_deep, at: table.at, message }])
   }
 
+  var found = List<Problem>()
   if not table.has_end_tag {
     message = "the table has no </table>, so it may not end where its author meant it to"
     found.push(Problem { kind: :unclosed_table, at: table.at, message })
   }
 
-  if table.tag.role() is some("presentation" | "none") { return :for_layout }
-  laid_out = Grid.of(table, edit found)
-  cell_roles = roles.assign(laid_out, edit found)
-  found.append(references.check(laid_out.cells, cell_roles, page_ids))
-  assigned = headers.assign(laid_out, cell_roles)
-  checked = Checked { grid: laid_out, roles: cell_roles, assigned }
+  if table.tag.role() is some("presentation" | "none") { return (:for_layout, found) }
+  (checked, in_markup) = Checked.of(table.row_groups, table.column_groups)
+  found.append(in_markup)
+  found.append(references.check(checked.grid.cells, checked.roles, page_ids))
   found.append(context.check(checked, table.at))
-  :checked(checked)
+  (:checked(checked), found)
 }

@@ -8,7 +8,8 @@ import ./stream { Stream }
 // Lays out a table that has this inside it.
 pub fn lay_out(html: Str) -> (Grid, List<Problem>) {
   var found = List<Problem>()
-  laid_out = Grid.of(Page.parse(Stream.read("<table>{html}</table>")).tables[0], edit found)
+  parsed = Page.parse(Stream.read("<table>{html}</table>"))
+  laid_out = Grid.of(parsed.tables[0].row_groups, parsed.tables[0].column_groups, edit found)
   (laid_out, found)
 }
 
