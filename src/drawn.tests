@@ -35,19 +35,24 @@ pub data Cell {
   rowspan: Span,
   id: Id?,
   names: List<Id>?,
+  inner_html: Text = "",
 }
 
 pub data Group { kind: GroupKind, rows: List<List<Cell>> }
 
 // `column_groups` has the width of each.
-pub data Table { column_groups: List<Int> = [], groups: List<Group> = [] }
+pub data Table {
+  caption_html: Text = "Drawn",
+  column_groups: List<Int> = [],
+  groups: List<Group> = [],
+}
 
 // Stet could generate a Table by itself, but its tables have too few cells for one header to get in
 // the way of another. These come smallest first, so that a failure is as plain as it can be.
 pub fn tables(seed: u64, count: Int) -> List<Table> {
   var rng = random.new(seed), all = List<Table>()
   for _ in 0..count { all.push(draw_table(edit rng)) }
-  all.sorted_by(table => table.groups.sum(group => group.rows.sum(row => row.size)))
+  all.sorted_by(table => table.cell_count())
 }
 
 // What the cells of one table have in common. With only a few kinds, like headers often meet.
@@ -93,6 +98,8 @@ pub fn pick<T: Copy>(edit rng: Rng, choices: [T]) -> T {
   rng.choice(choices) else panic("there's something to choose")
 }
 
+pub fn Table.cell_count(self) -> Int { @groups.sum(group => group.rows.sum(row => row.size)) }
+
 // A cell's text says where it's written, so no two are the same.
 pub fn Cell.text(self, group: Int, row: Int, index: Int) -> Text {
   if @is_blank { "" } else { "g{group}r{row}c{index}" }
@@ -109,7 +116,7 @@ pub fn Cell.start_tag(self) -> Text {
 
 // Writes the table with all of its end tags.
 pub fn Table.html(self) -> Text {
-  var html = "<table><caption>Drawn</caption>"
+  var html = "<table><caption>{@caption_html}</caption>"
   for index, width in @column_groups {
     start = if index % 2 == 0 {
       "<colgroup span={width}>"
@@ -125,7 +132,7 @@ pub fn Table.html(self) -> Text {
     for r, row in group.rows {
       html.add("<tr>")
       for c, cell in row {
-        html.add("{cell.start_tag()}{cell.text(g, r, c)}</{cell.kind.element}>")
+        html.add("{cell.start_tag()}{cell.text(g, r, c)}{cell.inner_html}</{cell.kind.element}>")
       }
 
       html.add("</tr>")

@@ -2,6 +2,7 @@
 import ./grid { Grid }
 import ./page { Page }
 import ./problems { Problem }
+import ./report
 import ./review { Checked, Review }
 import ./stream { Stream }
 
@@ -27,4 +28,10 @@ pub fn problems_in(html: Str, kinds: [problems.Kind]) -> List<Text> {
   Review.of(parsed).problems
     .filter(problem => kinds.has(problem.kind))
     .map(problem => "{problem.kind.name}: {problem.message}")
+}
+
+pub fn report_lines(html: Str) -> List<Text> {
+  var lines = List<Text>()
+  report.write("page", Review.of(Page.parse(Stream.read(html))), line => lines.push(line))
+  lines
 }
