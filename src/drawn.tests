@@ -109,8 +109,11 @@ pub fn Cell.start_tag(self) -> Text {
   var tag = "<{@kind.element} {@kind.attribute}"
   if @colspan != :absent { tag.add(" colspan={@colspan.written}") }
   if @rowspan != :absent { tag.add(" rowspan={@rowspan.written}") }
-  if @id is some(id) { tag.add(" id={id.name}") }
-  if @names is some(names) { tag.add(" headers='{names.map(id => id.name).join(" ")}'") }
+  if @id is some(id) { tag.add(" id=id-{id.name}") }
+  if @names is some(names) {
+    tag.add(" headers='{names.map(id => "id-{id.name}").join(" ")}'")
+  }
+
   tag + ">"
 }
 

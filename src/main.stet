@@ -33,6 +33,13 @@ fn read_page(file: cli.FileOrDash) -> Page {
 }
 
 fn check_page(file: cli.FileOrDash, print: fn(Str) fails io.Error) -> Verdict {
+  // A page only passes if it was reported on, and what was reported has no errors.
+  claim if succeeds and result != :not_checked {
+    any report.write(_, reported, _) returned _ { (result == :has_errors) == reported.has_errors() }
+  }
+
+  claim if succeeds and result == :not_checked { report.write never called }
+
   html = read_page(file) catch e {
     reason = match e {
       io.Error(cause) => "{cause.unquoted()}"
@@ -49,6 +56,10 @@ fn check_page(file: cli.FileOrDash, print: fn(Str) fails io.Error) -> Verdict {
 }
 
 fn main() -> u8 {
+  claim every check_page(_, _) returned verdict {
+    if verdict != :passed { result != 0 }
+  }
+
   options = cli.read<Options>("table-headers") catch e { return cli.report(e) }
   var verdicts = List<Verdict>()
   io.with_stdout(add => {

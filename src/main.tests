@@ -1,5 +1,7 @@
 // These tests run the real main, and the real Python, on a simulated machine.
 import server/scenarios { CommandResult, run_command }
+import ./drawn
+import ./samples
 import ./tokenizer
 
 const sound = "<table><caption>Stock</caption><tr><th>Item<tr><td>Pen</table>"
@@ -57,5 +59,40 @@ test "a page isn't reported on if the parser gives no answer" with scenarios {
       exit_code: 2,
       stderr: "table-headers: sound: Python's HTML parser didn't finish\n",
     }
+  })
+}
+
+// These are README.md's severities.
+table severity_of(code: Str) -> Str {
+  "no-headers" or "orphan" or "broken-reference" or "shadowed-id" or "overlap" => "error"
+  "no-row-header" or "unused-header" or "no-column-group" or "empty-reference" => "note"
+  else => "warning"
+}
+
+test "the problems that each table has alone are all printed, worst first, and set the exit code" (
+  seed: u64,
+) with scenarios {
+  var html = "", all_lines = List<Text>()
+  for index, table in drawn.tables(seed, 1 + Int(seed % 3)) {
+    // Each table gets its own line and its own ids, so that it makes no difference to the others.
+    number = index + 1
+    own_html = table.html().replace("id-", "id{number}-")
+    html.add("{own_html}\n")
+    for problem in samples.check("\n".repeat(index) + own_html).1 {
+      code = problem.kind.name.replace("_", "-")
+      all_lines.push(
+        "  -:{problem.at}: {severity_of(code)}: table {number}: {problem.message} [{code}]"
+      )
+    }
+  }
+
+  errors = all_lines.filter(line => line.contains(": error: "))
+  warnings = all_lines.filter(line => line.contains(": warning: "))
+  notes = all_lines.filter(line => line.contains(": note: "))
+  with_tool(() => {
+    run = run_command("- sound", input: html)
+    printed = run.stdout.lines().filter(line => line.starts_with("  -:"))
+    expect printed.join("\n") == (errors + warnings + notes).join("\n")
+    expect run.exit_code == if errors.is_empty() { 0 } else { 1 }
   })
 }

@@ -9,6 +9,12 @@ import ./review { Checked, Review, TableReview }
 pub const caveat = "Actual screen readers vary. These are the headers that should be announced, so confirm what matters with a real one."
 
 pub fn write<E>(file_name: Str, page: Review, print: fn(Str) fails E) fails E {
+  // Every problem is printed once, and in order.
+  claim if succeeds { print_problem.calls.size == page.problems.size }
+  claim before print_problem(_, problem, _) {
+    page.problems.get(print_problem.calls.size) == problem
+  }
+
   name = printf.replace_control_chars(file_name)
   print("Page {name}")
   if page.tables.is_empty() { print("It has no tables.") }
@@ -24,7 +30,7 @@ pub fn write<E>(file_name: Str, page: Review, print: fn(Str) fails E) fails E {
 
   print("")
   print("Problems: {totals(page.problems)}")
-  for problem in page.problems { print("  {problem_line(name, problem)}") }
+  for problem in page.problems { print_problem(name, problem, print) }
   print("")
 }
 
@@ -81,8 +87,9 @@ fn totals(found: [Problem]) -> Text {
     .join(", ")
 }
 
-fn problem_line(file_name: Str, problem: Problem) -> Text {
+fn print_problem<E>(file_name: Str, problem: Problem, print: fn(Str) fails E) fails E {
   table = if problem.table is some(number) { "table {number}: " } else { "" }
   code = problem.kind.name.replace("_", "-")
-  "{file_name}:{problem.at}: {problem.kind.severity.name}: {table}{problem.message} [{code}]"
+  severity = problem.kind.severity.name
+  print("  {file_name}:{problem.at}: {severity}: {table}{problem.message} [{code}]")
 }
