@@ -1,4 +1,7 @@
+import random
+import ./drawn
 import ./page { Page }
+import ./samples { report_lines }
 import ./stream { Stream }
 
 // Returns the report's line for each cell that has this text.
@@ -48,4 +51,52 @@ test "a nested table neither borrows nor lends" {
 
 test "a header is announced by its abbreviation" {
   expect lines_for("<table><th abbr=Qty>Quantity ordered<td>x", "x") == [`row: "Qty" (guess)`]
+}
+
+const optional_ends = "caption colgroup thead tbody tfoot tr td th p li dt dd rt rp option optgroup"
+
+// Leaves out about half of the optional end tags. A comment of the same length takes each one's
+// place, so that the positions in the report stay the same.
+fn with_ends_left_out(html: Str, edit rng: random.Rng) -> Text {
+  var short = ""
+  for index, part in html.split_text("</").list() {
+    is_left_out = optional_ends.words().has(part.cut('>').0) and rng.chance(0.5)
+    if index > 0 {
+      short.add(if is_left_out { "<!" } else { "</" })
+    }
+
+    short.add(part)
+  }
+
+  short
+}
+
+const fillings: List<Text> = [
+  "",
+  "<p>a</p><p>b</p>",
+  "<ul><li>a</li><li>b</li></ul>c",
+  "<dl><dt>a</dt><dd>b</dd></dl>c",
+  "<ruby>a<rp>(</rp><rt>b</rt><rp>)</rp></ruby>c",
+  "<table><caption>a</caption></table>b",
+  "<table><colgroup></colgroup><tbody><tr><th>a</th><td>b</td></tr></tbody></table>c",
+]
+
+test "leaving out optional end tags changes nothing in the report" (seed: u64) {
+  var rng = random.new(seed), tables = drawn.tables(seed, 4)
+  for edit table in tables {
+    table.caption_html = drawn.pick(edit rng, fillings)
+    for edit group in table.groups {
+      for edit row in group.rows {
+        for edit cell in row {
+          if rng.chance(0.3) { cell.inner_html = drawn.pick(edit rng, fillings) }
+        }
+      }
+    }
+
+    // After these two, a <tbody> needs no start tag either.
+    html = table.html()
+      .replace("</caption><tbody>", "</caption>")
+      .replace("</colgroup><tbody>", "</colgroup>")
+    expect report_lines(with_ends_left_out(html, edit rng)) == report_lines(html)
+  }
 }
