@@ -4,11 +4,14 @@ import ./tokenizer { Tag }
 
 pub type Content { text: Text = "", inner_label: Text = "" }
 
-// The words on the two sides of these tags don't run together.
+// The words on the two sides of these tags don't run together. If one's end tag is optional, like
+// </p>, then each tag that can stand in for it has to be here too.
 const separators: Set<Text> = Set.of([
-  "address", "article", "blockquote", "br", "button", "dd", "details", "div", "dl", "dt",
-  "figcaption", "figure", "h1", "h2", "h3", "h4", "h5", "h6", "hr", "li", "ol", "option", "p",
-  "pre", "section", "summary", "ul",
+  "address", "article", "aside", "blockquote", "br", "button", "canvas", "center", "datalist", "dd",
+  "details", "dialog", "div", "dl", "dt", "fieldset", "figcaption", "figure", "footer", "form",
+  "h1", "h2", "h3", "h4", "h5", "h6", "header", "hgroup", "hr", "li", "main", "menu", "nav",
+  "object", "ol", "optgroup", "option", "p", "pre", "search", "section", "select", "slot",
+  "summary", "ul",
 ])
 
 pub fn Content.new() -> Content { Content {} }

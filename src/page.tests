@@ -96,3 +96,27 @@ test "leaving out optional end tags changes nothing" (groups: List<SampleGroup>)
   expect read_page(short).tables[0].row_groups.map(group => group.rows.map(row => row.size))
     == groups.map(group => group.rows.map(row => row.cells.size))
 }
+
+// The names are from the HTML standard's rules for when each end tag is optional.
+test "words don't run together where an end tag inside a cell is left out" {
+  ends_paragraph = "address article aside blockquote details dialog div dl fieldset figcaption figure footer form h1 h2 h3 h4 h5 h6 header hgroup hr main menu nav ol p pre search section table ul"
+  for name in ends_paragraph.words() {
+    expect cell_text("<p>a<{name}>b") == cell_text("<p>a</p><{name}>b")
+  }
+
+  for (child, parents) in [
+    (
+      "p",
+      "aside canvas center dd dialog div fieldset footer form header hgroup li main nav object search slot",
+    ),
+    ("li", "menu ol ul"),
+    ("dd", "div dl"),
+    ("option", "datalist optgroup select"),
+    ("optgroup", "select"),
+  ] {
+    for parent in parents.words() {
+      expect cell_text("<{parent}><{child}>a</{parent}>b")
+        == cell_text("<{parent}><{child}>a</{child}></{parent}>b")
+    }
+  }
+}
