@@ -28,6 +28,20 @@ test "comments, scripts and the slash of an empty tag are left out" {
   expect summary("<textarea><td></textarea>") == "1:1 <textarea>|1:15 </textarea>"
 }
 
+test "a comment ends where it does in a browser" {
+  expect summary("<!--><td><!---->") == "1:6 <td>"
+  expect summary("<!---><td><!---->") == "1:7 <td>"
+  expect summary("<!--a--!><td><!---->") == "1:10 <td>"
+  expect summary("<!--a-- ><td>--><th>") == "1:17 <th>"
+  expect summary("<th><!--<tr><td>") == "1:1 <th>"
+}
+
+test "a script ends at its end tag, whatever else is in that" {
+  expect summary("<script></SCRIPT type=x><td>") == "1:1 <script>|1:9 </script>|1:25 <td>"
+  expect summary("<style></style/><td>") == "1:1 <style>|1:8 </style>|1:17 <td>"
+  expect summary("<style></ style></styles><td></style>") == "1:1 <style>|1:30 </style>"
+}
+
 test "markup that makes a plain html.parser raise an exception is read" {
   expect summary("<![oops]><td>") == "1:10 <td>"
   expect summary("&#{"9".repeat(5000)};") == "1:1 \u{fffd}"

@@ -13,6 +13,8 @@ sys.set_int_max_str_digits(0)
 # Tokens form no cycles, and searching millions of them for some would take much of the time.
 gc.disable()
 
+COMMENT = re.compile(r"<!--(-?>|.*?--!?>|.*)", re.DOTALL)
+
 
 class Recorder(HTMLParser):
     # What's inside these is neither markup nor text that a listener hears as part of a cell.
@@ -39,6 +41,21 @@ class Recorder(HTMLParser):
     def handle_data(self, text):
         if self.cdata_elem is None:
             self.record(Event.text(text))
+
+    def parse_comment(self, start, report=1):
+        # Older versions of html.parser read past "<!-->" and "--!>", and lose the tags after them.
+        return COMMENT.match(self.rawdata, start).end()
+
+    def set_cdata_mode(self, name, **options):
+        # Older versions also read past "</script x>". Newer ones would skip other elements too.
+        if name in self.CDATA_CONTENT_ELEMENTS:
+            super().set_cdata_mode(name, **options)
+            self.interesting = re.compile(rf"</{name}(?=[\t\n\f />])", re.IGNORECASE | re.ASCII)
+
+    def parse_endtag(self, start):
+        # Inside a script, the search above finds no end tag but its own.
+        self.clear_cdata_mode()
+        return super().parse_endtag(start)
 
     def parse_marked_section(self, start, report=1):
         # html.parser raises an exception on "<![oops]>", which a browser reads as a comment.
