@@ -1,5 +1,7 @@
 // The tags and text of a page. Nothing can be proved about the Python that finds them, so its
 // answer is checked against the page here, and only this module can make a Stream.
+import scan
+import ./markup { name_ends }
 import ./tokenizer { Event, Position, Token, Tokenizer }
 
 pub type Stream { pub readonly tokens: List<Token> }
@@ -39,10 +41,11 @@ pub fn Stream.read(source: [u8]) -> Stream {
   Stream { tokens }
 }
 
-// Each token has to come after the one before, at a place that the page has, and each tag has to be
-// written there.
+// Each token has to come after the one before, and be just what's written at its place in the page.
+// Nothing but comments may be left over.
 fn first_mismatch(page: Str, tokens: [Token]) -> Position? {
   var offset = 0, here = Position { line: 1, column: 1 }
+  var unclaimed = 0  // The page before this offset is accounted for.
   for index, token in tokens {
     if index > 0 and token.at == here { return token.at }
     while here < token.at {
@@ -56,9 +59,33 @@ fn first_mismatch(page: Str, tokens: [Token]) -> Position? {
     }
 
     if here != token.at or not begins_with(page.bytes[offset..], token.event) { return token.at }
+    if first_unclaimed(page, unclaimed, offset) is some(at) { return at }
+
+    // Of malformed markup, only the name is checked.
+    unclaimed = offset
+    if markup.first_piece(page[offset..]) is some((piece, rest)) {
+      if not piece.matches(token.event) { return token.at }
+      unclaimed = page.size - rest.size
+    }
   }
 
-  none
+  first_unclaimed(page, unclaimed, page.size)
+}
+
+// Checks the gap between two tokens. It finds a tag or text that's in the gap, or else the second
+// token if that's inside the first or inside a comment.
+fn first_unclaimed(page: Str, start: Int, end: Int) -> Position? {
+  var offset = start
+  while offset < end {
+    // There's no telling where malformed markup ends, so Python's word is taken for that.
+    (piece, rest) = try markup.first_piece(page[offset..])
+    if piece is not :comment { break }
+    offset = page.size - rest.size
+  }
+
+  if offset == end { return none }
+  at = scan.position(page, min(offset, end))
+  Position { line: at.line, column: at.column }
 }
 
 fn begins_with(source: [u8], event: Event) -> Bool {
@@ -70,11 +97,7 @@ fn begins_with(source: [u8], event: Event) -> Bool {
   }
 }
 
-const name_ends = ascii_set(" \t\n\u{c}/>")
-
 fn begins_with_name(source: [u8], name: Str) -> Bool {
   written = source[..source.find_in(name_ends) else source.size]
-
-  // Python trims and lowercases other characters by rules of its own. No HTML element has any.
-  written.any(byte => byte is not '!'..='~') or written.lower_ascii() == name.bytes
+  not markup.is_plain(written) or written.lower_ascii() == name.bytes
 }

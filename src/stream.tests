@@ -1,4 +1,6 @@
 import glue
+import random
+import ./drawn
 import ./tokenizer { Attribute, Tag }
 
 fn summary(page: Str) -> Text {
@@ -91,10 +93,45 @@ const scraps: List<Text> = [
   "<?",
   "<td",
   "</td",
+  "'",
+  " a=",
+  "-",
+  "--!>",
+  "<!",
+  "<![CDATA[",
+  "]]>",
+  "<script",
+  "<script>",
+  "</script",
+  "<title>",
+  "\u{c}",
+  "\u{1c}",
+  "\u{feff}",
+  "&copy",
+  "&#",
+  "128",
+  ";",
 ]
 
 test "the check accepts the real parser's answer for any tag soup" (picks: List<u8>) {
   _ = Stream.read(picks.map(pick => scraps[Int(pick) % scraps.size]).join(""))
+}
+
+test "the check accepts the real parser's answer for longer tag soup" (seed: u64) {
+  var rng = random.new(seed)
+  for _ in 0..20 {
+    few = rng.sample(scraps, 6) + ["<td", ">", " "]
+    _ = Stream.read(List.filled_by(rng.below(30), _ => drawn.pick(edit rng, few)).join(""))
+  }
+}
+
+test "the check accepts the real parser's reading of numeric references" {
+  var references = ""
+  for start in [0, 0xd700, 0xdf80, 0xfd00, 0xff80, 0x1ff80, 0x10ff80] {
+    for code in start..start + 0x110 { references.add("&#{code};&#x{code.hex(1)}z") }
+  }
+
+  expect Stream.read("<td title='{references}'>{references}").tokens.size == 2
 }
 
 fn start_at(line: Int, column: Int, name: Str) -> Token {
@@ -119,6 +156,59 @@ test "an answer that doesn't match the page is refused" {
     Tokenizer.tokenize.answer_next(:ok(answer))
     expect Stream.read("<tr>\n<td>") fails :mismatch(_)
   }
+}
+
+// Returns tokens that differ from this one in one way.
+fn altered(token: Token) -> List<Token> {
+  var events: List<Event> = [:text("<")]
+  match token.event {
+    :text(text) => events.extend([:text("{text}x"), :text("")])
+    :end(name) => events.push(:end("{name}x"))
+    :start(tag) => {
+      var lists: List<List<Attribute>> = [tag.attributes + [Attribute { name: "id", value: "x" }]]
+      for index, attribute in tag.attributes {
+        (before, after) = (tag.attributes[..index], tag.attributes[index + 1..])
+        lists.push(before + after)
+        lists.push(before + [Attribute { ..attribute, name: "x" }] + after)
+        lists.push(before + [Attribute { ..attribute, value: "{attribute.value}0" }] + after)
+      }
+
+      for attributes in lists { events.push(:start(Tag { name: tag.name, attributes })) }
+    }
+  }
+
+  moved = Token { ..token, at: Position { ..token.at, column: token.at.column + 1 } }
+  events.map(event => Token { at: token.at, event }) + [moved]
+}
+
+test "a stream is refused if any one token is left out, repeated or altered" (seed: u64) {
+  top = `<!DOCTYPE html><!-- <td> --><script>"<td>"</script><P title="a>b" hidden/>é &amp; x`
+  page = "{top}\n{drawn.tables(seed, 3)[0].html()}"
+  tokens = Stream.read(page).tokens
+  for index, token in tokens {
+    (before, after) = (tokens[..index], tokens[index + 1..])
+    expect first_mismatch(page, before) == token.at
+    expect first_mismatch(page, before + after) == token.at
+    expect first_mismatch(page, before + [token, token] + after) == token.at
+    for wrong in altered(token) {
+      expect first_mismatch(page, before + [wrong] + after) is not none
+    }
+  }
+}
+
+test "a tag that's really inside a comment, a script or an attribute is refused" {
+  page = each("<!--1234<td>-->", "<script><td>", "<a bcd='<td>'>")
+  phantom = start_at(1, 9, "td")
+  Tokenizer.tokenize.answer_next(:ok(Stream.read(page).tokens + [phantom]))
+  expect Stream.read(page) fails :mismatch(Position { line: 1, column: 9 })
+}
+
+test "a malformed tag's name is checked, and so is the page from the next token on" {
+  page = "<td a==1><tr><th>"
+  (td, tr, th) = (start_at(1, 1, "td"), start_at(1, 10, "tr"), start_at(1, 14, "th"))
+  expect first_mismatch(page, [td, tr, th]) is none
+  expect first_mismatch(page, [start_at(1, 1, "th"), tr, th]) == td.at
+  expect first_mismatch(page, [td, tr]) == th.at
 }
 
 test "a parser that fails or takes too long is reported" {

@@ -30,3 +30,7 @@ check() {
 
 { echo '<table><tr><th abbr="'; repeat 50000 word; echo '">h'; repeat 20000 '<tr><td>1'; echo '</table>'; } |
   check 0 'R20001 C1 "1" | column: "word word'
+
+# Checking one of these end tags against the page mustn't read on through all the others.
+repeat 100000 '</a b=">"' |
+  check 0 'Problems: none'
