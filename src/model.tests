@@ -4,7 +4,7 @@ import ./drawn
 import ./headers { Basis, Header, Relation }
 import ./page { GroupKind, Page }
 import ./review { Checked, Review }
-import ./problems { Problem }
+import ./problems { Kind, Problem }
 import ./roles { Role, Scope }
 import ./samples
 
@@ -213,7 +213,7 @@ fn look_up(cells: [Cell], from: Int, id: drawn.Id) -> Int? {
 }
 
 // Returns the index of the cell that each problem of this kind points to.
-fn flagged(checked: Checked, found: [Problem], kind: problems.Kind) -> List<Int> {
+fn flagged(checked: Checked, found: [Problem], kind: Kind) -> List<Int> {
   found
     .filter(problem => problem.kind == kind)
     .map(
@@ -294,5 +294,28 @@ test "each broken reference is one problem, and no other reference is" (seed: u6
     }
 
     expect flagged(checked, found, :broken_reference) == broken
+  }
+}
+
+test "a data cell is reported if it lacks a row or a column header that another has" (seed: u64) {
+  for table in drawn.tables(seed, 5) {
+    (checked, found) = samples.check(table.html())
+    cells = lay_out(table)
+    relations = checked.assigned.map(assigned => assigned.headers.map(header => header.relation))
+    headed = List.filled_by(cells.size, index => index).filter(index => {
+      not cells[index].is_header() and cells[index].text != "" and not relations[index].is_empty()
+    })
+
+    for (relation, kind) in [
+      (Relation.row, Kind.no_row_header),
+      (Relation.column, Kind.no_column_header),
+    ] {
+      // A named header that's in line with neither could be meant as either.
+      lacking = headed.filter(
+        index => not relations[index].has(relation) and not relations[index].has(:other)
+      )
+      is_expected = headed.any(index => relations[index].has(relation))
+      expect flagged(checked, found, kind) == if is_expected { lacking } else { [] }
+    }
   }
 }
