@@ -56,6 +56,7 @@ test "a row group header reaches the end of its group, or the next one" {
 test "a column group header reaches its group, or else its own columns" {
   cells = "<tr><th scope=colgroup>G<td>x<th scope=colgroup>H<tr><td>1<td>2<td>3<td>4"
   expect heard("<colgroup span=2><colgroup span=2>{cells}") == "x=G/ 1=G/ 2=G/ 3=H/ 4=H/"
+  expect heard("<col><colgroup span=3>{cells}") == "x=/ 1=G/ 2=/ 3=H/ 4=H/"
   expect heard(cells) == "x=/ 1=G/ 2=/ 3=H/ 4=/"
 }
 

@@ -15,6 +15,8 @@ fn scopes(html: Str) -> Text {
 test "scope and ARIA roles are taken at their word" {
   expect scopes("<th scope=ROW>a<th scope=colgroup>b<td role=rowheader>c<tr><th scope=col>d<td>1")
     == "a:row b:colgroup c:row d:col"
+  expect scopes("<td role=columnheader scope=colgroup>a<td role=rowheader scope=rowgroup>b")
+    == "a:colgroup b:rowgroup"
 }
 
 test "a scope that can't be used is reported" {

@@ -216,4 +216,8 @@ test "a parser that fails or takes too long is reported" {
   expect Stream.read("<td>") fails :parser_failed("oops")
   Tokenizer.tokenize.answer_next(:timed_out)
   expect Stream.read("<td>") fails :no_answer
+  Tokenizer.decode.answer_next(:failed(glue.LibraryError { message: "oops" }))
+  expect Stream.read([0xff]) fails :parser_failed("oops")
+  Tokenizer.decode.answer_next(:timed_out)
+  expect Stream.read([0xff]) fails :no_answer
 }
