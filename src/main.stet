@@ -56,6 +56,7 @@ fn check_page(file: cli.FileOrDash, print: fn(Str) fails io.Error) -> Verdict {
 }
 
 fn main() -> u8 {
+  // The run only exits with 0 if every page passed.
   claim every check_page(_, _) returned verdict {
     if verdict != :passed { result != 0 }
   }

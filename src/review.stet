@@ -17,6 +17,7 @@ pub data Review { tables: List<TableReview>, problems: List<Problem> }
 
 // The cells get their headers here, where nothing is known of any other table or of the page.
 fn Checked.of(row_groups: [RowGroup], column_groups: [ColumnGroup]) -> (Checked, List<Problem>) {
+  claim result.0.assigned == headers.assign(result.0.grid, result.0.roles)
   claim flags_every_absurd_span(result.0.grid.cells, result.1)
 
   var found = List<Problem>()
