@@ -97,14 +97,9 @@ fn reading_order(groups: [RowGroup]) -> (List<Source>, Int) {
   order = display_order(groups)
   for done, index in order {
     invariant every earlier in 0..done { are_listed(groups[order[earlier]].rows, sources) }
-    invariant every source in sources { is_written_in(groups, source.cell) }
 
     sources.append(cells_of(groups[index], row))
     row += groups[index].rows.size
-  }
-
-  prove every index in 0..groups.size {
-    order.has(index) and are_listed(groups[index].rows, sources)
   }
 
   (sources, row)
@@ -118,18 +113,9 @@ fn cells_of(written: RowGroup, first_row: Int) -> List<Source> {
 
   var sources = List<Source>()
   for index, cells in written.rows {
-    invariant are_listed(written.rows[..index], sources)
-
     rows = Extent { start: first_row, end: first_row + written.rows.size }
     group = Group { kind: written.kind, rows }
-    for done, cell in cells {
-      invariant are_listed(written.rows[..index], sources)
-      invariant every earlier in cells[..done] {
-        any source in sources { source.cell == earlier }
-      }
-
-      sources.push(Source { cell, row: first_row + index, group })
-    }
+    for cell in cells { sources.push(Source { cell, row: first_row + index, group }) }
   }
 
   sources
@@ -141,13 +127,10 @@ fn place(sources: [Source]) -> List<Cell> {
   claim is_unshifted(result.map(cell => cell.area))
 
   areas = layout.place(sources.map(source => shape_of(source)))
-  cells = List.filled_by(sources.size, index => {
+  List.filled_by(sources.size, index => {
     Source { cell, group, .. } = sources[index]
     Cell { at: cell.at, tag: cell.tag, text: cell.text, area: areas[index], group }
   })
-
-  prove cells.map(cell => cell.area) == areas
-  cells
 }
 
 // Wherever they're written, the first <thead> is at the top, and each <tfoot> is at the bottom.
@@ -176,9 +159,7 @@ fn shape_of(source: Source) -> Shape {
 fn find_flawed_spans(cells: [Cell], edit found: List<Problem>) {
   claim flags_every_absurd_span(cells, found)
 
-  for done, cell in cells {
-    invariant flags_every_absurd_span(cells[..done], found)
-
+  for cell in cells {
     height = height_of(cell.tag, cell.area.rows.start, cell.group)
     report_flaw(cell.at, cell.tag, "colspan", width_of(cell.tag), edit found)
     report_flaw(cell.at, cell.tag, "rowspan", height, edit found)

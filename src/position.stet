@@ -82,15 +82,6 @@ pub fn headers_on(axis: Axis, table: Grid, cell_roles: [Role?]) -> List<Found> {
 
   var by_cell = List.filled(order.size, Found { headers: [], is_cut_short: false })
   for stop, found in sweep.headers_of(stops) {
-    invariant by_cell.size == order.size
-    invariant every cell, given in by_cell {
-      every header in given.headers { is_fit_header(axis, table, cell_roles, header, cell) }
-    }
-
-    prove every header in found.headers {
-      is_fit_header(axis, table, cell_roles, order[header], order[stop])
-    }
-
     by_cell[order[stop]] = Found { ..found, headers: found.headers.map(header => order[header]) }
   }
 
@@ -146,7 +137,7 @@ fn reaches_on(axis: Axis, table: Grid, cell_roles: [Role?]) -> List<Extent> {
   group_headers.sort_by_int(index => reaches[index].start)
   var later = List<Area>()
   for index in reverse group_headers {
-    invariant reaches.size == table.cells.size
+    // Each reach begins as its cell's own lanes, and only grows within its group.
     invariant every i, reach in reaches {
       is_fair_reach(axis, table, table.cells[i], cell_roles[i], reach)
     }

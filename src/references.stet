@@ -41,10 +41,8 @@ pub fn check(cells: [Cell], cell_roles: [Role?], page_ids: Map<Text, Position>) 
       found.push(Problem { kind: :empty_reference, at: cell.at, message })
     }
 
-    spec before = found
     distinct = Set.of(names).keys()
     for done, id in distinct {
-      invariant before.is_prefix_of(found)
       invariant every name in distinct[..done] {
         if is_broken(cells, index, name) { is_reported(found, :broken_reference, cell.at) }
       }

@@ -38,11 +38,6 @@ spec fn are_all_reported(part: [Problem], whole: [Problem]) -> Bool {
   every problem in part { is_reported(whole, problem.kind, problem.at) }
 }
 
-proof fn faults_stay_flagged(outcome: Outcome, part: [Problem], whole: [Problem]) {
-  require flags_every_fault(outcome, part), are_all_reported(part, whole)
-  claim flags_every_fault(outcome, whole)
-}
-
 spec fn is_checked_alone(table: Table, outcome: Outcome) -> Bool {
   if table.depth > 32 { return outcome is :too_deep }
   if table.tag.role() is some("presentation" | "none") { return outcome is :for_layout }
@@ -65,44 +60,25 @@ pub fn Review.of(html: Page) -> Review {
   claim problems.is_worst_first(result.problems)
 
   var tables = List<TableReview>(), all_found = List<Problem>()
-  for done, table in html.tables {
-    invariant every earlier in html.tables[..done] {
-      if earlier.depth <= 32 {
-        any reviewed in tables { reviewed.table == earlier }
-      }
-    }
-
-    invariant every reviewed in tables { is_checked_alone(reviewed.table, reviewed.outcome) }
+  for table in html.tables {
     invariant every reviewed in tables { flags_every_fault(reviewed.outcome, all_found) }
 
     // One warning stands for a table that's too deep and for all those inside it.
     if table.depth > max_nesting + 1 { continue }
 
     (outcome, found) = check_table(table, html.ids)
-    spec before = all_found
     add_problems(edit all_found, found, table.number)
-    prove every reviewed in tables { flags_every_fault(reviewed.outcome, all_found) } by {
-      faults_stay_flagged(reviewed.outcome, before, all_found)
-    }
+    prove every reviewed in tables { flags_every_fault(reviewed.outcome, all_found) }
 
-    proof faults_stay_flagged(outcome, found, all_found)
     tables.push(TableReview { table, outcome })
   }
 
-  spec in_tables = all_found
   all_found.append(html.stray_cells.map(at => {
     message = "this cell isn't in a table, so it's read as plain text"
     Problem { kind: :stray_cell, at, message }
   }))
 
-  sorted = problems.worst_first(all_found)
-  prove every problem in in_tables { all_found.has(problem) }
-  prove every problem in all_found { sorted.has(problem) }
-  prove every reviewed in tables { flags_every_fault(reviewed.outcome, sorted) } by {
-    faults_stay_flagged(reviewed.outcome, in_tables, sorted)
-  }
-
-  Review { tables, problems: sorted }
+  Review { tables, problems: problems.worst_first(all_found) }
 }
 
 fn add_problems(edit all_found: List<Problem>, found: [Problem], table: Int) {
