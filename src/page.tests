@@ -120,3 +120,12 @@ test "words don't run together where an end tag inside a cell is left out" {
     }
   }
 }
+
+test "a malformed tag neither widens a cell nor loses one" {
+  expect outline("<table><td>1<td class='a>2<td>3</table>") == "tbody(1)"
+  expect outline("<table><td>1</b title='><td>'><td>2</ table><td>3") == "tbody(1,2,3)"
+  for (tag, colspan) in [("<td colspan==2>", some("=2")), ("<td class='a'\u{a0}colspan=2>", none)] {
+    expect read_page("<table>{tag}").tables[0].row_groups[0].rows[0][0].tag.get("colspan")
+      == colspan
+  }
+}
