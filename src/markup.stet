@@ -1,44 +1,59 @@
-// Reads one tag, comment or run of text, so that stream.stet can check Python's token against it.
-// Nothing that's read here goes into a report.
+// Reads a page's tags and text as the HTML standard does, so that stream.stet can check Python's
+// tokens against them. Nothing that's read here goes into a report.
 import html
+import unicode
 import ./tokenizer { Event }
 
 // Values and text are as they're written, with their character references.
 pub data Tag { name: Str, attributes: List<(Str, Str)>, is_self_closing: Bool }
-pub type Piece = start(Tag) | end(Str) | text(Str) | comment
+pub type Piece = start(Tag) | end(Str) | text(Str)
 
-// Returns the piece that `source` begins with, and all that follows it. Returns none if it's
-// malformed in a way that versions of html.parser and browsers disagree on.
-pub fn first_piece(source: Str) -> (Piece, Str)? {
+pub type Reader { rest: Str }
+
+pub fn Reader.new(page: Str) -> Reader { Reader { rest: page } }
+
+// Returns the next piece, and the size of the page from there on. Comments are skipped, and so is a
+// tag that's never closed.
+pub fn Reader.next(edit self) -> (Piece, Int)? {
+  while not @rest.is_empty() {
+    size = @rest.size
+    (found, rest) = first_piece(@rest)
+    @rest = rest
+    piece = found else continue
+    if piece is :start(tag) { @rest = after_raw_text(tag, rest) }
+    return (piece, size)
+  }
+
+  none
+}
+
+// Returns the piece that `source` begins with, if any, and all that follows it.
+fn first_piece(source: Str) -> (Piece?, Str) {
   inside = source.strip_prefix("<") else {
     (text, rest) = split_before(source, "<")
     return (:text(text), rest)
   }
 
-  if inside.strip_prefix("!--") is some(rest) { return (:comment, after_comment(rest)) }
-  if inside.strip_prefix("/") is some(rest) { return end_tag(rest) }
-  if inside.get(0) is some('!' | '?') {
-    (body, rest) = inside.cut('>')
-    if body.starts_with("![CDATA[") and not body.ends_with("]]") { return none }
-    return (:comment, try rest)
+  if inside.strip_prefix("!--") is some(rest) { return (none, after_comment(rest)) }
+  if begins_with_letter(inside.trim_prefix("/")) {
+    (tag, rest) = read_tag(inside.trim_prefix("/")) else return (none, "")
+    return if inside.starts_with("/") { (:end(tag.name), rest) } else { (:start(tag), rest) }
   }
 
-  if not begins_with_letter(inside) { return (:text("<"), inside) }
-  (tag, rest) = try read_tag(inside)
-  after = after_raw_text(tag, rest)
-  (:start(tag), after)
+  if inside.get(0) is some('!' | '?' | '/') { return (none, inside.cut('>').1 else "") }
+  (:text("<"), inside)
 }
 
 pub fn Piece.matches(self, event: Event) -> Bool {
   match event {
     :start(tag) => self is :start(written) and same_tag(written, tag)
-    :end(name) => self is :end(written) and written.lower_ascii() == name
+    :end(name) => self is :end(written) and same_name(written, name)
     :text(text) => self is :text(written) and same_text(html.unescape(written), text)
   }
 }
 
 fn same_tag(written: Tag, tag: tokenizer.Tag) -> Bool {
-  if written.name.lower_ascii() != tag.name { return false }
+  if not same_name(written.name, tag.name) { return false }
   if written.attributes.size != tag.attributes.size { return false }
   for index, attribute in tag.attributes {
     (name, value) = written.attributes[index]
@@ -46,10 +61,16 @@ fn same_tag(written: Tag, tag: tokenizer.Tag) -> Bool {
     // Older versions of html.parser decode the "&copy" of "?a&copy=1", and newer ones don't.
     is_same_value = same_text(html.unescape(value), attribute.value)
       or same_text(html.unescape_attribute(value), attribute.value)
-    if name.lower_ascii() != attribute.name or not is_same_value { return false }
+    if not same_name(name, attribute.name) or not is_same_value { return false }
   }
 
   true
+}
+
+// Python lowercases letters outside ASCII too. No name in HTML has any.
+fn same_name(written: Str, reported: Str) -> Bool {
+  if written.is_ascii() { return written.lower_ascii() == reported }
+  unicode.fold_full(written) == unicode.fold_full(reported)
 }
 
 fn same_text(decoded: Str, reported: Str) -> Bool {
@@ -64,7 +85,8 @@ fn kept_chars(text: Str) -> List<Char> {
   })
 }
 
-pub const name_ends = ascii_set(" \t\n\u{c}/>")
+const spaces = ascii_set(" \t\n\u{c}")
+const name_ends = ascii_set(" \t\n\u{c}/>")
 const attribute_name_ends = ascii_set(" \t\n\u{c}/>=")
 const value_ends = ascii_set(" \t\n\u{c}>")
 const between_attributes = ascii_set(" \t\n\u{c}/")
@@ -78,54 +100,33 @@ fn split_before(source: Str, stops: AsciiSet) -> (Str, Str) {
 
 fn begins_with_letter(source: Str) -> Bool { source.get(0) is some(byte) and byte.is_letter() }
 
-// Python trims and lowercases other characters by rules of its own. No name in HTML has any.
-pub fn is_plain(name: [u8]) -> Bool { name.all(byte => byte is '!'..='~') }
-
-// `source` begins at the tag's name.
+// `source` begins at the tag's name. Returns none if the page ends first.
 fn read_tag(source: Str) -> (Tag, Str)? {
   (name, after_name) = split_before(source, name_ends)
-  if not is_plain(name) { return none }
-
   var attributes = List<(Str, Str)>(), rest = after_name
   loop {
     next = rest.trim_start_chars(between_attributes)
+    if next.is_empty() { return none }
     if next.strip_prefix(">") is some(after) {
       is_self_closing = rest[..rest.size - next.size].ends_with("/")
       return (Tag { name, attributes, is_self_closing }, after)
     }
 
-    (key, after_key) = split_before(next, attribute_name_ends)
-    if key.is_empty() or not is_plain(key) { return none }
+    // An "=" is part of an attribute's name if it comes first.
+    (_, after_key) = split_before(next.trim_prefix("="), attribute_name_ends)
     (value, after_value) = try read_value(after_key)
-    attributes.push((key, value))
+    attributes.push((next[..next.size - after_key.size], value))
     rest = after_value
   }
 }
 
-// `source` begins just after an attribute's name.
+// `source` begins just after an attribute's name. Returns none if a quote is never closed.
 fn read_value(source: Str) -> (Str, Str)? {
-  written = (source.trim_start().strip_prefix("=") else return ("", source)).trim_start()
-  if written.get(0) is some('"' | '\'') {
-    (quoted, rest) = written[1..].cut_text(written[..1])
-    return (quoted, try rest)
-  }
-
-  // Older versions of html.parser skip a second "=", and end a value at any kind of space.
-  (value, rest) = split_before(written, value_ends)
-  is_disputed = value.starts_with("=") or value.chars.any(char => char.is_space() or char < ' ')
-  if is_disputed { none } else { (value, rest) }
-}
-
-// `source` begins just after the "</". Older versions of html.parser allow a space there, and end
-// the tag at its first ">" even if that's in quotes.
-fn end_tag(source: Str) -> (Piece, Str)? {
-  rest = try source.cut('>').1
-  if not begins_with_letter(source) {
-    return if is_plain(source.bytes[..1]) { (:comment, rest) } else { none }
-  }
-
-  (tag, _) = try read_tag(source[..source.size - rest.size])
-  (:end(tag.name), rest)
+  after_equals = source.trim_start_chars(spaces).strip_prefix("=") else return ("", source)
+  written = after_equals.trim_start_chars(spaces)
+  if written.get(0) is not some('"' | '\'') { return split_before(written, value_ends) }
+  (quoted, rest) = written[1..].cut_text(written[..1])
+  (quoted, try rest)
 }
 
 // `source` begins just after the "<!--".

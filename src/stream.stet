@@ -1,8 +1,7 @@
 // The tags and text of a page. Nothing can be proved about the Python that finds them, so its
 // answer is checked against the page here, and only this module can make a Stream.
-import scan
-import ./markup { name_ends }
-import ./tokenizer { Event, Position, Token, Tokenizer }
+import ./markup
+import ./tokenizer { Position, Token, Tokenizer }
 
 pub type Stream { pub readonly tokens: List<Token> }
 
@@ -41,63 +40,24 @@ pub fn Stream.read(source: [u8]) -> Stream {
   Stream { tokens }
 }
 
-// Each token has to come after the one before, and be just what's written at its place in the page.
-// Nothing but comments may be left over.
+// The tokens have to be just what's written in the page, in order and each at its place.
 fn first_mismatch(page: Str, tokens: [Token]) -> Position? {
+  var reader = markup.Reader.new(page), matched = 0
   var offset = 0, here = Position { line: 1, column: 1 }
-  var unclaimed = 0  // The page before this offset is accounted for.
-  for index, token in tokens {
-    if index > 0 and token.at == here { return token.at }
-    while here < token.at {
-      (char, size) = page.bytes.decode_char(offset) else return token.at
-      offset += size
-      here = if char == '\n' {
-        Position { line: here.line + 1, column: 1 }
-      } else {
-        Position { ..here, column: here.column + 1 }
-      }
-    }
-
-    if here != token.at or not begins_with(page.bytes[offset..], token.event) { return token.at }
-    if first_unclaimed(page, unclaimed, offset) is some(at) { return at }
-
-    // Of malformed markup, only the name is checked.
-    unclaimed = offset
-    if markup.first_piece(page[offset..]) is some((piece, rest)) {
-      if not piece.matches(token.event) { return token.at }
-      unclaimed = page.size - rest.size
-    }
+  while reader.next() is some((piece, size_left)) {
+    here = position_after(here, page[offset..page.size - size_left])
+    offset = page.size - size_left
+    token = tokens.get(matched) else return here
+    if token.at != here or not piece.matches(token.event) { return min(token.at, here) }
+    matched += 1
   }
 
-  first_unclaimed(page, unclaimed, page.size)
+  tokens.get(matched)?.at
 }
 
-// Checks the gap between two tokens. It finds a tag or text that's in the gap, or else the second
-// token if that's inside the first or inside a comment.
-fn first_unclaimed(page: Str, start: Int, end: Int) -> Position? {
-  var offset = start
-  while offset < end {
-    // There's no telling where malformed markup ends, so Python's word is taken for that.
-    (piece, rest) = try markup.first_piece(page[offset..])
-    if piece is not :comment { break }
-    offset = page.size - rest.size
-  }
+fn position_after(start: Position, text: Str) -> Position {
+  (before, some(last_line)) = text.cut_last('\n')
+    else return Position { ..start, column: start.column + text.char_count() }
 
-  if offset == end { return none }
-  at = scan.position(page, min(offset, end))
-  Position { line: at.line, column: at.column }
-}
-
-fn begins_with(source: [u8], event: Event) -> Bool {
-  match event {
-    :start(tag) => source.strip_prefix("<") is some(rest) and begins_with_name(rest, tag.name)
-    :end(name) =>
-      source.strip_prefix("</") is some(rest) and begins_with_name(rest.trim_start(), name)
-    :text(_) => not source.is_empty()
-  }
-}
-
-fn begins_with_name(source: [u8], name: Str) -> Bool {
-  written = source[..source.find_in(name_ends) else source.size]
-  not markup.is_plain(written) or written.lower_ascii() == name.bytes
+  Position { line: start.line + before.count("\n") + 1, column: last_line.char_count() + 1 }
 }

@@ -1,7 +1,8 @@
 import glue
+import html
 import random
 import ./drawn
-import ./tokenizer { Attribute, Tag }
+import ./tokenizer { Attribute, Event, Tag }
 
 fn summary(page: Str) -> Text {
   Stream.read(page).tokens
@@ -134,6 +135,43 @@ test "the check accepts the real parser's reading of numeric references" {
   expect Stream.read("<td title='{references}'>{references}").tokens.size == 2
 }
 
+// Writes out the tags and text that a listener's browser finds, by Stet's own HTML tokenizer.
+fn standard_reading(page: Str) -> Text {
+  html.tokens(page)
+    .map(token => match token {
+      :start(tag) => "«{tag.name} {tag.attributes}»"
+      :end(name) => "«/{name}»"
+      :text(text) => text
+      :comment(_) => ""
+    })
+    .join("")
+}
+
+fn our_reading(page: Str) -> Text {
+  Stream.read(page).tokens
+    .map(token => match token.event {
+      :start(tag) => {
+        names = Set.of(tag.attributes.map(attribute => attribute.name)).keys()
+        "«{tag.name} {names.map(name => (name, tag.get(name) else panic("it's the tag's own")))}»"
+      }
+      :end(name) => "«/{name}»"
+      :text(text) => text
+    })
+    .join("")
+}
+
+// These leave out the differences that README.md lists, which change no tag.
+const tag_scraps = "<|</|>|/|td|<td|</TD| a|=|\"|'| |\n|\u{b}|\u{c}|\u{1c}|\u{a0}|é|&lt;|<!--|-->|--!>|-|<!|<?|<![CDATA[|]]>|<!DOCTYPE"
+
+test "any tag soup is read as the HTML standard says" (seed: u64) {
+  var rng = random.new(seed)
+  for _ in 0..20 {
+    few = rng.sample(tag_scraps.split('|').list(), 6) + ["<td", ">", " "]
+    page = List.filled_by(rng.below(30), _ => drawn.pick(edit rng, few)).join("") + "\n"
+    expect our_reading(page) == standard_reading(page)
+  }
+}
+
 fn start_at(line: Int, column: Int, name: Str) -> Token {
   tag = Tag { name, attributes: List<Attribute>() }
   Token { at: Position { line, column }, event: :start(tag) }
@@ -203,11 +241,17 @@ test "a tag that's really inside a comment, a script or an attribute is refused"
   expect Stream.read(page) fails :mismatch(Position { line: 1, column: 9 })
 }
 
-test "a malformed tag's name is checked, and so is the page from the next token on" {
+test "a malformed tag is checked like any other" {
   page = "<td a==1><tr><th>"
-  (td, tr, th) = (start_at(1, 1, "td"), start_at(1, 10, "tr"), start_at(1, 14, "th"))
+  tag = Tag { name: "td", attributes: [Attribute { name: "a", value: "=1" }] }
+  td = Token { at: Position { line: 1, column: 1 }, event: :start(tag) }
+  (tr, th) = (start_at(1, 10, "tr"), start_at(1, 14, "th"))
   expect first_mismatch(page, [td, tr, th]) is none
-  expect first_mismatch(page, [start_at(1, 1, "th"), tr, th]) == td.at
+  for wrong in altered(td) + [start_at(1, 1, "th")] {
+    expect first_mismatch(page, [wrong, tr, th]) == td.at
+  }
+
+  expect first_mismatch(page, [td, th]) == tr.at
   expect first_mismatch(page, [td, tr]) == th.at
 }
 
