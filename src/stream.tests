@@ -45,6 +45,11 @@ test "a script ends at its end tag, whatever else is in that" {
   expect summary("<style></ style></styles><td></style>") == "1:1 <style>|1:30 </style>"
 }
 
+test "markup that's never closed hides the rest of the page, as in a browser" {
+  unclosed = each("<td", "<td a='><td>", "</td a=\"><td>", "<!x", "<?x", "</ ")
+  expect summary("<th>{unclosed}") == "1:1 <th>"
+}
+
 test "markup that makes a plain html.parser raise an exception is read" {
   expect summary("<![oops]><td>") == "1:10 <td>"
   expect summary("&#{"9".repeat(5000)};") == "1:1 \u{fffd}"

@@ -1,9 +1,9 @@
 """The Python side of tokenizer.stet. It reports what html.parser sees, and decides nothing about tables."""
 import codecs
 import gc
+import html.parser
 import re
 import sys
-from html.parser import HTMLParser
 
 from stet import Attribute, Event, Position, Tag, Token
 
@@ -13,10 +13,20 @@ sys.set_int_max_str_digits(0)
 # Tokens form no cycles, and searching millions of them for some would take much of the time.
 gc.disable()
 
+# Versions of html.parser differ from a browser, and from each other, on where malformed markup ends
+# and on what's a space. So it's given the HTML standard's patterns, which markup.stet checks.
 COMMENT = re.compile(r"<!--(-?>|.*?--!?>|.*)", re.DOTALL)
+BOGUS_COMMENT = re.compile(r"[^>]*>?")
+GAP = r"(?:[\t\n\f ]|/(?!>))*"
+NAME = rf"([a-zA-Z][^\t\n\f />]*){GAP}"
+VALUE = r"""("[^"]*"?|'[^']*'?|[^\t\n\f >]*)"""
+ATTRIBUTE = rf"([^\t\n\f />][^\t\n\f />=]*)([\t\n\f ]*=[\t\n\f ]*{VALUE})?{GAP}"
+TAG = re.compile(rf"</?{NAME}(?:{ATTRIBUTE})*(?P<close>/?>)?")
+html.parser.tagfind_tolerant = re.compile(NAME)
+html.parser.attrfind_tolerant = re.compile(ATTRIBUTE)
 
 
-class Recorder(HTMLParser):
+class Recorder(html.parser.HTMLParser):
     # What's inside these is neither markup nor text that a listener hears as part of a cell.
     CDATA_CONTENT_ELEMENTS = ("script", "style", "textarea", "iframe", "noembed", "noframes")
 
@@ -42,24 +52,39 @@ class Recorder(HTMLParser):
         if self.cdata_elem is None:
             self.record(Event.text(text))
 
-    def parse_comment(self, start, report=1):
-        # Older versions of html.parser read past "<!-->" and "--!>", and lose the tags after them.
-        return COMMENT.match(self.rawdata, start).end()
-
     def set_cdata_mode(self, name, **options):
-        # Older versions also read past "</script x>". Newer ones would skip other elements too.
+        # Older versions read past "</script x>". Newer ones would skip other elements too.
         if name in self.CDATA_CONTENT_ELEMENTS:
             super().set_cdata_mode(name, **options)
             self.interesting = re.compile(rf"</{name}(?=[\t\n\f />])", re.IGNORECASE | re.ASCII)
 
-    def parse_endtag(self, start):
-        # Inside a script, the search above finds no end tag but its own.
-        self.clear_cdata_mode()
-        return super().parse_endtag(start)
+    def check_for_whole_start_tag(self, start):
+        tag = TAG.match(self.rawdata, start)
+        return tag.end() if tag["close"] else -1
 
-    def parse_marked_section(self, start, report=1):
-        # html.parser raises an exception on "<![oops]>", which a browser reads as a comment.
-        return self.parse_bogus_comment(start, report)
+    def parse_starttag(self, start):
+        # Like a comment, a tag that's never closed takes the rest of the page with it.
+        end = super().parse_starttag(start)
+        return len(self.rawdata) if end < 0 else end
+
+    def parse_endtag(self, start):
+        # Inside a script, html.parser finds no end tag but the script's own.
+        self.clear_cdata_mode()
+        tag = TAG.match(self.rawdata, start)
+        if not tag:
+            return self.parse_bogus_comment(start)
+        if tag["close"]:
+            self.handle_endtag(tag[1].lower())
+        return tag.end()
+
+    def parse_comment(self, start, report=1):
+        return COMMENT.match(self.rawdata, start).end()
+
+    def parse_bogus_comment(self, start, report=1):
+        return BOGUS_COMMENT.match(self.rawdata, start).end()
+
+    # A browser skips "<!DOCTYPE", "<![" and "<?" in the same way.
+    parse_html_declaration = parse_pi = parse_bogus_comment
 
 
 def tokenize(page: str) -> list[Token]:

@@ -21,7 +21,6 @@ pub port Tokenizer {
   // Windows-1252.
   decode(source: [u8]) readonly within 2m -> ok(Text) | failed(glue.LibraryError)
 
-  // html.parser takes quadratic time on some broken markup, so the call has a time limit.
   tokenize(page: Str) readonly within 2m -> ok(List<Token>) | failed(glue.LibraryError)
 }
 

@@ -31,6 +31,9 @@ check() {
 { echo '<table><tr><th abbr="'; repeat 50000 word; echo '">h'; repeat 20000 '<tr><td>1'; echo '</table>'; } |
   check 0 'R20001 C1 "1" | column: "word word'
 
-# Checking one of these end tags against the page mustn't read on through all the others.
-repeat 100000 '</a b=">"' |
+# Each of these is one long tag, which mustn't be read again from every "<" inside it.
+{ repeat 100000 '</a b=">"'; echo '>'; } |
   check 0 'Problems: none'
+
+{ echo '<table><tr><th>A<tr><td>1</table>'; repeat 100000 'x <y'; } > unclosed.html
+"$PROGRAM" unclosed.html | grep -qF 'R2 C1 "1" | column: "A" (guess)'
