@@ -129,3 +129,18 @@ test "a malformed tag neither widens a cell nor loses one" {
       == colspan
   }
 }
+
+test "a tag that's only mentioned in a title, a script or an example isn't part of the page" {
+  for name in ["table", "template", "style"] {
+    expect outline("<title>The <{name}> element</title><table><td>1") == "tbody(1)"
+  }
+
+  script = `<script><!-- document.write("<script src=a></script><td>ad") //--></script>`
+  expect outline("<table><td>1{script}<td>2") == "tbody(1,2)"
+  expect outline("<table><td><xmp><td>&lt;</xmp><td>2") == "tbody(<td>&lt;,2)"
+}
+
+test "an icon's title is heard, and may hold markup" {
+  expect cell_text("<svg><title><!---->Up</title></svg>") == "Up"
+  expect outline("<table><td><svg><title>Up</svg><td>2") == "tbody(Up,2)"
+}
