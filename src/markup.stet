@@ -6,25 +6,45 @@ import ./tokenizer { Event }
 
 // Values and text are as they're written, with their character references.
 pub data Tag { name: Str, attributes: List<(Str, Str)>, is_self_closing: Bool }
-pub type Piece = start(Tag) | end(Str) | text(Str)
 
-pub type Reader { rest: Str }
+// `verbatim` is text that has no character references.
+pub type Piece = start(Tag) | end(Str) | text(Str) | verbatim(Str)
+
+// `raw_element` is the name of the element that has just begun, if it holds no markup.
+pub type Reader { rest: Str, raw_element: Text? = none, has_seen_svg: Bool = false }
 
 pub fn Reader.new(page: Str) -> Reader { Reader { rest: page } }
 
 // Returns the next piece, and the size of the page from there on. Comments are skipped, and so is a
 // tag that's never closed.
 pub fn Reader.next(edit self) -> (Piece, Int)? {
+  if @raw_element.take() is some(name) {
+    source = @rest
+    @rest = after_raw_text(name, source)
+    if name is "xmp" | "plaintext" and @rest.size < source.size {
+      return (:verbatim(source[..source.size - @rest.size]), source.size)
+    }
+  }
+
   while not @rest.is_empty() {
     size = @rest.size
     (found, rest) = first_piece(@rest)
     @rest = rest
     piece = found else continue
-    if piece is :start(tag) { @rest = after_raw_text(tag, rest) }
+    if piece is :start(tag) { @begin(tag) }
     return (piece, size)
   }
 
   none
+}
+
+// tokenizer.py has the same list. The page's title comes before any <svg>, whose own is ordinary.
+fn Reader.begin(edit self, tag: Tag) {
+  name = tag.name.lower_ascii()
+  if name == "svg" { @has_seen_svg = true }
+  is_raw = name is "script" | "style" | "textarea" | "iframe" | "noembed" | "noframes" | "xmp" | "plaintext"
+    or (name == "title" and not @has_seen_svg)
+  if is_raw and not tag.is_self_closing { @raw_element = name }
 }
 
 // Returns the piece that `source` begins with, if any, and all that follows it.
@@ -48,7 +68,8 @@ pub fn Piece.matches(self, event: Event) -> Bool {
   match event {
     :start(tag) => self is :start(written) and same_tag(written, tag)
     :end(name) => self is :end(written) and same_name(written, name)
-    :text(text) => self is :text(written) and same_text(html.unescape(written), text)
+    :text(text) => (self is :text(written) and same_text(html.unescape(written), text))
+      or (self is :verbatim(shown) and shown == text)
   }
 }
 
@@ -141,19 +162,47 @@ fn after_comment(source: Str) -> Str {
   }
 }
 
-// What's inside these elements has no tokens. tokenizer.py has the same list.
-fn after_raw_text(tag: Tag, source: Str) -> Str {
+// `source` begins just after the start tag. Returns the part of it from the end tag on.
+fn after_raw_text(name: Str, source: Str) -> Str {
   from source
 
-  name = tag.name.lower_ascii()
-  is_raw = name is "script" | "style" | "textarea" | "iframe" | "noembed" | "noframes"
-  if not is_raw or tag.is_self_closing { return source }
+  if name == "plaintext" { return "" }
+  if name == "script" { return after_script(source) }
 
   var rest = source
   loop {
     rest = rest[(rest.find_bytes("</") else return "")..]
-    is_whole_name = rest.get(2 + name.size) is some(byte) and name_ends.has(byte)
-    if is_whole_name and rest.bytes[2..2 + name.size].equals_no_case_ascii(name) { return rest }
+    if begins_with_name(rest[2..], name) { return rest }
     rest = rest[2..]
   }
+}
+
+// Inside a script's "<!--", a "<script" takes the next "</script" for its own.
+type InScript = code | comment | inner_script
+
+fn after_script(source: Str) -> Str {
+  from source
+
+  var inside = InScript.code
+  for at, byte in source.bytes {
+    if byte == '>' and source[..at].ends_with("--") { inside = :code }
+    if byte != '<' { continue }
+    next = source[at + 1..]
+    is_end_tag = next.strip_prefix("/") is some(name) and begins_with_name(name, "script")
+    match inside {
+      :code | :comment if is_end_tag => return source[at..]
+      :code if next.starts_with("!--") => inside = :comment
+      :comment if begins_with_name(next, "script") => inside = :inner_script
+      :inner_script if is_end_tag => inside = :comment
+      else => {}
+    }
+  }
+
+  ""
+}
+
+fn begins_with_name(source: Str, name: Str) -> Bool {
+  source.get(name.size) is some(byte)
+    and name_ends.has(byte)
+    and source.bytes[..name.size].equals_no_case_ascii(name)
 }

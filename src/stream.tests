@@ -110,6 +110,10 @@ const scraps: List<Text> = [
   "<script>",
   "</script",
   "<title>",
+  "<svg>",
+  "<xmp>",
+  "</xmp",
+  "<plaintext>",
   "\u{c}",
   "\u{1c}",
   "\u{feff}",
@@ -140,16 +144,27 @@ test "the check accepts the real parser's reading of numeric references" {
   expect Stream.read("<td title='{references}'>{references}").tokens.size == 2
 }
 
+const unheard = "script style textarea iframe noembed noframes title"
+
 // Writes out the tags and text that a listener's browser finds, by Stet's own HTML tokenizer.
 fn standard_reading(page: Str) -> Text {
-  html.tokens(page)
-    .map(token => match token {
-      :start(tag) => "«{tag.name} {tag.attributes}»"
-      :end(name) => "«/{name}»"
-      :text(text) => text
-      :comment(_) => ""
-    })
-    .join("")
+  var reading = "", is_heard = true
+  for token in html.tokens(page) {
+    match token {
+      :start(tag) => {
+        reading.add("«{tag.name} {tag.attributes}»")
+        is_heard = not unheard.words().has(tag.name)
+      }
+      :end(name) => {
+        reading.add("«/{name}»")
+        is_heard = true
+      }
+      :text(text) => if is_heard { reading.add(text) }
+      :comment(_) => {}
+    }
+  }
+
+  reading
 }
 
 fn our_reading(page: Str) -> Text {
@@ -174,6 +189,19 @@ test "any tag soup is read as the HTML standard says" (seed: u64) {
     few = rng.sample(tag_scraps.split('|').list(), 6) + ["<td", ">", " "]
     page = List.filled_by(rng.below(30), _ => drawn.pick(edit rng, few)).join("") + "\n"
     expect our_reading(page) == standard_reading(page)
+  }
+}
+
+test "whatever is in an element that holds no markup, it ends where the standard says" (seed: u64) {
+  var rng = random.new(seed)
+  for name in "{unheard} xmp plaintext noscript".words() {
+    few = "<{name}>|</{name}>|</{name} |</{name}|<script>|</SCRIPT>|<!--|-->|-|>|<td>|&lt;".split(
+      '|'
+    ).list()
+    for _ in 0..5 {
+      page = "<{name}>{List.filled_by(rng.below(12), _ => drawn.pick(edit rng, few)).join("")}\n"
+      expect our_reading(page) == standard_reading(page)
+    }
   }
 }
 
