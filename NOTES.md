@@ -4,7 +4,7 @@
 - **Does `headers=""` name a cell's headers?** It's taken to name none, so position and scope still apply. The HTML standard would leave such a cell with no headers.
 - **What if every name in `headers` is broken?** The cell gets no headers, and is reported as an orphan. A guess would hide the author's mistake.
 - **How wide is a cell with an absurd colspan?** It's 1,000 columns wide, as in a browser. Its neighbors then have no column header, which is better than the wrong one.
-- **Does a stream match the page where html.parser and a browser disagree?** Tags and comments are read as in a browser. But tags count inside a `<title>`, after `<script/>`, or after a `</script>` that's within `<!-- <script>` in a script.
+- **Is `<script/>` closed?** It's taken to be, as in XHTML, and so are `<iframe/>` and the like. In an HTML page a browser skips all that follows, up to an end tag, so the report may have cells that a listener never gets.
 
 ## Rules that must always hold
 1. A merged cell never shifts its neighbors under the wrong heading.
@@ -20,6 +20,7 @@
 - A page that's valid UTF-8 is read as that. Any other goes by its byte-order mark, then its `<meta>`, and otherwise is Windows-1252. Bytes that don't decode become U+FFFD.
 - Python gets two minutes for a page. After that, the page counts as not checked.
 - Scripts and style sheets aren't run. What's hidden, by CSS, `hidden` or `aria-hidden`, is checked as if it were shown. What's in a `<template>` is skipped.
+- There are no tags inside a `<script>`, `<style>`, `<textarea>`, `<iframe>`, `<noembed>`, `<noframes>`, `<xmp>` or `<plaintext>`, or inside a `<title>` that comes before the page's first `<svg>`.
 - A comment, a tag or a quote in a tag that's never closed hides the rest of the page, as in a browser.
 - Only `<table>` elements are tables. One with `role="presentation"` or `role="none"` is listed, but its cells aren't. The tables inside it are checked.
 - Tables may nest 32 deep. Deeper ones get one warning, and aren't checked.

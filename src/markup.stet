@@ -42,7 +42,8 @@ pub fn Reader.next(edit self) -> (Piece, Int)? {
 fn Reader.begin(edit self, tag: Tag) {
   name = tag.name.lower_ascii()
   if name == "svg" { @has_seen_svg = true }
-  is_raw = name is "script" | "style" | "textarea" | "iframe" | "noembed" | "noframes" | "xmp" | "plaintext"
+  is_raw = name is "script" | "style" | "textarea" | "iframe" | "noembed" | "noframes" | "xmp"
+      | "plaintext"
     or (name == "title" and not @has_seen_svg)
   if is_raw and not tag.is_self_closing { @raw_element = name }
 }

@@ -25,20 +25,41 @@ TAG = re.compile(rf"</?{NAME}(?:{ATTRIBUTE})*(?P<close>/?>)?")
 html.parser.tagfind_tolerant = re.compile(NAME)
 html.parser.attrfind_tolerant = re.compile(ATTRIBUTE)
 
+SCRIPT_MARK = re.compile(r"<!(?=--)|-->|</?script(?=[\t\n\f />])", re.IGNORECASE | re.ASCII)
+
+
+def script_end(page, start):
+    # Inside a script's "<!--", a "<script" takes the next "</script" for its own.
+    inside = "code"
+    for mark in SCRIPT_MARK.finditer(page, start):
+        match mark[0].lower(), inside:
+            case "</script", "code" | "comment":
+                return mark.start()
+            case ("<!", "code") | ("</script", "inner script"):
+                inside = "comment"
+            case "<script", "comment":
+                inside = "inner script"
+            case "-->", _:
+                inside = "code"
+    return len(page)
+
 
 class Recorder(html.parser.HTMLParser):
-    # What's inside these is neither markup nor text that a listener hears as part of a cell.
-    CDATA_CONTENT_ELEMENTS = ("script", "style", "textarea", "iframe", "noembed", "noframes")
+    # These hold no markup. A listener only hears the text of the first two as part of a cell.
+    VERBATIM = ("xmp", "plaintext")
+    CDATA_CONTENT_ELEMENTS = VERBATIM + ("script", "style", "textarea", "iframe", "noembed", "noframes", "title")
 
     def __init__(self):
         super().__init__()
         self.tokens = []
+        self.has_seen_svg = False
 
     def record(self, event):
         line, offset = self.getpos()
         self.tokens.append(Token(Position(line, offset + 1), event))
 
     def handle_starttag(self, name, attributes):
+        self.has_seen_svg |= name == "svg"
         self.record(Event.start(Tag(name, [Attribute(key, value or "") for key, value in attributes])))
 
     def handle_startendtag(self, name, attributes):
@@ -49,23 +70,29 @@ class Recorder(html.parser.HTMLParser):
         self.record(Event.end(name))
 
     def handle_data(self, text):
-        if self.cdata_elem is None:
+        if self.cdata_elem is None or self.cdata_elem in self.VERBATIM:
             self.record(Event.text(text))
 
     def set_cdata_mode(self, name, **options):
-        # Older versions read past "</script x>". Newer ones would skip other elements too.
-        if name in self.CDATA_CONTENT_ELEMENTS:
-            super().set_cdata_mode(name, **options)
-            self.interesting = re.compile(rf"</{name}(?=[\t\n\f />])", re.IGNORECASE | re.ASCII)
+        # The page's title comes before any <svg>, whose own is ordinary.
+        if name not in self.CDATA_CONTENT_ELEMENTS or (name == "title" and self.has_seen_svg):
+            return
+        super().set_cdata_mode(name, **options)
+
+        # Older versions read past "</script x>", and drop the text if there's no end tag.
+        end = r"\Z" if name == "plaintext" else rf"</{name}(?=[\t\n\f />])|\Z"
+        self.interesting = re.compile(end, re.IGNORECASE | re.ASCII)
 
     def check_for_whole_start_tag(self, start):
         tag = TAG.match(self.rawdata, start)
         return tag.end() if tag["close"] else -1
 
     def parse_starttag(self, start):
-        # Like a comment, a tag that's never closed takes the rest of the page with it.
         end = super().parse_starttag(start)
-        return len(self.rawdata) if end < 0 else end
+        if end < 0:
+            # Like a comment, a tag that's never closed takes the rest of the page with it.
+            return len(self.rawdata)
+        return script_end(self.rawdata, end) if self.cdata_elem == "script" else end
 
     def parse_endtag(self, start):
         # Inside a script, html.parser finds no end tag but the script's own.
