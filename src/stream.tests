@@ -65,6 +65,34 @@ test "a page is decoded by its byte-order mark, its declaration or else as Windo
   expect decode(concat(["<meta charset=utf-8>é", [0xff]])).ends_with(">é\u{fffd}")
 }
 
+test "a page is decoded by any name that a browser knows its encoding by" {
+  pages: List<(Str, List<u8>, Str)> = [
+    ("windows-874", [0xc3, 0xd2], "รา"),
+    ("iso-8859-8-i", [0xee, 0xe7], "מח"),
+    ("x-sjis", [0x95, 0x5c], "表"),
+    ("x-gbk", [0xbc, 0xdb], "价"),
+    // These bytes are valid UTF-8, and one of them is a "<".
+    ("iso-2022-jp", concat(["\u{1b}$B<oN`\u{1b}(B"]), "種類"),
+  ]
+  for (label, bytes, text) in pages {
+    expect decode(concat(["<meta charset={label}>", bytes])) == "<meta charset={label}>{text}"
+  }
+}
+
+test "only a real declaration counts, wherever it is" {
+  before = each(
+    "<!-- <meta charset=koi8-r> -->",
+    "<meta name=description content='Use charset=koi8-r'>",
+    "<script>'<meta charset=koi8-r>'</script>",
+    "<body>",
+  )
+  declaration = each(
+    "<meta charset=windows-1251>",
+    "<meta http-equiv=Content-Type content='text/html; charset=windows-1251'>",
+  )
+  expect decode(concat([before, declaration, [0xd6]])) == "{before}{declaration}Ц"
+}
+
 test "a page can't choose a codec that isn't an encoding of the web" {
   for label in ["unicode_escape", "hex", "utf-16", "nonsense"] {
     expect decode(concat(["<meta charset={label}>", [0xe9]])).ends_with(">é")
