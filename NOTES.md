@@ -17,7 +17,7 @@
 
 ## Other rules
 ### Reading a page
-- A page that's valid UTF-8 is read as that. Any other goes by its byte-order mark, then its `<meta>`, and otherwise is Windows-1252. Bytes that don't decode become U+FFFD.
+- A page that's valid UTF-8 is read as that, unless it's in ISO-2022-JP and says so. Any other goes by its byte-order mark, then its `<meta>`, and otherwise is Windows-1252. Bytes that don't decode become U+FFFD.
 - Python gets two minutes for a page. After that, the page counts as not checked.
 - Scripts and style sheets aren't run. What's hidden, by CSS, `hidden` or `aria-hidden`, is checked as if it were shown. What's in a `<template>` is skipped.
 - There are no tags inside a `<script>`, `<style>`, `<textarea>`, `<iframe>`, `<noembed>`, `<noframes>`, `<xmp>` or `<plaintext>`, or inside a `<title>` that comes before the page's first `<svg>`.

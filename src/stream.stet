@@ -1,5 +1,6 @@
 // The tags and text of a page. Nothing can be proved about the Python that finds them, so its
 // answer is checked against the page here, and only this module can make a Stream.
+import ./encoding
 import ./markup
 import ./tokenizer { Position, Token, Tokenizer }
 
@@ -17,19 +18,9 @@ pub StreamError is Shown {
   }
 }
 
-// Valid UTF-8 is taken as that whatever the page declares, since saving a page often converts it.
-fn decode(source: [u8]) -> Text {
-  if source.utf8() is some(text) { return text.trim_prefix("\u{feff}") }
-  match take Tokenizer.decode(source) {
-    :ok(text) => text
-    :failed(e) => fail StreamError.parser_failed(e.message)
-    :timed_out | :canceled | :malformed => fail StreamError.no_answer
-  }
-}
-
 pub fn Stream.read(source: [u8]) -> Stream {
   // html.parser counts lines by LF alone.
-  page = decode(source).replace("\r\n", "\n").replace("\r", "\n")
+  page = encoding.decode(source).replace("\r\n", "\n").replace("\r", "\n")
   tokens = match take Tokenizer.tokenize(page) {
     :ok(found) => found
     :failed(e) => fail StreamError.parser_failed(e.message)

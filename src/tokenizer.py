@@ -1,5 +1,4 @@
 """The Python side of tokenizer.stet. It reports what html.parser sees, and decides nothing about tables."""
-import codecs
 import gc
 import html.parser
 import re
@@ -119,35 +118,3 @@ def tokenize(page: str) -> list[Token]:
     recorder.feed(page)
     recorder.close()
     return recorder.tokens
-
-
-MARKS = {codecs.BOM_UTF8: "utf-8-sig", codecs.BOM_UTF16_LE: "utf-16", codecs.BOM_UTF16_BE: "utf-16"}
-DECLARATION = re.compile(rb"""<meta\s[^<>]*?charset\s*=[\s"']*([\w-]+)""", re.IGNORECASE)
-
-# A page may only choose an encoding of the web, and not a codec such as unicode_escape.
-WEB_CODEC = re.compile(r"utf-8|iso8859-\d+|cp(125\d|866|874|932|949|950)|koi8-[ru]|mac-\w+|euc_jp|gb18030")
-
-# Browsers read these as the larger encodings that pages with those labels really use.
-SUPERSETS = {
-    "iso8859-1": "cp1252", "iso8859-9": "cp1254", "tis-620": "cp874", "shift_jis": "cp932",
-    "euc_kr": "cp949", "big5": "cp950", "gb2312": "gb18030", "gbk": "gb18030",
-}
-
-
-def codec_for(source):
-    for mark, name in MARKS.items():
-        if source.startswith(mark):
-            return name
-    for declaration in DECLARATION.finditer(source):
-        try:
-            name = codecs.lookup(declaration[1].decode("ascii")).name
-        except LookupError:
-            continue
-        name = SUPERSETS.get(name, name)
-        if WEB_CODEC.fullmatch(name):
-            return name
-    return "cp1252"
-
-
-def decode(source: bytes) -> str:
-    return source.decode(codec_for(source), errors="replace")

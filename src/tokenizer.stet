@@ -17,10 +17,6 @@ pub type Event = start(Tag) | end(Text) | text(Text)
 pub data Token { at: Position, event: Event }
 
 pub port Tokenizer {
-  // Decodes a page that isn't valid UTF-8, by its byte-order mark or its <meta>, or else as
-  // Windows-1252.
-  decode(source: [u8]) readonly within 2m -> ok(Text) | failed(glue.LibraryError)
-
   tokenize(page: Str) readonly within 2m -> ok(List<Token>) | failed(glue.LibraryError)
 }
 
