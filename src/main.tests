@@ -62,6 +62,27 @@ test "a page isn't reported on if the parser gives no answer" with scenarios {
   })
 }
 
+test "a page that was saved as a single file isn't reported on" with scenarios {
+  archive = """
+    From: <Saved by Blink>
+    MIME-Version: 1.0
+    Content-Type: multipart/related; type="text/html"; boundary="part"
+
+    --part
+    Content-Type: text/html
+    Content-Transfer-Encoding: quoted-printable
+
+    <table><tr><th>A<th>B<th>C<th>D<tr><td colspan=3D"2">1<td>2</table>
+    --part--
+    """
+  with_tool(() => {
+    expect run_command("-", input: archive) == CommandResult {
+      exit_code: 2,
+      stderr: "table-headers: -: it's a web archive (MHTML) or a mail message; save the page as HTML\n",
+    }
+  })
+}
+
 // These are README.md's severities.
 table severity_of(code: Str) -> Str {
   "no-headers" or "orphan" or "broken-reference" or "shadowed-id" or "overlap" => "error"
