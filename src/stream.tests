@@ -272,6 +272,31 @@ test "a malformed tag is checked like any other" {
   expect first_mismatch(page, [td, tr]) == th.at
 }
 
+fn is_read(page: Str) -> Bool {
+  _ = Stream.read(page) catch _ { return false }
+  true
+}
+
+test "a table that's packed in any MIME message is refused, but a page may quote one" (seed: u64) {
+  var rng = random.new(seed)
+  table = drawn.tables(seed, 1)[0].html()
+  telling = drawn.pick(edit rng, [
+    "MIME-Version: 1.0",
+    "Mime-version:1.0",
+    "Content-Type: multipart/related;\n\tboundary=part",
+    "Content-Transfer-Encoding: quoted-printable",
+  ])
+  others = ["From: <Saved by Blink>", "Subject: Fares\n and times", "X-MimeOLE: 6"]
+  var fields = rng.sample(others, rng.between(0, 3)) + [telling]
+  rng.shuffle(edit fields)
+
+  line_end = drawn.pick(edit rng, ["\n", "\r\n"])
+  message = "{fields.join("\n")}\n\n{table.replace("=", "=3D")}".replace("\n", line_end)
+  expect not is_read(message)
+  expect is_read("<pre>{line_end}{message}") and is_read("<o:p>{line_end}{message}")
+  expect is_read("HTTP/1.1 200 OK\nMIME-Version: 1.0\n\n{table}")
+}
+
 test "a parser that fails or takes too long is reported" {
   Tokenizer.tokenize.answer_next(:failed(glue.LibraryError { message: "oops" }))
   expect Stream.read("<td>") fails :parser_failed("oops")
