@@ -31,3 +31,12 @@ fn declarations(source: [u8]) -> Text {
 
   tags
 }
+
+// Whether this is a MIME message, as MHTML is. Any page in one is encoded, so it would be misread.
+pub fn is_archive(page: Str) -> Bool {
+  if page.starts_with("<") { return false }
+  fields = mime.Headers.parse(page)
+  fields.get("MIME-Version") is not none
+    or fields.get("Content-Transfer-Encoding") is not none
+    or fields.content_type().starts_with("multipart/")
+}

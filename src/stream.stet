@@ -6,11 +6,12 @@ import ./tokenizer { Position, Token, Tokenizer }
 
 pub type Stream { pub readonly tokens: List<Token> }
 
-pub type StreamError = parser_failed(Text) | no_answer | mismatch(Position)
+pub type StreamError = archive | parser_failed(Text) | no_answer | mismatch(Position)
 
 pub StreamError is Shown {
   fn text(self) -> Text {
     match self {
+      :archive => "it's a web archive (MHTML) or a mail message; save the page as HTML"
       :parser_failed(message) => "Python's HTML parser failed: {message}"
       :no_answer => "Python's HTML parser didn't finish"
       :mismatch(at) => "what Python's HTML parser reported at {at} doesn't match the page"
@@ -21,6 +22,8 @@ pub StreamError is Shown {
 pub fn Stream.read(source: [u8]) -> Stream {
   // html.parser counts lines by LF alone.
   page = encoding.decode(source).replace("\r\n", "\n").replace("\r", "\n")
+  if encoding.is_archive(page) { fail StreamError.archive }
+
   tokens = match take Tokenizer.tokenize(page) {
     :ok(found) => found
     :failed(e) => fail StreamError.parser_failed(e.message)
