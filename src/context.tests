@@ -41,3 +41,8 @@ test "a pile of headers earns one warning" {
     `too_many_headers: R52 C1 "h" is the first cell with over 50 row or column headers; only 50 are shown`,
   ]
 }
+
+test "a cell with only an icon button or link is an orphan if it has no headers" {
+  expect faults("<th>A<tr><td>1<td><button class=delete></button><td><a href=x><i></i></a>")
+    == [`orphan: R2 C2 "[button]" has no headers`, `orphan: R2 C3 "[link]" has no headers`]
+}
