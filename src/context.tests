@@ -46,3 +46,33 @@ test "a cell with only an icon button or link is an orphan if it has no headers"
   expect faults("<th>A<tr><td>1<td><button class=delete></button><td><a href=x><i></i></a>")
     == [`orphan: R2 C2 "[button]" has no headers`, `orphan: R2 C3 "[link]" has no headers`]
 }
+
+// These are the HTML standard's interactive and embedded content, and ARIA's widgets.
+const announced = "a href=x|audio controls|button|canvas|details|embed|iframe|img|input|meter|object|progress|select|textarea|video"
+const announced_roles = "button checkbox combobox img link listbox menuitem meter progressbar radio searchbox slider spinbutton switch tab textbox"
+
+fn element(start: Str) -> Text { "<{start}></{start.cut(' ').0}>" }
+
+test "a cell with no headers is an orphan if it holds anything that's announced, and only then" {
+  labeled = ["i aria-label=Edit", "i title=Edit", "i aria-label='' title=Edit"]
+  heard = announced.split('|').map(start => element(start))
+    + announced_roles.words().map(role => element("span role={role}"))
+    + labeled.map(start => element(start))
+  silent = [
+    "a name=x", "br", "i class=icon", "img alt=''", "input type=hidden", "span role=none",
+  ].map(start => element(start))
+  for inside in heard + silent {
+    for html in [inside, "<div>&nbsp;{inside}</div>", "{silent.join("")}{inside}"] {
+      orphans = samples.problems_in("<table><th>A<tr><td>1<td>{html}</table>", [:orphan])
+      expect (html, orphans.size) == (html, if heard.has(inside) { 1 } else { 0 })
+    }
+  }
+}
+
+test "a header with only an icon button is still blank, and gives no context" {
+  header = each("th", "td role=columnheader")
+  expect faults("<th>A<{header}><button class=sort></button><tr><td>1<td>2") == [
+    `orphan: R2 C2 "2" has no headers`,
+    `blank_header: R1 C2 "" is a header with nothing to announce`,
+  ]
+}
