@@ -24,7 +24,7 @@
 - A comment, a tag or a quote in a tag that's never closed hides the rest of the page, as in a browser.
 - Only `<table>` elements are tables. One with `role="presentation"` or `role="none"` is listed, but its cells aren't. The tables inside it are checked.
 - Tables may nest 32 deep. Deeper ones get one warning, and aren't checked.
-- A cell's text is its `aria-label`, or else its text with images' `alt`, or else the `aria-label` or `title` of something inside it. Controls, images with no `alt` and nested tables appear in brackets. A cell with none of these is blank.
+- A cell's text is its `aria-label`, or else its text with images' `alt`, or else the `aria-label` or `title` of something inside it. Form fields, media, images with no `alt` and nested tables appear in brackets. Failing all those, so does a data cell's first button, link or other control. A cell with none of these is blank.
 - The words on the two sides of a block, a list or a `<select>` are kept apart.
 - Quoted text is cut at 80 characters, and control characters are replaced.
 

@@ -2,7 +2,7 @@
 import unicode
 import ./tokenizer { Tag }
 
-pub type Content { text: Text = "", inner_label: Text = "" }
+pub type Content { text: Text = "", inner_label: Text = "", first_control: Text? = none }
 
 // The words on the two sides of these tags don't run together. If one's end tag is optional, like
 // </p>, then each tag that can stand in for it has to be here too.
@@ -21,9 +21,11 @@ pub fn Content.add_text(edit self, text: Str) { @text.add(text) }
 pub fn Content.add_start(edit self, tag: Tag) {
   if stand_in(tag) is some(words) { @text.add(" {words} ") }
   if separators.has(tag.name) { @text.push(' ') }
-  if @inner_label.is_empty() {
-    @inner_label = tidy(tag.get("aria-label") else tag.get("title") else "")
+  for attribute in ["aria-label", "title"] {
+    if @inner_label.is_empty() { @inner_label = tidy(tag.get(attribute) else "") }
   }
+
+  if @first_control is none { @first_control = control_name(tag) }
 }
 
 pub fn Content.add_end(edit self, name: Str) {
@@ -34,6 +36,27 @@ pub fn Content.add_end(edit self, name: Str) {
 pub fn Content.words(self) -> Text {
   text = tidy(@text)
   if text.is_empty() { @inner_label } else { text }
+}
+
+// A control with no words still leaves a listener asking what it's for, so its cell isn't blank.
+pub fn Content.words_or_control(self) -> Text {
+  words = @words()
+  if words.is_empty() and @first_control is some(name) { "[{name}]" } else { words }
+}
+
+const control_roles: Set<Text> = Set.of([
+  "button", "checkbox", "combobox", "img", "link", "listbox", "menuitem", "meter", "progressbar",
+  "radio", "searchbox", "slider", "spinbutton", "switch", "tab", "textbox",
+])
+
+// These are the controls that are usually named by the words inside them, and so have no stand-in.
+fn control_name(tag: Tag) -> Text? {
+  if tag.role() is some(role) and control_roles.has(role) { return role }
+  match tag.name {
+    "a" if tag.get("href") is not none => "link"
+    "button" | "canvas" | "details" | "embed" | "object" => tag.name
+    else => none
+  }
 }
 
 // Returns what to say for an element that has no text of its own.

@@ -165,8 +165,7 @@ fn OpenTable.close_to(edit self, take outer: Inside) {
 fn OpenTable.close_content(edit self) {
   match @inside {
     :cell(element) => {
-      label = content.tidy(element.tag.get("aria-label") else "")
-      text = if label.is_empty() { @content.words() } else { label }
+      text = text_of(element.tag, @content)
       edit row = @row_group().rows.last() else panic("a cell is always in a row")
       row.push(Cell { at: element.at, tag: element.tag, text })
       @inside = :row
@@ -179,4 +178,13 @@ fn OpenTable.close_content(edit self) {
   }
 
   @content = Content.new()
+}
+
+fn text_of(cell: Tag, inside: Content) -> Text {
+  label = content.tidy(cell.get("aria-label") else "")
+  if not label.is_empty() { return label }
+
+  // A control with no words gives other cells no context, so it leaves a header blank.
+  is_header = cell.name == "th" or cell.role() is some("columnheader" | "rowheader")
+  if is_header { inside.words() } else { inside.words_or_control() }
 }
