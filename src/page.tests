@@ -144,3 +144,7 @@ test "an icon's title is heard, and may hold markup" {
   expect cell_text("<svg><title><!---->Up</title></svg>") == "Up"
   expect outline("<table><td><svg><title>Up</svg><td>2") == "tbody(Up,2)"
 }
+
+test "a legend is kept apart from the words after it" {
+  expect cell_text("<fieldset><legend>Size</legend>Small</fieldset>") == "Size Small"
+}
