@@ -1,3 +1,5 @@
+import html/appearance
+
 fn read_page(html: Str) -> Page { Page.parse(Stream.read(html)) }
 
 // Writes each table as in "thead(a,b) tbody(c,d/e,f)", with " | " between tables.
@@ -147,4 +149,17 @@ test "an icon's title is heard, and may hold markup" {
 
 test "a legend is kept apart from the words after it" {
   expect cell_text("<fieldset><legend>Size</legend>Small</fieldset>") == "Size Small"
+}
+
+// These are the elements of HTML, old and new, and of SVG's text, that can hold a cell's words.
+const elements = "a abbr acronym address article aside b bdi bdo big blockquote button canvas center cite code data dd del details dfn dialog dir div dl dt em fieldset figcaption figure font footer form h1 h2 h3 h4 h5 h6 header hgroup i ins kbd label legend li listing main map mark menu nav nobr noscript ol optgroup option output p picture pre q ruby s samp search section small span strike strong sub summary sup text time tspan tt u ul var xmp"
+
+test "words are kept apart just where a browser's own style parts them" {
+  for name in elements.words() {
+    words = if appearance.separates_words(name) { "a b c" } else { "abc" }
+    expect "{name}: {cell_text("a<{name}>b</{name}>c")}" == "{name}: {words}"
+  }
+
+  expect cell_text("a<plaintext>b") == "a b"
+  expect cell_text("<svg><title>Up</title>5</svg>") == "Up 5"
 }
