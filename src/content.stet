@@ -8,10 +8,10 @@ pub type Content { text: Text = "", inner_label: Text = "", first_control: Text?
 // </p>, then each tag that can stand in for it has to be here too.
 const separators: Set<Text> = Set.of([
   "address", "article", "aside", "blockquote", "br", "button", "canvas", "center", "datalist", "dd",
-  "details", "dialog", "div", "dl", "dt", "fieldset", "figcaption", "figure", "footer", "form",
-  "h1", "h2", "h3", "h4", "h5", "h6", "header", "hgroup", "hr", "li", "main", "menu", "nav",
-  "object", "ol", "optgroup", "option", "p", "pre", "search", "section", "select", "slot",
-  "summary", "ul",
+  "details", "dialog", "dir", "div", "dl", "dt", "fieldset", "figcaption", "figure", "footer",
+  "form", "h1", "h2", "h3", "h4", "h5", "h6", "header", "hgroup", "hr", "legend", "li", "listing",
+  "main", "menu", "nav", "object", "ol", "optgroup", "option", "p", "plaintext", "pre", "search",
+  "section", "select", "slot", "summary", "text", "title", "ul", "xmp",
 ])
 
 pub fn Content.new() -> Content { Content {} }
