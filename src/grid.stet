@@ -50,27 +50,33 @@ pub spec fn flags_every_absurd_span(cells: [Cell], found: [Problem]) -> Bool {
   }
 }
 
-pub fn Grid.of(row_groups: [RowGroup], columns: [ColumnGroup], edit found: List<Problem>) -> Grid {
-  // The grid has all of the table's cells, and no others, whatever their spans are.
-  claim every group in row_groups {
+// The grid has all of the table's cells, and no others, whatever their spans are.
+pub spec fn has_just_the_cells_of(row_groups: [RowGroup], cells: [Cell]) -> Bool {
+  (every group in row_groups {
     every row in group.rows {
       every written in row {
-        any cell in result.cells { cell.is_from(written) }
+        any cell in cells { cell.is_from(written) }
       }
     }
-  }
-
-  claim every cell in result.cells {
-    any group in row_groups {
-      any row in group.rows {
-        any written in row { cell.is_from(written) }
+  })
+    and every cell in cells {
+      any group in row_groups {
+        any row in group.rows {
+          any written in row { cell.is_from(written) }
+        }
       }
     }
-  }
+}
 
-  // **No shifting.** Each has the size that its spans give it, and begins in the first free slot.
-  claim every cell in result.cells { cell.has_its_spans() }
-  claim is_unshifted(result.cells.map(cell => cell.area))
+// Each cell has the size that its spans give it, and begins in the first free slot.
+pub spec fn are_in_place(cells: [Cell]) -> Bool {
+  (every cell in cells { cell.has_its_spans() }) and is_unshifted(cells.map(cell => cell.area))
+}
+
+pub fn Grid.of(row_groups: [RowGroup], columns: [ColumnGroup], edit found: List<Problem>) -> Grid {
+  // **No shifting.**
+  claim has_just_the_cells_of(row_groups, result.cells)
+  claim are_in_place(result.cells)
 
   // **An absurd span earns a warning.**
   claim flags_every_absurd_span(result.cells, found)

@@ -17,6 +17,9 @@ pub data Review { tables: List<TableReview>, problems: List<Problem> }
 
 // The cells get their headers here, where nothing is known of any other table or of the page.
 fn Checked.of(row_groups: [RowGroup], column_groups: [ColumnGroup]) -> (Checked, List<Problem>) {
+  claim grid.has_just_the_cells_of(row_groups, result.0.grid.cells)
+  claim grid.are_in_place(result.0.grid.cells)
+  claim roles.follows_markup(result.0.grid.cells, result.0.roles)
   claim result.0.assigned == headers.assign(result.0.grid, result.0.roles)
   claim flags_every_absurd_span(result.0.grid.cells, result.1)
 

@@ -11,14 +11,21 @@ pub table Scope | label: Str {
 
 pub data Role { scope: Scope, is_guess: Bool }
 
+pub spec fn follows_markup(cells: [Cell], cell_roles: [Role?]) -> Bool {
+  cell_roles.size == cells.size and every i, cell in cells {
+    is_marked = cell.tag.name == "th" or cell.tag.role() is some("columnheader" | "rowheader")
+    (cell_roles[i] is not none) == is_marked
+      and if stated_scope(cell) is some(scope) { cell_roles[i] == Role { scope, is_guess: false } }
+  }
+}
+
 // Returns a role for each cell, which is none for a data cell.
 pub fn assign(table: Grid, edit found: List<Problem>) -> List<Role?> {
   claim result.size == table.cells.size
 
-  // A scope that the author gave is never overruled by a guess.
-  claim every i, cell in table.cells {
-    if stated_scope(cell) is some(scope) { result[i] == Role { scope, is_guess: false } }
-  }
+  // Only the author makes a cell a header, and a scope that they gave is never overruled by a
+  // guess.
+  claim follows_markup(table.cells, result)
 
   for cell in table.cells { check_scope(cell, edit found) }
   survey = Survey.of(table)
