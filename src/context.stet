@@ -14,22 +14,24 @@ spec fn is_orphan(table: Checked, index: Int) -> Bool {
 
 // The cell has an error of its own, or else the table has no header cells, and has an error for
 // that.
-spec fn is_flagged(table: Checked, index: Int, found: [Problem]) -> Bool {
+spec fn is_flagged(table: Checked, table_at: Position, index: Int, found: [Problem]) -> Bool {
   0 <= index < table.grid.cells.size and any problem in found {
     (problem.kind == :orphan and problem.at == table.grid.cells[index].at)
-      or (problem.kind == :no_headers and every role in table.roles { role is none })
+      or (problem.kind == :no_headers
+        and problem.at == table_at
+        and every role in table.roles { role is none })
   }
 }
 
-pub spec fn flags_every_orphan(table: Checked, found: [Problem]) -> Bool {
+pub spec fn flags_every_orphan(table: Checked, table_at: Position, found: [Problem]) -> Bool {
   every index in 0..table.grid.cells.size {
-    if is_orphan(table, index) { is_flagged(table, index, found) }
+    if is_orphan(table, index) { is_flagged(table, table_at, index, found) }
   }
 }
 
 pub fn check(table: Checked, table_at: Position) -> List<Problem> {
   // **No orphan is missed.**
-  claim flags_every_orphan(table, result)
+  claim flags_every_orphan(table, table_at, result)
 
   orphans(table, table_at) + gaps(table) + idle_headers(table)
 }
@@ -45,7 +47,7 @@ fn about(table: Checked, index: Int, kind: Kind, fault: Str) -> Problem {
 }
 
 fn orphans(table: Checked, table_at: Position) -> List<Problem> {
-  claim flags_every_orphan(table, result)
+  claim flags_every_orphan(table, table_at, result)
 
   var found = List<Problem>()
   for index, assigned in table.assigned {

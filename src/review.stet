@@ -30,9 +30,9 @@ fn Checked.of(row_groups: [RowGroup], column_groups: [ColumnGroup]) -> (Checked,
   (Checked { grid: laid_out, roles: cell_roles, assigned }, found)
 }
 
-spec fn flags_every_fault(outcome: Outcome, found: [Problem]) -> Bool {
+spec fn flags_every_fault(outcome: Outcome, table_at: Position, found: [Problem]) -> Bool {
   :checked(table) = outcome else return true
-  flags_every_orphan(table, found)
+  flags_every_orphan(table, table_at, found)
     and flags_every_broken_reference(table.grid.cells, found)
     and flags_every_absurd_span(table.grid.cells, found)
 }
@@ -59,19 +59,26 @@ pub fn Review.of(html: Page) -> Review {
   claim every reviewed in result.tables { is_checked_alone(reviewed.table, reviewed.outcome) }
 
   // **No orphan, broken reference or absurd span is missed,** and the worst problems come first.
-  claim every reviewed in result.tables { flags_every_fault(reviewed.outcome, result.problems) }
+  claim every reviewed in result.tables {
+    flags_every_fault(reviewed.outcome, reviewed.table.at, result.problems)
+  }
+
   claim problems.is_worst_first(result.problems)
 
   var tables = List<TableReview>(), all_found = List<Problem>()
   for table in html.tables {
-    invariant every reviewed in tables { flags_every_fault(reviewed.outcome, all_found) }
+    invariant every reviewed in tables {
+      flags_every_fault(reviewed.outcome, reviewed.table.at, all_found)
+    }
 
     // One warning stands for a table that's too deep and for all those inside it.
     if table.depth > max_nesting + 1 { continue }
 
     (outcome, found) = check_table(table, html.ids)
     add_problems(edit all_found, found, table.number)
-    prove every reviewed in tables { flags_every_fault(reviewed.outcome, all_found) }
+    prove every reviewed in tables {
+      flags_every_fault(reviewed.outcome, reviewed.table.at, all_found)
+    }
 
     tables.push(TableReview { table, outcome })
   }
@@ -100,7 +107,7 @@ pub fn Review.has_errors(self) -> Bool {
 
 fn check_table(table: Table, page_ids: Map<Text, Position>) -> (Outcome, List<Problem>) {
   claim is_checked_alone(table, result.0)
-  claim flags_every_fault(result.0, result.1)
+  claim flags_every_fault(result.0, table.at, result.1)
 
   if table.depth > max_nesting {
     message =
