@@ -55,7 +55,20 @@ test "markup that makes a plain html.parser raise an exception is read" {
   expect summary("&#{"9".repeat(5000)};") == "1:1 \u{fffd}"
 }
 
-test "any bytes can be read" (source: List<u8>) { _ = Stream.read(source) }
+test "any bytes can be read, unless they begin with the fields of a MIME message" (
+  source: List<u8>,
+) {
+  _ = Stream.read(source) catch :archive {
+    page = encoding.decode(source).lower_ascii()
+    marks = ["mime-version", "content-transfer-encoding", "multipart/"]
+    expect not page.starts_with("<") and marks.any(mark => page.contains(mark))
+    return
+  }
+}
+
+test "one field of a MIME message is enough to refuse it" {
+  expect Stream.read("Content-Transfer-Encoding:") fails :archive
+}
 
 const scraps: List<Text> = [
   "<",
