@@ -38,13 +38,17 @@ pub fn Reader.next(edit self) -> (Piece, Int)? {
   none
 }
 
-// tokenizer.py has the same list. The page's title comes before any <svg>, whose own is ordinary.
+// These hold no markup. tokenizer.py has the same list.
+const raw_elements: Set<Text> = Set.of([
+  "iframe", "noembed", "noframes", "plaintext", "script", "style", "textarea", "title", "xmp",
+])
+
 fn Reader.begin(edit self, tag: Tag) {
   name = tag.name.lower_ascii()
   if name == "svg" { @has_seen_svg = true }
-  is_raw = name is "script" | "style" | "textarea" | "iframe" | "noembed" | "noframes" | "xmp"
-      | "plaintext"
-    or (name == "title" and not @has_seen_svg)
+
+  // The page's title comes before any <svg>, whose own is ordinary.
+  is_raw = raw_elements.has(name) and not (name == "title" and @has_seen_svg)
   if is_raw and not tag.is_self_closing { @raw_element = name }
 }
 
