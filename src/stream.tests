@@ -55,15 +55,16 @@ test "markup that makes a plain html.parser raise an exception is read" {
   expect summary("&#{"9".repeat(5000)};") == "1:1 \u{fffd}"
 }
 
-test "any bytes can be read, unless they begin with the fields of a MIME message" (
-  source: List<u8>,
-) {
-  _ = Stream.read(source) catch :archive {
-    page = encoding.decode(source).lower_ascii()
-    marks = ["mime-version", "content-transfer-encoding", "multipart/"]
-    expect not page.starts_with("<") and marks.any(mark => page.contains(mark))
-    return
-  }
+// Returns false for an archive, and passes on any other failure.
+fn is_read(source: [u8]) -> Bool {
+  _ = Stream.read(source) catch :archive { return false }
+  true
+}
+
+test "any bytes can be read, unless they're a MIME message" (source: List<u8>) {
+  page = encoding.decode(source).lower_ascii()
+  marks = ["mime-version", "content-transfer-encoding", "multipart/"]
+  expect is_read(source) or (not page.starts_with("<") and marks.any(mark => page.contains(mark)))
 }
 
 test "one field of a MIME message is enough to refuse it" {
@@ -283,11 +284,6 @@ test "a malformed tag is checked like any other" {
 
   expect first_mismatch(page, [td, th]) == tr.at
   expect first_mismatch(page, [td, tr]) == th.at
-}
-
-fn is_read(page: Str) -> Bool {
-  _ = Stream.read(page) catch _ { return false }
-  true
 }
 
 test "a table that's packed in any MIME message is refused, but a page may quote one" (seed: u64) {
