@@ -117,3 +117,90 @@ test "the problems that each table has alone are all printed, worst first, and s
     expect run.exit_code == if errors.is_empty() { 0 } else { 1 }
   })
 }
+
+fn run_on(html: Str) -> CommandResult {
+  var run = CommandResult {}
+  with_tool(() => { run = run_command("-", input: html) })
+  run
+}
+
+fn reported(pages: Str, exit_code: u8) -> CommandResult {
+  CommandResult { exit_code, stdout: "{pages}\n\n{report.caveat}\n" }
+}
+
+test "a hidden cell puts no data under the wrong header" with scenarios {
+  html = """
+    <table>
+    <tr><th>Item<th hidden>Id<th>Price
+    <tr><td style="color:red; DISPLAY : None !important">17<td>Pen<td style="display:none;display:table-cell">3
+    </table>
+
+    """
+  expected = """
+    Page -
+
+    Table 1 at line 1: 2 rows, 2 columns
+      R1 C1 "Item" (column header)
+      R1 C2 "Price" (column header)
+      R2 C1 "Pen" | column: "Item" (guess)
+      R2 C2 "3" | column: "Price" (guess)
+
+    Problems: 0 errors, 0 warnings, 1 note
+      -:1:1: note: table 1: the report leaves out 2 hidden cells [hidden-cells]
+    """
+  expect run_on(html) == reported(expected, exit_code: 0)
+}
+
+test "a rowspan skips a hidden row, and a table that's hidden is still checked" with scenarios {
+  html = """
+    <table hidden>
+    <tr><th scope=col>Order<th scope=col>Item
+    <tr><th scope=row rowspan=2>A1<td>Pen
+    <tr style="display:none"><td><table><tr><th>Color<tr><td>Blue</table>
+    <tr><td>Ink
+    </table>
+
+    """
+  expected = """
+    Page -
+
+    Table 1 at line 1: 3 rows, 2 columns
+      R1 C1 "Order" (column header)
+      R1 C2 "Item" (column header)
+      R2-3 C1 "A1" (row header) | column: "Order" (scope)
+      R2 C2 "Pen" | row: "A1" (scope) | column: "Item" (scope)
+      R3 C2 "Ink" | row: "A1" (scope) | column: "Item" (scope)
+
+    Table 2 at line 4, inside table 1: 2 rows, 1 column
+      R1 C1 "Color" (column header)
+      R2 C1 "Blue" | column: "Color" (guess)
+
+    Problems: 0 errors, 0 warnings, 1 note
+      -:1:1: note: table 1: the report leaves out 1 hidden cell [hidden-cells]
+    """
+  expect run_on(html) == reported(expected, exit_code: 0)
+}
+
+test "naming a hidden header is a broken reference" with scenarios {
+  html = """
+    <table>
+    <thead hidden><tr><th>Item<th id=p>Price
+    <tbody><tr><th scope=row>Pen<td headers=p>3
+    </table>
+
+    """
+  expected = """
+    Page -
+
+    Table 1 at line 1: 1 row, 2 columns
+      R1 C1 "Pen" (row header)
+      R1 C2 "3" | no headers
+
+    Problems: 2 errors, 0 warnings, 2 notes
+      -:3:29: error: table 1: R1 C2 "3" names the header "p", but the element with that id, at 2:27, is hidden [broken-reference]
+      -:3:29: error: table 1: R1 C2 "3" has no headers [orphan]
+      -:1:1: note: table 1: the report leaves out 2 hidden cells [hidden-cells]
+      -:3:12: note: table 1: R1 C1 "Pen" is a header, but heads no cell [unused-header]
+    """
+  expect run_on(html) == reported(expected, exit_code: 1)
+}
