@@ -25,11 +25,29 @@ pub table Kind | element: Str | attribute: Str {
   misscoped_th | "th"         | "scope=column"
 }
 
+pub table Look   | attribute: Str                        | is_hidden: Bool {
+  plain          | ""                                    | false
+  hidden         | " hidden"                             | true
+  hidden_false   | " HIDDEN=false"                       | true
+  hidden_block   | " hidden style=display:block"         | true
+  undisplayed    | " style=display:none"                 | true
+  important      | " style='color:red; DISPLAY : None !IMPORTANT ;'" | true
+  none_last      | " style='display:block!important;display:none;top:0'" | true
+  after_comment  | " style='/* a */display:none'"        | true
+  none_first     | " style='display:none!important;display:block'" | false
+  other_property | " style='--display:none;border:none'" | false
+  in_comment     | " style='/*;display:none;*/'"         | false
+  in_string      | " style='content:\";display:none;\"'" | false
+  invisible      | " style=visibility:hidden"            | false
+  aria_hidden    | " aria-hidden=true class=hidden"      | false
+}
+
 // There are few ids, so that cells often share one, and often name one that's there.
 pub type Id = a | b | c
 
 pub data Cell {
   kind: Kind,
+  look: Look,
   is_blank: Bool,
   colspan: Span,
   rowspan: Span,
@@ -38,7 +56,8 @@ pub data Cell {
   inner_html: Text = "",
 }
 
-pub data Group { kind: GroupKind, rows: List<List<Cell>> }
+pub data Row { look: Look, cells: List<Cell> }
+pub data Group { kind: GroupKind, look: Look, rows: List<Row> = [] }
 
 // `column_groups` has the width of each.
 pub data Table {
@@ -56,7 +75,7 @@ pub fn tables(seed: u64, count: Int) -> List<Table> {
 }
 
 // What the cells of one table have in common. With only a few kinds, like headers often meet.
-data Style { kinds: List<Kind>, blanks: F64, spans: F64, names: F64 }
+data Style { kinds: List<Kind>, blanks: F64, spans: F64, names: F64, looks: F64 }
 
 fn draw_table(edit rng: Rng) -> Table {
   style = Style {
@@ -64,6 +83,7 @@ fn draw_table(edit rng: Rng) -> Table {
     blanks: pick(edit rng, [0.0, 0.3]),
     spans: pick(edit rng, [0.05, 0.2, 0.4]),
     names: pick(edit rng, [0.0, 0.0, 0.4]),
+    looks: pick(edit rng, [0.0, 0.0, 0.3]),
   }
 
   var table = Table {}
@@ -71,9 +91,11 @@ fn draw_table(edit rng: Rng) -> Table {
 
   longest_row = rng.between(1, 5)
   for _ in 0..rng.between(1, 3) {
-    var group = Group { kind: pick(edit rng, [GroupKind.thead, :tbody, :tbody, :tfoot]), rows: [] }
+    kind = pick(edit rng, [GroupKind.thead, :tbody, :tbody, :tfoot])
+    var group = Group { kind, look: draw_look(edit rng, style) }
     for _ in 0..rng.between(0, 5) {
-      group.rows.push(List.filled_by(rng.between(0, longest_row), _ => draw_cell(edit rng, style)))
+      cells = List.filled_by(rng.between(0, longest_row), _ => draw_cell(edit rng, style))
+      group.rows.push(Row { look: draw_look(edit rng, style), cells })
     }
 
     table.groups.push(group)
@@ -86,6 +108,7 @@ fn draw_cell(edit rng: Rng, style: Style) -> Cell {
   names = List.filled_by(rng.between(0, 3), _ => pick(edit rng, Id.all))
   Cell {
     kind: pick(edit rng, style.kinds),
+    look: draw_look(edit rng, style),
     is_blank: rng.chance(style.blanks),
     colspan: if rng.chance(style.spans) { pick(edit rng, Span.all) } else { :absent },
     rowspan: if rng.chance(style.spans) { pick(edit rng, Span.all) } else { :absent },
@@ -94,11 +117,15 @@ fn draw_cell(edit rng: Rng, style: Style) -> Cell {
   }
 }
 
+fn draw_look(edit rng: Rng, style: Style) -> Look {
+  if rng.chance(style.looks) { pick(edit rng, Look.all) } else { :plain }
+}
+
 pub fn pick<T: Copy>(edit rng: Rng, choices: [T]) -> T {
   rng.choice(choices) else panic("there's something to choose")
 }
 
-pub fn Table.cell_count(self) -> Int { @groups.sum(group => group.rows.sum(row => row.size)) }
+pub fn Table.cell_count(self) -> Int { @groups.sum(group => group.rows.sum(row => row.cells.size)) }
 
 // A cell's text says where it's written, so no two are the same.
 pub fn Cell.text(self, group: Int, row: Int, index: Int) -> Text {
@@ -106,7 +133,7 @@ pub fn Cell.text(self, group: Int, row: Int, index: Int) -> Text {
 }
 
 pub fn Cell.start_tag(self) -> Text {
-  var tag = "<{@kind.element} {@kind.attribute}"
+  var tag = "<{@kind.element} {@kind.attribute}{@look.attribute}"
   if @colspan != :absent { tag.add(" colspan={@colspan.written}") }
   if @rowspan != :absent { tag.add(" rowspan={@rowspan.written}") }
   if @id is some(id) { tag.add(" id=id-{id.name}") }
@@ -131,10 +158,10 @@ pub fn Table.html(self) -> Text {
   }
 
   for g, group in @groups {
-    html.add("<{group.kind.name}>")
+    html.add("<{group.kind.name}{group.look.attribute}>")
     for r, row in group.rows {
-      html.add("<tr>")
-      for c, cell in row {
+      html.add("<tr{row.look.attribute}>")
+      for c, cell in row.cells {
         html.add("{cell.start_tag()}{cell.text(g, r, c)}{cell.inner_html}</{cell.kind.element}>")
       }
 

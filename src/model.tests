@@ -42,6 +42,7 @@ fn last_row(rowspan: drawn.Span, row: Int, group: Range) -> Int {
 fn top_to_bottom(groups: [drawn.Group]) -> List<Int> {
   var head = List<Int>(), body = List<Int>(), foot = List<Int>()
   for index, group in groups {
+    if group.look.is_hidden { continue }
     match group.kind {
       :thead if head.is_empty() => head.push(index)
       :thead | :tbody => body.push(index)
@@ -52,15 +53,31 @@ fn top_to_bottom(groups: [drawn.Group]) -> List<Int> {
   head + body + foot
 }
 
+fn count_shown(rows: [drawn.Row]) -> Int { rows.count(row => not row.look.is_hidden) }
+
+fn hidden_cells(table: drawn.Table) -> List<drawn.Cell> {
+  var hidden = List<drawn.Cell>()
+  for group in table.groups {
+    for row in group.rows {
+      for cell in row.cells {
+        if [group.look, row.look, cell.look].any(look => look.is_hidden) { hidden.push(cell) }
+      }
+    }
+  }
+
+  hidden
+}
+
 fn lay_out(table: drawn.Table) -> List<Cell> {
   var cells = List<Cell>(), top = 0
   for g in top_to_bottom(table.groups) {
     group = table.groups[g]
-    group_rows = Range { first: top, last: top + group.rows.size - 1 }
+    group_rows = Range { first: top, last: top + count_shown(group.rows) - 1 }
     for r, row in group.rows {
       var x = 0
-      y = top + r
-      for c, written in row {
+      y = top + count_shown(group.rows[..r])
+      for c, written in row.cells {
+        if row.look.is_hidden or written.look.is_hidden { continue }
         while cells.first_where(cell => cell.rows.has(y) and cell.columns.has(x)) is some(there) {
           x = there.columns.last + 1
         }
@@ -76,7 +93,7 @@ fn lay_out(table: drawn.Table) -> List<Cell> {
       }
     }
 
-    top += group.rows.size
+    top += count_shown(group.rows)
   }
 
   cells
@@ -317,5 +334,25 @@ test "a data cell is reported if it lacks a row or a column header that another 
       is_expected = headed.any(index => relations[index].has(relation))
       expect flagged(checked, found, kind) == if is_expected { lacking } else { [] }
     }
+  }
+}
+
+test "hidden cells are counted in one note, and a reference to one says so" (seed: u64) {
+  for table in drawn.tables(seed, 10) {
+    found = samples.check(table.html()).1
+    (cells, hidden) = (lay_out(table), hidden_cells(table))
+    note = "1:1 the report leaves out {hidden.size.with_noun("hidden cell", "hidden cells")}"
+    notes = found.filter(problem => problem.kind.name == "hidden_cells")
+    expect notes.map(problem => "{problem.at} {problem.message}").join("\n")
+      == if hidden.is_empty() { "" } else { note }
+
+    var references = 0
+    for cell in cells {
+      references += cell.names().count(id => {
+        hidden.any(other => other.id == id) and not cells.any(other => other.written.id == id)
+      })
+    }
+
+    expect found.count(problem => problem.message.ends_with("is hidden")) == references
   }
 }

@@ -37,7 +37,7 @@ fn holding(take outer: drawn.Table, html: Str, seed: u64) -> Text {
   if left == 0 { outer.caption_html = html }
   for edit group in outer.groups {
     for edit row in group.rows {
-      for edit cell in row {
+      for edit cell in row.cells {
         left -= 1
         if left == 0 { cell.inner_html = html }
       }
