@@ -8,7 +8,6 @@
 - **Should a page be failed when little or none of it could be read?** An empty or compressed file, UTF-16 with no byte-order mark, or a page whose tables follow an unclosed comment, quote or script, gets "It has no tables" and exit code 0. It could get a warning, or exit code 2.
 - **Should an MHTML archive be unpacked?** It's refused, since the report's lines and columns wouldn't be those of the file.
 - **Should tables in a `<template shadowrootmode>` be checked?** They're skipped without a word, though a browser shows them. Checking them needs each shadow root to have its own ids.
-- **Should hidden cells be left out?** They're laid out as if shown, so the cells after a `<td hidden>` are listed one column further on than a listener finds them.
 - **Does any header count as context?** A cell passes if its only header is the table's title, a section's banner, `[image]` or `[table 2]`. It could get a warning.
 - **How much ARIA counts?** Only the header roles, a table's layout role, controls' roles and `aria-label`. So a `<th role="cell">` is still a header, and `aria-labelledby` gives a cell no text.
 - **Do bare `<col>` tags make a column group?** They don't here, though a browser puts a `<colgroup>` around them. A group header over them heads just its own columns, with a note.
@@ -21,12 +20,13 @@
 5. Every cell that's left without context, and every broken reference, is pointed out, with the worst problems first.
 6. Leaving out an optional end tag changes nothing in the report.
 7. No report is made from a stream of tags that doesn't match the page.
+8. A hidden cell is never announced, and never changes the place or the role of a cell that's shown.
 
 ## Other rules
 ### Reading a page
 - A page that's valid UTF-8 is read as that, unless it's in ISO-2022-JP and says so. Any other goes by its byte-order mark, then its `<meta>`, and otherwise is Windows-1252. Bytes that don't decode become U+FFFD.
 - Python gets two minutes for a page. After that, the page counts as not checked.
-- Scripts and style sheets aren't run. What's hidden, by CSS, `hidden` or `aria-hidden`, is checked as if it were shown. What's in a `<template>` is skipped.
+- Scripts and style sheets aren't run. What's in a `<template>` is skipped.
 - There are no tags inside a `<script>`, `<style>`, `<textarea>`, `<iframe>`, `<noembed>`, `<noframes>`, `<xmp>` or `<plaintext>`, or inside a `<title>` that comes before the page's first `<svg>`.
 - A comment, a tag or a quote in a tag that's never closed hides the rest of the page, as in a browser.
 - Only `<table>` elements are tables. One with `role="presentation"` or `role="none"` is listed, but its cells aren't. The tables inside it are checked.
@@ -34,6 +34,13 @@
 - A cell's text is its `aria-label`, or else its text with images' `alt`, or else the `aria-label` or `title` of something inside it. Form fields, media, images with no `alt` and nested tables appear in brackets. Failing all those, so does a data cell's first button, link or other control. A cell with none of these is blank.
 - The words on the two sides of a block, a list or a `<select>` are kept apart.
 - Quoted text is cut at 80 characters, and control characters are replaced.
+
+### Hidden cells
+- A cell, row or row group is hidden if it has a `hidden` attribute, or if the last `display` in its `style` is `none`, ignoring case, surrounding spaces, comments and `!important`.
+- Nothing else counts as hidden. A table that's itself hidden, or is inside something hidden, is checked, since tabs and dialogs get opened.
+- A table is laid out and checked as if its hidden parts weren't written. A rowspan counts only the rows that are shown. A `<tr>` whose cells are all hidden is still a row, but hidden cells with no `<tr>` make none.
+- A checked table with hidden cells gets one note, at its start tag, that counts them.
+- A hidden cell's id still counts in the page. Naming one of the cell's own table is a broken reference, which says that it's hidden. If a shown cell of that table has the id too, that cell is the header, with an error if the hidden one comes first.
 
 ### The grid
 - The first `<thead>` is at the top and every `<tfoot>` is at the bottom, wherever they're written.

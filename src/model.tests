@@ -342,7 +342,7 @@ test "hidden cells are counted in one note, and a reference to one says so" (see
     found = samples.check(table.html()).1
     (cells, hidden) = (lay_out(table), hidden_cells(table))
     note = "1:1 the report leaves out {hidden.size.with_noun("hidden cell", "hidden cells")}"
-    notes = found.filter(problem => problem.kind.name == "hidden_cells")
+    notes = found.filter(problem => problem.kind == :hidden_cells)
     expect notes.map(problem => "{problem.at} {problem.message}").join("\n")
       == if hidden.is_empty() { "" } else { note }
 

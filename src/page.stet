@@ -3,6 +3,7 @@
 import ./content { Content }
 import ./stream { Stream }
 import ./tokenizer { Position, Tag }
+import ./visibility { is_hidden }
 
 // Tables that are nested deeper than this aren't checked.
 pub const max_nesting = 32
@@ -24,7 +25,8 @@ pub data Table {
   depth: Int,    // This is 1 for a table that has no parent.
   caption: Text = "",
   column_groups: List<ColumnGroup> = [],
-  row_groups: List<RowGroup> = [],
+  row_groups: List<RowGroup> = [],  // These have only the groups, rows and cells that are shown.
+  hidden_cells: List<Element> = [],
   has_end_tag: Bool = false,
 }
 
@@ -58,7 +60,18 @@ type Reader { page: Page = Page {}, open: List<OpenTable> = [] }
 // The innermost element of a table that's still open.
 type Inside = table | caption | column_group | row_group | row | cell(Element)
 
-type OpenTable { table: Table, inside: Inside = :table, content: Content = Content.new() }
+// A row with no <tr> is only there for its cells, so it stays `implied` until one of them is shown.
+type RowState = shown | hidden | implied
+
+// `group_kind`, `is_group_hidden` and `row` are about the latest row group and row.
+type OpenTable {
+  table: Table,
+  inside: Inside = :table,
+  content: Content = Content.new(),
+  group_kind: GroupKind = :tbody,
+  is_group_hidden: Bool = false,
+  row: RowState = :implied,
+}
 
 // Text goes to the innermost table alone. Outside its cells and caption, nothing keeps it.
 fn Reader.content(self) -> edit Content? {
@@ -115,12 +128,15 @@ fn OpenTable.start_part(edit self, take element: Element) {
       if @inside is not :column_group { @open_column_group(none) }
       @table.column_groups[@table.column_groups.size - 1].columns.push(element)
     }
-    "tr" => @open_row()
+    "tr" => @open_row(if is_hidden(element.tag) { :hidden } else { :shown })
     "td" | "th" => {
-      if @inside is not :row { @open_row() }
+      if @inside is not :row { @open_row(:implied) }
       @inside = :cell(element)
     }
-    name => @open_row_group(GroupKind.from_name(name) else panic("the other parts are row groups"))
+    name => {
+      kind = GroupKind.from_name(name) else panic("the other parts are row groups")
+      @open_row_group(kind, is_hidden(element.tag))
+    }
   }
 }
 
@@ -129,7 +145,7 @@ fn OpenTable.end_part(edit self, name: Str) {
   match @inside {
     :cell(element) if name == element.tag.name => @close_content()
     :cell(_) | :row if name == "tr" => @close_to(:row_group)
-    :cell(_) | :row | :row_group if name == @row_group().kind.name => @close_to(:table)
+    :cell(_) | :row | :row_group if name == @group_kind.name => @close_to(:table)
     :caption if name == "caption" => @close_content()
     :column_group if name == "colgroup" => @inside = :table
     else => {}
@@ -145,14 +161,17 @@ fn OpenTable.open_column_group(edit self, take element: Element?) {
   @inside = :column_group
 }
 
-fn OpenTable.open_row_group(edit self, kind: GroupKind) {
-  @table.row_groups.push(RowGroup { kind })
+fn OpenTable.open_row_group(edit self, kind: GroupKind, is_group_hidden: Bool) {
+  if not is_group_hidden { @table.row_groups.push(RowGroup { kind }) }
+  @group_kind = kind
+  @is_group_hidden = is_group_hidden
   @inside = :row_group
 }
 
-fn OpenTable.open_row(edit self) {
-  if @inside is not :row_group | :row { @open_row_group(:tbody) }
-  @row_group().rows.push([])
+fn OpenTable.open_row(edit self, row: RowState) {
+  if @inside is not :row_group | :row { @open_row_group(:tbody, is_group_hidden: false) }
+  @row = if @is_group_hidden { :hidden } else { row }
+  if @row == :shown { @row_group().rows.push([]) }
   @inside = :row
 }
 
@@ -165,9 +184,7 @@ fn OpenTable.close_to(edit self, take outer: Inside) {
 fn OpenTable.close_content(edit self) {
   match @inside {
     :cell(element) => {
-      text = text_of(element.tag, @content)
-      edit row = @row_group().rows.last() else panic("a cell is always in a row")
-      row.push(Cell { at: element.at, tag: element.tag, text })
+      @add_cell(element)
       @inside = :row
     }
     :caption => {
@@ -178,6 +195,16 @@ fn OpenTable.close_content(edit self) {
   }
 
   @content = Content.new()
+}
+
+fn OpenTable.add_cell(edit self, take element: Element) {
+  if @row == :hidden or is_hidden(element.tag) { return @table.hidden_cells.push(element) }
+  if @row == :implied { @row_group().rows.push([]) }
+  @row = :shown
+
+  text = text_of(element.tag, @content)
+  edit row = @row_group().rows.last() else panic("a cell is always in a row")
+  row.push(Cell { at: element.at, tag: element.tag, text })
 }
 
 fn text_of(cell: Tag, inside: Content) -> Text {

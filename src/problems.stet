@@ -33,6 +33,7 @@ pub table Kind     | severity: Severity {
   unused_header    | :note
   no_column_group  | :note
   empty_reference  | :note
+  hidden_cells     | :note
 }
 
 // `table` is the table's number, if the problem is in one.

@@ -1,6 +1,7 @@
 // Points out what's wrong with the headers attributes of one table.
 import ./grid { Cell }
 import ./headers { is_first_with_id }
+import ./page { Element }
 import ./problems { Kind, Problem, is_reported, quote }
 import ./roles { Role }
 import ./tokenizer { Position }
@@ -20,13 +21,19 @@ pub spec fn flags_every_broken_reference(cells: [Cell], found: [Problem]) -> Boo
   }
 }
 
-// `page_ids` has the first element with each id in the whole page. It only serves to explain a
-// problem, and never supplies a header.
-pub fn check(cells: [Cell], cell_roles: [Role?], page_ids: Map<Text, Position>) -> List<Problem> {
+// `page_ids` has the first element with each id in the whole page. It and `hidden_cells` only serve
+// to explain a problem, and never supply a header.
+pub fn check(
+  cells: [Cell],
+  cell_roles: [Role?],
+  hidden_cells: [Element],
+  page_ids: Map<Text, Position>,
+) -> List<Problem> {
   // **No broken reference is missed.**
   claim flags_every_broken_reference(cells, result)
 
   ids = headers.index_ids(cells)
+  hidden_ids = first_with_each_id(hidden_cells)
   var found = List<Problem>(), all_named = Set<Text>()
   for index, cell in cells {
     invariant every earlier in 0..index {
@@ -47,7 +54,7 @@ pub fn check(cells: [Cell], cell_roles: [Role?], page_ids: Map<Text, Position>) 
         if is_broken(cells, index, name) { is_reported(found, :broken_reference, cell.at) }
       }
 
-      if why_broken(index, ids.get(id), page_ids.get(id)) is some(reason) {
+      if why_broken(index, ids.get(id), hidden_ids.get(id), page_ids.get(id)) is some(reason) {
         message = "{cell.name()} names the header {quote(id)}, but {reason}"
         found.push(Problem { kind: :broken_reference, at: cell.at, message })
       } else {
@@ -70,13 +77,23 @@ pub fn check(cells: [Cell], cell_roles: [Role?], page_ids: Map<Text, Position>) 
   found
 }
 
-fn why_broken(index: Int, in_table: Int?, in_page: Position?) -> Text? {
+fn first_with_each_id(elements: [Element]) -> Map<Text, Position> {
+  var ids = Map<Text, Position>()
+  for element in elements {
+    if element.tag.get("id") is some(id) and not ids.has(id) { ids[id] = element.at }
+  }
+
+  ids
+}
+
+fn why_broken(index: Int, in_table: Int?, hidden: Position?, in_page: Position?) -> Text? {
   claim (result is none) == (in_table is some(target) and target != index)
 
   if in_table is some(target) {
     return if target == index { "that's its own id" } else { none }
   }
 
+  if hidden is some(at) { return "the element with that id, at {at}, is hidden" }
   at = in_page else return "nothing has that id"
   "the element with that id, at {at}, isn't a cell of this table"
 }

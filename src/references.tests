@@ -42,3 +42,15 @@ test "a named header that's blank or isn't a header is reported, as is an empty 
     `empty_reference: R1 C2 "B" has an empty headers attribute, so its position is used`,
   ]
 }
+
+test "a hidden cell's id still counts in the page" {
+  expect faults("<table><th id=a hidden>A<th id=a>B<td headers=a>x") == [
+    `shadowed_id: R1 C1 "B" is named as the header "a", but a browser finds the element with that id at 1:8 first`,
+  ]
+  expect faults("<table><th id=a hidden></table><table><td headers=a>x") == [
+    `broken_reference: R1 C1 "x" names the header "a", but the element with that id, at 1:8, isn't a cell of this table`,
+  ]
+  expect faults("<p id=a><table><tr hidden><th id=a><th id=a><tr><td headers=a>x") == [
+    `broken_reference: R1 C1 "x" names the header "a", but the element with that id, at 1:27, is hidden`,
+  ]
+}

@@ -122,9 +122,15 @@ fn check_table(table: Table, page_ids: Map<Text, Position>) -> (Outcome, List<Pr
   }
 
   if table.tag.role() is some("presentation" | "none") { return (:for_layout, found) }
+  if not table.hidden_cells.is_empty() {
+    count = table.hidden_cells.size.with_noun("hidden cell", "hidden cells")
+    message = "the report leaves out {count}"
+    found.push(Problem { kind: :hidden_cells, at: table.at, message })
+  }
+
   (checked, in_markup) = Checked.of(table.row_groups, table.column_groups)
   found.append(in_markup)
-  found.append(references.check(checked.grid.cells, checked.roles, page_ids))
+  found.append(references.check(checked.grid.cells, checked.roles, table.hidden_cells, page_ids))
   found.append(context.check(checked, table.at))
   (:checked(checked), found)
 }

@@ -56,3 +56,8 @@ test "two tables get the same headers with one inside the other as they do alone
     expect said_of(nested, 1) == said_of(holding(outer, " [table 2]", seed), 1)
   }
 }
+
+test "a layout table gets no note for its hidden cells" {
+  html = "<table role=none><td hidden>1</table>"
+  expect samples.problems_in(html, problems.Kind.all).is_empty()
+}
