@@ -125,6 +125,15 @@ fn run_on(html: Str) -> CommandResult {
   run
 }
 
+fn run_on_files(files: [(Str, [u8])]) -> CommandResult {
+  var run = CommandResult {}
+  scenarios.run(main, autostart: false, files: files, () => {
+    run = run_command(files.map(file => file.0).join(" "))
+  })
+
+  run
+}
+
 fn reported(pages: Str, exit_code: u8) -> CommandResult {
   CommandResult { exit_code, stdout: "{pages}\n\n{report.caveat}\n" }
 }
@@ -204,4 +213,19 @@ test "naming a hidden header is a broken reference" with scenarios {
       -:3:12: note: table 1: R1 C1 "Pen" is a header, but heads no cell [unused-header]
     """
   expect run_on(html) == reported(expected, exit_code: 1)
+}
+
+fn refusal_of(name: Str) -> Text { "table-headers: {name}: it's empty, or isn't HTML text\n" }
+
+test "an empty page, or UTF-16 with no byte-order mark, is refused" with scenarios {
+  run = run_on_files([
+    ("a.html", ""),
+    ("b.html", " \n"),
+    ("c.html", "<table><td>1</table>".bytes.flat_map(byte => [byte, 0])),
+    ("d.html", "<p>Hello</p>\n"),
+  ])
+  expect run == CommandResult {
+    ..reported("Page d.html\nIt has no tables.\n\nProblems: none", exit_code: 2),
+    stderr: refusal_of("a.html") + refusal_of("b.html") + refusal_of("c.html"),
+  }
 }
