@@ -229,3 +229,41 @@ test "an empty page, or UTF-16 with no byte-order mark, is refused" with scenari
     stderr: refusal_of("a.html") + refusal_of("b.html") + refusal_of("c.html"),
   }
 }
+
+// Writes ASCII text as UTF-16 or UTF-32, with no byte-order mark.
+fn widened(text: Str, width: Int, is_big_endian: Bool) -> List<u8> {
+  zeros = List.filled(width - 1, u8(0))
+  text.bytes.flat_map(byte => if is_big_endian { zeros + [byte] } else { [byte] + zeros })
+}
+
+test "however a table is saved, it's either reported on in full or refused" (seed: u64)
+    with scenarios {
+  html = drawn.tables(seed, 1)[0].html()
+  refused = CommandResult { exit_code: 2, stderr: refusal_of("-") }
+  with_tool(() => {
+    for (width, is_big_endian) in [(2, false), (2, true), (4, false), (4, true)] {
+      expect run_command("-", input: widened(html, width, is_big_endian)) == refused
+    }
+
+    in_full = run_command("-", input: html)
+    marked = concat([[0xfe, 0xff], widened(html, 2, is_big_endian: true)])
+    expect in_full.stdout.contains("Table 1")
+    expect run_command("-", input: marked) == in_full
+    expect run_command("-", input: "{html}\u{0}") == in_full
+  })
+}
+
+test "a page with no tables is refused if it has nothing to read or a NUL, and only then"
+    with scenarios {
+  with_tool(() => {
+    for html in ["", "\u{feff}", "\r\n\t\u{c} ", "\u{a0}\u{3000}", "<p>a\u{0}", "\u{0}<!--"] {
+      expect run_command("-", input: html)
+        == CommandResult { exit_code: 2, stderr: refusal_of("-") }
+    }
+
+    for html in ["a", "<p>", "<!---->", "&nbsp;", "&#0;"] {
+      expect run_command("-", input: html)
+        == reported("Page -\nIt has no tables.\n\nProblems: none", exit_code: 0)
+    }
+  })
+}

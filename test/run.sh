@@ -31,5 +31,9 @@ expect_text out '-:1:32: error: table 1: R1 C1 "表" names the header "gone"'
 expect_exit 2 "$PROGRAM" missing
 expect_text err 'no such file or folder'
 
+gzip -c sound.html > packed.html
+expect_exit 2 "$PROGRAM" packed.html
+expect_text err "it's empty, or isn't HTML text"
+
 expect_exit 0 "$PROGRAM" --help
 expect_text out usage
