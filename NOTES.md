@@ -5,7 +5,7 @@
 - **What if every name in `headers` is broken?** The cell gets no headers, and is reported as an orphan. A guess would hide the author's mistake.
 - **How wide is a cell with an absurd colspan?** It's 1,000 columns wide, as in a browser. Its neighbors then have no column header, which is better than the wrong one.
 - **Is `<script/>` closed?** It's taken to be, as in XHTML, and so are `<iframe/>` and the like. In an HTML page a browser skips all that follows, up to an end tag, so the report may have cells that a listener never gets.
-- **Should a page be failed when little or none of it could be read?** An empty or compressed file, UTF-16 with no byte-order mark, or a page whose tables follow an unclosed comment, quote or script, gets "It has no tables" and exit code 0. It could get a warning, or exit code 2.
+- **Should a page be failed when little or none of it could be read?** A page whose tables follow an unclosed comment, quote or script gets "It has no tables" and exit code 0. It could get a warning, or exit code 2.
 - **Should an MHTML archive be unpacked?** It's refused, since the report's lines and columns wouldn't be those of the file.
 - **Should tables in a `<template shadowrootmode>` be checked?** They're skipped without a word, though a browser shows them. Checking them needs each shadow root to have its own ids.
 - **Does any header count as context?** A cell passes if its only header is the table's title, a section's banner, `[image]` or `[table 2]`. It could get a warning.

@@ -40,3 +40,8 @@ pub fn is_archive(page: Str) -> Bool {
     or fields.get("Content-Transfer-Encoding") is not none
     or fields.content_type().starts_with("multipart/")
 }
+
+// A compressed file nearly always has a NUL, and so does UTF-16 that was read as something else.
+pub fn looks_like_text(page: Str) -> Bool {
+  not page.bytes.has(0) and not page.chars.all(char => char.is_space())
+}

@@ -29,7 +29,10 @@ table Verdict | exit_code: u8 {
 
 fn read_page(file: cli.FileOrDash) -> Page {
   source = io.reader_or_stdin(file.path()).read_all()
-  Page.parse(Stream.read(source))
+  tags = Stream.read(source)
+  html = Page.parse(tags)
+  if html.tables.is_empty() and not tags.looks_like_text { fail stream.StreamError.not_html }
+  html
 }
 
 fn check_page(file: cli.FileOrDash, print: fn(Str) fails io.Error) -> Verdict {

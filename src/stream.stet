@@ -4,14 +4,15 @@ import ./encoding
 import ./markup
 import ./tokenizer { Position, Token, Tokenizer }
 
-pub type Stream { pub readonly tokens: List<Token> }
+pub type Stream { pub readonly tokens: List<Token>, pub readonly looks_like_text: Bool }
 
-pub type StreamError = archive | parser_failed(Text) | no_answer | mismatch(Position)
+pub type StreamError = archive | not_html | parser_failed(Text) | no_answer | mismatch(Position)
 
 pub StreamError is Shown {
   fn text(self) -> Text {
     match self {
       :archive => "it's a web archive (MHTML) or a mail message; save the page as HTML"
+      :not_html => "it's empty, or isn't HTML text"
       :parser_failed(message) => "Python's HTML parser failed: {message}"
       :no_answer => "Python's HTML parser didn't finish"
       :mismatch(at) => "what Python's HTML parser reported at {at} doesn't match the page"
@@ -31,7 +32,7 @@ pub fn Stream.read(source: [u8]) -> Stream {
   }
 
   if first_mismatch(page, tokens) is some(at) { fail StreamError.mismatch(at) }
-  Stream { tokens }
+  Stream { tokens, looks_like_text: encoding.looks_like_text(page) }
 }
 
 // The tokens have to be just what's written in the page, in order and each at its place.
