@@ -267,3 +267,42 @@ test "a page with no tables is refused if it has nothing to read or a NUL, and o
     }
   })
 }
+
+test "markup that's never closed is an error, and the tables before it are reported"
+    with scenarios {
+  pages: List<(Str, [u8])> = [
+    ("a.html", "<table><tr><th>Item<tr><td>Pen</table>\n<p>Hi<!-- old <table><td>1</table>\n"),
+    ("b.html", "<p>See <a href=\"x>this</a>\n<table><td>1</table>\n"),
+    ("c.html", "<p>Hi</p>\n<script>var a;\n<table><td>1</table>\n"),
+    ("d.html", "<div><template><p>Hi<!-- old\n<table><td>1</table>\n"),
+  ]
+  expected = """
+    Page a.html
+
+    Table 1 at line 1: 2 rows, 1 column
+      R1 C1 "Item" (column header)
+      R2 C1 "Pen" | column: "Item" (guess)
+
+    Problems: 1 error, 0 warnings, 0 notes
+      a.html:2:6: error: this is never closed, so the rest of the page isn't checked [unclosed-markup]
+
+    Page b.html
+    No tables were checked.
+
+    Problems: 1 error, 0 warnings, 0 notes
+      b.html:1:8: error: this is never closed, so the rest of the page isn't checked [unclosed-markup]
+
+    Page c.html
+    No tables were checked.
+
+    Problems: 1 error, 0 warnings, 0 notes
+      c.html:2:1: error: this is never closed, so the rest of the page isn't checked [unclosed-markup]
+
+    Page d.html
+    No tables were checked.
+
+    Problems: 1 error, 0 warnings, 0 notes
+      d.html:1:6: error: this is never closed, so the rest of the page isn't checked [unclosed-markup]
+    """
+  expect run_on_files(pages) == reported(expected, exit_code: 1)
+}
