@@ -61,3 +61,54 @@ test "a layout table gets no note for its hidden cells" {
   html = "<table role=none><td hidden>1</table>"
   expect samples.problems_in(html, problems.Kind.all).is_empty()
 }
+
+fn places_of(kind: Str, html: Str) -> List<Position> {
+  parsed = Page.parse(Stream.read(html))
+  Review.of(parsed).problems.filter(problem => problem.kind.name == kind).map(problem => problem.at)
+}
+
+// Returns the position just after a line of ASCII.
+fn just_after(html: Str) -> Position { Position { line: 1, column: html.size + 1 } }
+
+const containers = "template script style textarea iframe noembed noframes title xmp plaintext"
+
+const scraps =
+  "<|</|>|/>|<a|</a| b=|\"|'| |<!--|-->|--!>|-|<!|<?|<![CDATA[|<svg>|<template>|</template>"
+
+test "whatever comes before a table, it's either found, or one error says why not" (seed: u64) {
+  var rng = random.new(seed)
+  for name in containers.words() {
+    few = rng.sample(scraps.split('|').map(scrap => "{scrap}"), 5)
+      + ["<{name}>", "<{name} ", "</{name}>", "</{name} "]
+    for _ in 0..3 {
+      soup = List.filled_by(rng.below(12), _ => drawn.pick(edit rng, few)).join("")
+      html = "{soup}><table></table>"
+      tables = Page.parse(Stream.read(html)).tables
+      expect (html, tables.size + places_of("unclosed_markup", html).size) == (html, 1)
+    }
+  }
+}
+
+test "the error is at the earliest markup that's still open when the page ends" {
+  var openers = "<!--|<!-- >|<!x|<?x|</ |<a|</a|<a b='>|</a b='>".split('|').map(start => "{start}")
+  for name in containers.words() { openers.extend(["<{name}>", "<{name}>a</{name} "]) }
+  for before in ["", "<table><td>1", "<!----><script/><style></style><template></template>"] {
+    for opener in openers {
+      for rest in ["", " a", " <!-- <a b=\""] {
+        html = "{before}{opener}{rest}"
+        expect (html, places_of("unclosed_markup", html)) == (html, [just_after(before)])
+      }
+    }
+  }
+
+  expect places_of("unclosed_markup", "<template><template><template></template><xmp>")
+    == [just_after("")]
+  expect places_of("unclosed_markup", "<p>\r\né<!--\n-->é<!--\n")
+    == [Position { line: 3, column: 5 }]
+}
+
+test "a page may end in text, or with an ordinary element open" {
+  for html in ["<div><p>a", "a <", "a </", "a &amp", "<svg><title>a", "</template>", "<!-->"] {
+    expect places_of("unclosed_markup", html).is_empty()
+  }
+}
