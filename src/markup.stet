@@ -1,5 +1,5 @@
 // Reads a page's tags and text as the HTML standard does, so that stream.stet can check Python's
-// tokens against them. Nothing that's read here goes into a report.
+// tokens against them. All that a report takes from here is the place of any unclosed markup.
 import html
 import unicode
 import ./tokenizer { Event }
@@ -11,7 +11,14 @@ pub data Tag { name: Str, attributes: List<(Str, Str)>, is_self_closing: Bool }
 pub type Piece = start(Tag) | end(Str) | text(Str) | verbatim(Str)
 
 // `raw_element` is the name of the element that has just begun, if it holds no markup.
-pub type Reader { rest: Str, raw_element: Text? = none, has_seen_svg: Bool = false }
+// `unclosed` is the size of the page from the "<" of such an element, a comment or a tag, if the
+// reader is still inside one.
+pub type Reader {
+  rest: Str,
+  raw_element: Text? = none,
+  has_seen_svg: Bool = false,
+  pub readonly unclosed: Int? = none,
+}
 
 pub fn Reader.new(page: Str) -> Reader { Reader { rest: page } }
 
@@ -28,10 +35,16 @@ pub fn Reader.next(edit self) -> (Piece, Int)? {
 
   while not @rest.is_empty() {
     size = @rest.size
-    (found, rest) = first_piece(@rest)
+    (found, rest) = first_piece(@rest) else {
+      // An element whose end tag is cut short is still open, and began first.
+      if @unclosed is none { @unclosed = size }
+      return none
+    }
+
     @rest = rest
     piece = found else continue
     if piece is :start(tag) { @begin(tag) }
+    @unclosed = if @raw_element is none { none } else { size }
     return (piece, size)
   }
 
@@ -52,20 +65,23 @@ fn Reader.begin(edit self, tag: Tag) {
   if is_raw and not tag.is_self_closing { @raw_element = name }
 }
 
-// Returns the piece that `source` begins with, if any, and all that follows it.
-fn first_piece(source: Str) -> (Piece?, Str) {
+// Returns the piece that `source` begins with, if any, and all that follows it. Returns none if
+// it begins with a comment or a tag that's never closed.
+fn first_piece(source: Str) -> (Piece?, Str)? {
   inside = source.strip_prefix("<") else {
     (text, rest) = split_before(source, "<")
     return (:text(text), rest)
   }
 
-  if inside.strip_prefix("!--") is some(rest) { return (none, after_comment(rest)) }
+  if inside.strip_prefix("!--") is some(rest) { return (none, try after_comment(rest)) }
   if begins_with_letter(inside.trim_prefix("/")) {
-    (tag, rest) = read_tag(inside.trim_prefix("/")) else return (none, "")
+    (tag, rest) = try read_tag(inside.trim_prefix("/"))
     return if inside.starts_with("/") { (:end(tag.name), rest) } else { (:start(tag), rest) }
   }
 
-  if inside.get(0) is some('!' | '?' | '/') { return (none, inside.cut('>').1 else "") }
+  // A "</" that ends the page opens nothing.
+  if inside == "/" { return (none, "") }
+  if inside.get(0) is some('!' | '?' | '/') { return (none, try inside.cut('>').1) }
   (:text("<"), inside)
 }
 
@@ -155,13 +171,13 @@ fn read_value(source: Str) -> (Str, Str)? {
   (quoted, try rest)
 }
 
-// `source` begins just after the "<!--".
-fn after_comment(source: Str) -> Str {
+// `source` begins just after the "<!--". Returns none if the page ends first.
+fn after_comment(source: Str) -> Str? {
   if (source.strip_prefix(">") else source.strip_prefix("->")) is some(after) { return after }
 
   var rest = source
   loop {
-    (body, some(after)) = rest.cut('>') else return ""
+    (body, some(after)) = rest.cut('>') else return none
     if body.ends_with("--") or body.ends_with("--!") { return after }
     rest = after
   }

@@ -34,16 +34,17 @@ pub data Page {
   tables: List<Table> = [],
   ids: Map<Text, Position> = Map(),  // This has the first element with each id.
   stray_cells: List<Position> = [],  // These are cells outside any table.
+  unclosed: Position? = none,        // This is the earliest markup that hides the rest of the page.
 }
 
 pub fn Page.parse(tags: Stream) -> Page {
-  var reader = Reader {}, template_depth = 0
+  var reader = Reader {}, templates = List<Position>()
   for token in tags.tokens {
     // What a <template> holds isn't part of the page.
     match token.event {
-      :start(tag) if tag.name == "template" => template_depth += 1
-      :end(name) if name == "template" and template_depth > 0 => template_depth -= 1
-      _ if template_depth > 0 => {}
+      :start(tag) if tag.name == "template" => templates.push(token.at)
+      :end(name) if name == "template" and not templates.is_empty() => _ = templates.pop()
+      _ if not templates.is_empty() => {}
       :start(tag) => reader.start(token.at, tag)
       :end(name) => reader.end(name)
       :text(text) => if edit reader.content() is some(inside) { inside.add_text(text) }
@@ -52,6 +53,7 @@ pub fn Page.parse(tags: Stream) -> Page {
 
   while not reader.open.is_empty() { reader.close_table(has_end_tag: false) }
   reader.page.tables.sort_by_int(table => table.number)
+  reader.page.unclosed = templates.first() else tags.unclosed
   take reader.page
 }
 

@@ -2,8 +2,9 @@
 import unicode
 import ./tokenizer { Position }
 
-// An error leaves a listener with no header or a wrong one. A warning is markup that screen readers
-// may take in different ways. A note is worth a look, and may be harmless.
+// An error leaves a listener with no header or a wrong one, or hides the rest of the page. A
+// warning is markup that screen readers may take in different ways. A note is worth a look, and may
+// be harmless.
 pub table Severity | rank: Int {
   error            | 0
   warning          | 1
@@ -16,6 +17,7 @@ pub table Kind     | severity: Severity {
   broken_reference | :error
   shadowed_id      | :error
   overlap          | :error
+  unclosed_markup  | :error
   no_column_header | :warning
   blank_header     | :warning
   too_many_headers | :warning

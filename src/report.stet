@@ -17,7 +17,11 @@ pub fn write<E>(file_name: Str, page: Review, print: fn(Str) fails E) fails E {
 
   name = printf.replace_control_chars(file_name)
   print("Page {name}")
-  if page.tables.is_empty() { print("It has no tables.") }
+  if page.tables.is_empty() {
+    may_have_tables = page.problems.any(problem => problem.kind == :unclosed_markup)
+    print(if may_have_tables { "No tables were checked." } else { "It has no tables." })
+  }
+
   for table in page.tables {
     print("")
     print(title(table))

@@ -47,6 +47,10 @@ spec fn is_checked_alone(table: Table, outcome: Outcome) -> Bool {
   outcome is :checked(checked) and checked == Checked.of(table.row_groups, table.column_groups).0
 }
 
+spec fn flags_all_that_is_lost(html: Page, found: [Problem]) -> Bool {
+  if html.unclosed is some(at) { is_reported(found, :unclosed_markup, at) }
+}
+
 pub fn Review.of(html: Page) -> Review {
   // **No table is skipped, and none borrows.** Whatever else is in the page, each one gets what its
   // own rows and columns give it.
@@ -64,6 +68,9 @@ pub fn Review.of(html: Page) -> Review {
   }
 
   claim problems.is_worst_first(result.problems)
+
+  // **Nothing is lost without a word.**
+  claim flags_all_that_is_lost(html, result.problems)
 
   var tables = List<TableReview>(), all_found = List<Problem>()
   for table in html.tables {
@@ -83,12 +90,25 @@ pub fn Review.of(html: Page) -> Review {
     tables.push(TableReview { table, outcome })
   }
 
-  all_found.append(html.stray_cells.map(at => {
+  all_found.append(outside_tables(html))
+  Review { tables, problems: problems.worst_first(all_found) }
+}
+
+// Returns the problems that belong to none of the page's tables.
+fn outside_tables(html: Page) -> List<Problem> {
+  claim flags_all_that_is_lost(html, result)
+
+  var found = html.stray_cells.map(at => {
     message = "this cell isn't in a table, so it's read as plain text"
     Problem { kind: :stray_cell, at, message }
-  }))
+  })
 
-  Review { tables, problems: problems.worst_first(all_found) }
+  if html.unclosed is some(at) {
+    message = "this is never closed, so the rest of the page isn't checked"
+    found.push(Problem { kind: :unclosed_markup, at, message })
+  }
+
+  found
 }
 
 fn add_problems(edit all_found: List<Problem>, found: [Problem], table: Int) {
@@ -99,7 +119,7 @@ fn add_problems(edit all_found: List<Problem>, found: [Problem], table: Int) {
 
 pub fn Review.has_errors(self) -> Bool {
   claim every problem in @problems {
-    if problem.kind is :orphan | :no_headers | :broken_reference { result }
+    if problem.kind is :orphan | :no_headers | :broken_reference | :unclosed_markup { result }
   }
 
   @problems.any(problem => problem.kind.severity == :error)

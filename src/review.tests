@@ -62,9 +62,9 @@ test "a layout table gets no note for its hidden cells" {
   expect samples.problems_in(html, problems.Kind.all).is_empty()
 }
 
-fn places_of(kind: Str, html: Str) -> List<Position> {
+fn places_of(kind: problems.Kind, html: Str) -> List<Position> {
   parsed = Page.parse(Stream.read(html))
-  Review.of(parsed).problems.filter(problem => problem.kind.name == kind).map(problem => problem.at)
+  Review.of(parsed).problems.filter(problem => problem.kind == kind).map(problem => problem.at)
 }
 
 // Returns the position just after a line of ASCII.
@@ -84,7 +84,7 @@ test "whatever comes before a table, it's either found, or one error says why no
       soup = List.filled_by(rng.below(12), _ => drawn.pick(edit rng, few)).join("")
       html = "{soup}><table></table>"
       tables = Page.parse(Stream.read(html)).tables
-      expect (html, tables.size + places_of("unclosed_markup", html).size) == (html, 1)
+      expect (html, tables.size + places_of(:unclosed_markup, html).size) == (html, 1)
     }
   }
 }
@@ -96,19 +96,19 @@ test "the error is at the earliest markup that's still open when the page ends" 
     for opener in openers {
       for rest in ["", " a", " <!-- <a b=\""] {
         html = "{before}{opener}{rest}"
-        expect (html, places_of("unclosed_markup", html)) == (html, [just_after(before)])
+        expect (html, places_of(:unclosed_markup, html)) == (html, [just_after(before)])
       }
     }
   }
 
-  expect places_of("unclosed_markup", "<template><template><template></template><xmp>")
+  expect places_of(:unclosed_markup, "<template><template><template></template><xmp>")
     == [just_after("")]
-  expect places_of("unclosed_markup", "<p>\r\né<!--\n-->é<!--\n")
+  expect places_of(:unclosed_markup, "<p>\r\né<!--\n-->é<!--\n")
     == [Position { line: 3, column: 5 }]
 }
 
 test "a page may end in text, or with an ordinary element open" {
   for html in ["<div><p>a", "a <", "a </", "a &amp", "<svg><title>a", "</template>", "<!-->"] {
-    expect places_of("unclosed_markup", html).is_empty()
+    expect places_of(:unclosed_markup, html).is_empty()
   }
 }

@@ -4,7 +4,12 @@ import ./encoding
 import ./markup
 import ./tokenizer { Position, Token, Tokenizer }
 
-pub type Stream { pub readonly tokens: List<Token>, pub readonly looks_like_text: Bool }
+// `unclosed` is the comment, tag or element that holds no markup which is open when the page ends.
+pub type Stream {
+  pub readonly tokens: List<Token>,
+  pub readonly unclosed: Position?,
+  pub readonly looks_like_text: Bool,
+}
 
 pub type StreamError = archive | not_html | parser_failed(Text) | no_answer | mismatch(Position)
 
@@ -31,23 +36,30 @@ pub fn Stream.read(source: [u8]) -> Stream {
     :timed_out | :canceled | :malformed => fail StreamError.no_answer
   }
 
-  if first_mismatch(page, tokens) is some(at) { fail StreamError.mismatch(at) }
-  Stream { tokens, looks_like_text: encoding.looks_like_text(page) }
+  Stream.checked(page, tokens)
 }
 
+const page_start = Position { line: 1, column: 1 }
+
 // The tokens have to be just what's written in the page, in order and each at its place.
-fn first_mismatch(page: Str, tokens: [Token]) -> Position? {
+fn Stream.checked(page: Str, take tokens: List<Token>) -> Stream {
   var reader = markup.Reader.new(page), matched = 0
-  var offset = 0, here = Position { line: 1, column: 1 }
+  var offset = 0, here = page_start
   while reader.next() is some((piece, size_left)) {
     here = position_after(here, page[offset..page.size - size_left])
     offset = page.size - size_left
-    token = tokens.get(matched) else return here
-    if token.at != here or not piece.matches(token.event) { return min(token.at, here) }
+    token = tokens.get(matched) else fail StreamError.mismatch(here)
+    if token.at != here or not piece.matches(token.event) {
+      fail StreamError.mismatch(min(token.at, here))
+    }
+
     matched += 1
   }
 
-  tokens.get(matched)?.at
+  if tokens.get(matched) is some(extra) { fail StreamError.mismatch(extra.at) }
+  unclosed =
+    reader.unclosed.map(size_left => position_after(page_start, page[..page.size - size_left]))
+  Stream { tokens, unclosed, looks_like_text: encoding.looks_like_text(page) }
 }
 
 fn position_after(start: Position, text: Str) -> Position {

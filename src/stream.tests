@@ -227,6 +227,11 @@ test "an answer that doesn't match the page is refused" {
   }
 }
 
+fn first_mismatch(page: Str, tokens: [Token]) -> Position? {
+  _ = Stream.checked(page, tokens) catch :mismatch(at) { return at }
+  none
+}
+
 // Returns tokens that differ from this one in one way.
 fn altered(token: Token) -> List<Token> {
   var events: List<Event> = [:text("<")]

@@ -36,4 +36,8 @@ check() {
   check 0 'Problems: none'
 
 { echo '<table><tr><th>A<tr><td>1</table>'; repeat 100000 'x <y'; } > unclosed.html
-"$PROGRAM" unclosed.html | grep -qF 'R2 C1 "1" | column: "A" (guess)'
+code=0
+"$PROGRAM" unclosed.html > out || code=$?
+[ "$code" = 1 ]
+grep -qF 'R2 C1 "1" | column: "A" (guess)' out
+grep -qF 'unclosed.html:2:3: error: this is never closed' out
