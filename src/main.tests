@@ -306,3 +306,30 @@ test "markup that's never closed is an error, and the tables before it are repor
     """
   expect run_on_files(pages) == reported(expected, exit_code: 1)
 }
+
+test "a table in a shadow root gets a warning, and no number" with scenarios {
+  pages: List<(Str, [u8])> = [
+    ("a.html", "<div><template shadowrootmode=open><table><td>1</table></template></div>\n"),
+    (
+      "b.html",
+      "<template><div><template shadowrootmode=open><table><td>1</table></template></div></template>\n<div><template shadowrootmode=closed><table><td>2</table></template></div>\n<table><tr><th>Item<tr><td>Pen</table>\n",
+    ),
+  ]
+  expected = """
+    Page a.html
+    No tables were checked.
+
+    Problems: 0 errors, 1 warning, 0 notes
+      a.html:1:36: warning: this table is in a shadow root, so it isn't checked [shadow-table]
+
+    Page b.html
+
+    Table 1 at line 3: 2 rows, 1 column
+      R1 C1 "Item" (column header)
+      R2 C1 "Pen" | column: "Item" (guess)
+
+    Problems: 0 errors, 1 warning, 0 notes
+      b.html:2:38: warning: this table is in a shadow root, so it isn't checked [shadow-table]
+    """
+  expect run_on_files(pages) == reported(expected, exit_code: 0)
+}
