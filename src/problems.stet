@@ -30,6 +30,7 @@ pub table Kind     | severity: Severity {
   too_deep         | :warning
   unclosed_table   | :warning
   stray_cell       | :warning
+  shadow_table     | :warning
   long_span        | :warning
   no_row_header    | :note
   unused_header    | :note

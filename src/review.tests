@@ -112,3 +112,40 @@ test "a page may end in text, or with an ordinary element open" {
     expect places_of(:unclosed_markup, html).is_empty()
   }
 }
+
+table Step    | html: Str {
+  plain       | "<template>"
+  shadow      | "<template shadowrootmode=open>"
+  bare_shadow | "<TEMPLATE ShadowRootMode>"
+  close       | "</template>"
+  whole_table | "<table><td>1</table>"
+  open_table  | "<table role=none><td>"
+}
+
+test "a table that no plain template is around is either numbered or warned of" (seed: u64) {
+  var rng = random.new(seed)
+  for length in 1..=12 {
+    var html = "", around = List<Step>(), numbered = List<Position>(), warned = List<Position>()
+    for _ in 0..length {
+      step = drawn.pick(edit rng, Step.all)
+      match step {
+        :plain | :shadow | :bare_shadow => around.push(step)
+        :close => _ = around.pop()
+        _ if around.is_empty() => numbered.push(just_after(html))
+        _ if not around.has(:plain) => warned.push(just_after(html))
+        else => {}
+      }
+
+      html.add(step.html)
+    }
+
+    expect (html, places_of(:shadow_table, html)) == (html, warned)
+    expect Page.parse(Stream.read(html)).tables.map(table => (table.number, table.at))
+      == List.filled_by(numbered.size, index => (index + 1, numbered[index]))
+
+    lines = samples.report_lines(html)
+    is_all_read = warned.is_empty() and around.is_empty()
+    expect lines.has("It has no tables.") == (numbered.is_empty() and is_all_read)
+    expect lines.has("No tables were checked.") == (numbered.is_empty() and not is_all_read)
+  }
+}
