@@ -6,7 +6,6 @@
 - **How wide is a cell with an absurd colspan?** It's 1,000 columns wide, as in a browser. Its neighbors then have no column header, which is better than the wrong one.
 - **Is `<script/>` closed?** It's taken to be, as in XHTML, and so are `<iframe/>` and the like. In an HTML page a browser skips all that follows, up to an end tag, so the report may have cells that a listener never gets.
 - **Should an MHTML archive be unpacked?** It's refused, since the report's lines and columns wouldn't be those of the file.
-- **Should tables in a `<template shadowrootmode>` be checked?** They're skipped without a word, though a browser shows them. Checking them needs each shadow root to have its own ids.
 - **Does any header count as context?** A cell passes if its only header is the table's title, a section's banner, `[image]` or `[table 2]`. It could get a warning.
 - **How much ARIA counts?** Only the header roles, a table's layout role, controls' roles and `aria-label`. So a `<th role="cell">` is still a header, and `aria-labelledby` gives a cell no text.
 - **Do bare `<col>` tags make a column group?** They don't here, though a browser puts a `<colgroup>` around them. A group header over them heads just its own columns, with a note.
@@ -20,7 +19,7 @@
 6. Leaving out an optional end tag changes nothing in the report.
 7. No report is made from a stream of tags that doesn't match the page.
 8. A hidden cell is never announced, and never changes the place or the role of a cell that's shown.
-9. No table that's lost to unclosed markup goes without a problem that says so.
+9. No table that's lost to unclosed markup or a shadow root goes without a problem that says so.
 
 ## Other rules
 ### Reading a page
@@ -29,7 +28,8 @@
 - Scripts and style sheets aren't run. What's in a `<template>` is skipped.
 - There are no tags inside a `<script>`, `<style>`, `<textarea>`, `<iframe>`, `<noembed>`, `<noframes>`, `<xmp>` or `<plaintext>`, or inside a `<title>` that comes before the page's first `<svg>`.
 - A comment, a tag, a `<template>` or one of those elements that's still open when the page ends hides the rest of it, as in a browser. The earliest gets an `unclosed-markup` error at its `<`, and the tables before it are reported. That includes a tag with an unclosed quote, a `<!` or `<?` with no `>`, and any `<plaintext>`, which has no end tag.
-- A page with that error and no tables says "No tables were checked." in place of "It has no tables."
+- Each `<table>` in a `<template>` that has `shadowrootmode`, with any value, gets a `shadow-table` warning, unless a plain `<template>` is around it too. It isn't checked or numbered. It does count as found, so a NUL doesn't get its page refused.
+- A page with that error or that warning, and no other tables, says "No tables were checked." in place of "It has no tables."
 - Only `<table>` elements are tables. One with `role="presentation"` or `role="none"` is listed, but its cells aren't. The tables inside it are checked.
 - Tables may nest 32 deep. Deeper ones get one warning, and aren't checked.
 - A cell's text is its `aria-label`, or else its text with images' `alt`, or else the `aria-label` or `title` of something inside it. Form fields, media, images with no `alt` and nested tables appear in brackets. Failing all those, so does a data cell's first button, link or other control. A cell with none of these is blank.

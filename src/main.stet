@@ -31,7 +31,8 @@ fn read_page(file: cli.FileOrDash) -> Page {
   source = io.reader_or_stdin(file.path()).read_all()
   tags = Stream.read(source)
   html = Page.parse(tags)
-  if html.tables.is_empty() and not tags.looks_like_text { fail stream.StreamError.not_html }
+  has_no_tables = html.tables.is_empty() and html.shadow_tables.is_empty()
+  if has_no_tables and not tags.looks_like_text { fail stream.StreamError.not_html }
   html
 }
 

@@ -333,3 +333,8 @@ test "a table in a shadow root gets a warning, and no number" with scenarios {
     """
   expect run_on_files(pages) == reported(expected, exit_code: 0)
 }
+
+test "a NUL doesn't cost a table in a shadow root its warning" with scenarios {
+  run = run_on("<template shadowrootmode=open><table></table></template>\u{0}")
+  expect run.exit_code == 0 and run.stdout.contains("[shadow-table]")
+}

@@ -34,16 +34,23 @@ pub data Page {
   tables: List<Table> = [],
   ids: Map<Text, Position> = Map(),  // This has the first element with each id.
   stray_cells: List<Position> = [],  // These are cells outside any table.
-  unclosed: Position? = none,        // This is the earliest markup that hides the rest of the page.
+  shadow_tables: List<Position> = [],  // These are in shadow roots, and aren't among `tables`.
+  unclosed: Position? = none,  // This is the earliest markup that hides the rest of the page.
 }
 
 pub fn Page.parse(tags: Stream) -> Page {
-  var reader = Reader {}, templates = List<Position>()
+  var reader = Reader {}, templates = List<Template>()
   for token in tags.tokens {
-    // What a <template> holds isn't part of the page.
+    // What a <template> holds isn't part of the page, though a browser shows a shadow root's.
     match token.event {
-      :start(tag) if tag.name == "template" => templates.push(token.at)
+      :start(tag) if tag.name == "template" => {
+        is_shown = tag.get("shadowrootmode") is not none and (templates.last()?.is_shown else true)
+        templates.push(Template { at: token.at, is_shown })
+      }
       :end(name) if name == "template" and not templates.is_empty() => _ = templates.pop()
+      :start(tag) if tag.name == "table" and templates.last()?.is_shown == true => {
+        reader.page.shadow_tables.push(token.at)
+      }
       _ if not templates.is_empty() => {}
       :start(tag) => reader.start(token.at, tag)
       :end(name) => reader.end(name)
@@ -53,9 +60,12 @@ pub fn Page.parse(tags: Stream) -> Page {
 
   while not reader.open.is_empty() { reader.close_table(has_end_tag: false) }
   reader.page.tables.sort_by_int(table => table.number)
-  reader.page.unclosed = templates.first() else tags.unclosed
+  reader.page.unclosed = templates.first()?.at else tags.unclosed
   take reader.page
 }
+
+// A template is shown if it's a shadow root, and so are all those around it.
+data Template { at: Position, is_shown: Bool }
 
 type Reader { page: Page = Page {}, open: List<OpenTable> = [] }
 

@@ -18,7 +18,7 @@ pub fn write<E>(file_name: Str, page: Review, print: fn(Str) fails E) fails E {
   name = printf.replace_control_chars(file_name)
   print("Page {name}")
   if page.tables.is_empty() {
-    may_have_tables = page.problems.any(problem => problem.kind == :unclosed_markup)
+    may_have_tables = page.problems.any(problem => problem.kind is :unclosed_markup | :shadow_table)
     print(if may_have_tables { "No tables were checked." } else { "It has no tables." })
   }
 

@@ -48,7 +48,8 @@ spec fn is_checked_alone(table: Table, outcome: Outcome) -> Bool {
 }
 
 spec fn flags_all_that_is_lost(html: Page, found: [Problem]) -> Bool {
-  if html.unclosed is some(at) { is_reported(found, :unclosed_markup, at) }
+  (every at in html.shadow_tables { is_reported(found, :shadow_table, at) })
+    and if html.unclosed is some(at) { is_reported(found, :unclosed_markup, at) }
 }
 
 pub fn Review.of(html: Page) -> Review {
@@ -102,6 +103,11 @@ fn outside_tables(html: Page) -> List<Problem> {
     message = "this cell isn't in a table, so it's read as plain text"
     Problem { kind: :stray_cell, at, message }
   })
+
+  for at in html.shadow_tables {
+    message = "this table is in a shadow root, so it isn't checked"
+    found.push(Problem { kind: :shadow_table, at, message })
+  }
 
   if html.unclosed is some(at) {
     message = "this is never closed, so the rest of the page isn't checked"
