@@ -338,3 +338,62 @@ test "a NUL doesn't cost a table in a shadow root its warning" with scenarios {
   run = run_on("<template shadowrootmode=open><table></table></template>\u{0}")
   expect run.exit_code == 0 and run.stdout.contains("[shadow-table]")
 }
+
+test "a title alone is weak context, except for a cell that's as wide" with scenarios {
+  html = """
+    <table>
+    <tr><th colspan=2>Prices
+    <tr><td colspan=2>From May
+    <tr><td>Item<td>Cost
+    <tr><th scope=row>Pen<td>3
+    </table>
+
+    """
+  expected = """
+    Page -
+
+    Table 1 at line 1: 4 rows, 2 columns
+      R1 C1-2 "Prices" (column header)
+      R2 C1-2 "From May" | column: "Prices" (guess)
+      R3 C1 "Item" | column: "Prices" (guess)
+      R3 C2 "Cost" | column: "Prices" (guess)
+      R4 C1 "Pen" (row header) | column: "Prices" (guess)
+      R4 C2 "3" | row: "Pen" (scope) | column: "Prices" (guess)
+
+    Problems: 0 errors, 1 warning, 3 notes
+      -:4:5: warning: table 1: R3 C1 "Item" is the first cell whose headers are only titles or images with no alt [weak-context]
+      -:3:5: note: table 1: R2 C1-2 "From May" has no row header, though other cells do [no-row-header]
+      -:4:5: note: table 1: R3 C1 "Item" has no row header, though other cells do [no-row-header]
+      -:4:13: note: table 1: R3 C2 "Cost" has no row header, though other cells do [no-row-header]
+    """
+  expect run_on(html) == reported(expected, exit_code: 0)
+}
+
+test "an image with no alt is weak context, unless its header has an abbreviation" with scenarios {
+  html = """
+    <table>
+    <tr><th><img src=a.png alt=Gold><th abbr=Silver><img src=b.png><th><img src=c.png>
+    <tr><td>1<td>2<td>
+    <tr><td>4<td>5<td>6
+    </table>
+
+    """
+  expected = """
+    Page -
+
+    Table 1 at line 1: 3 rows, 3 columns
+      R1 C1 "Gold" (column header)
+      R1 C2 "[image]" (column header)
+      R1 C3 "[image]" (column header)
+      R2 C1 "1" | column: "Gold" (guess)
+      R2 C2 "2" | column: "Silver" (guess)
+      R2 C3 "" | column: "[image]" (guess)
+      R3 C1 "4" | column: "Gold" (guess)
+      R3 C2 "5" | column: "Silver" (guess)
+      R3 C3 "6" | column: "[image]" (guess)
+
+    Problems: 0 errors, 1 warning, 0 notes
+      -:4:15: warning: table 1: R3 C3 "6" is the first cell whose headers are only titles or images with no alt [weak-context]
+    """
+  expect run_on(html) == reported(expected, exit_code: 0)
+}
