@@ -14,6 +14,8 @@ const separators: Set<Text> = Set.of([
   "section", "select", "slot", "summary", "text", "title", "ul", "xmp",
 ])
 
+pub const unnamed_image = "[image]"
+
 pub fn Content.new() -> Content { Content {} }
 
 pub fn Content.add_text(edit self, text: Str) { @text.add(text) }
@@ -62,7 +64,7 @@ fn control_name(tag: Tag) -> Text? {
 // Returns what to say for an element that has no text of its own.
 fn stand_in(tag: Tag) -> Text? {
   match tag.name {
-    "img" => tag.get("alt") else tag.get("aria-label") else "[image]"
+    "img" => tag.get("alt") else tag.get("aria-label") else unnamed_image
     "input" if tag.get("type") is some(kind) and kind.equals_no_case_ascii("hidden") => none
     "input" | "select" | "textarea" | "iframe" | "video" | "audio" | "meter"
       | "progress" => if tag.get("aria-label") is some(label) {

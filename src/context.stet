@@ -1,6 +1,8 @@
 // Points out the cells that are left without context, and the headers that give none.
+import ./content
+import ./grid { Cell }
 import ./headers { Relation }
-import ./problems { Kind, Problem }
+import ./problems { Kind, Problem, is_reported }
 import ./review { Checked }
 import ./sweep { max_headers }
 import ./tokenizer { Position }
@@ -29,9 +31,34 @@ pub spec fn flags_every_orphan(table: Checked, table_at: Position, found: [Probl
   }
 }
 
+// The cell holds data and has headers, but none of them says anything about it.
+spec fn is_unexplained(table: Checked, index: Int) -> Bool {
+  cells = table.grid.cells
+  0 <= index < cells.size
+    and table.roles[index] is none
+    and cells[index].text.size > 0
+    and table.assigned[index].headers.size > 0
+    and every header in table.assigned[index].headers {
+      cells.get(header.cell) is some(heard)
+        and not explains(heard, cells[index], table.grid.column_count)
+    }
+}
+
+pub spec fn flags_first_weak_context(table: Checked, found: [Problem]) -> Bool {
+  every index, cell in table.grid.cells {
+    if is_unexplained(table, index) {
+      is_reported(found, :weak_context, cell.at)
+        or any earlier in 0..index { is_unexplained(table, earlier) }
+    }
+  }
+}
+
 pub fn check(table: Checked, table_at: Position) -> List<Problem> {
   // **No orphan is missed.**
   claim flags_every_orphan(table, table_at, result)
+
+  // **Weak context isn't missed.**
+  claim flags_first_weak_context(table, result)
 
   orphans(table, table_at) + gaps(table) + idle_headers(table)
 }
@@ -39,6 +66,13 @@ pub fn check(table: Checked, table_at: Position) -> List<Problem> {
 // A blank cell has nothing that needs explaining, and is often just a corner or a spacer.
 fn holds_data(table: Checked, index: Int) -> Bool {
   table.roles[index] is none and not table.grid.cells[index].is_blank()
+}
+
+// A header that spans the whole table is a title, and only explains a cell that does so too.
+fn explains(header: Cell, cell: Cell, column_count: Int) -> Bool {
+  is_title = header.area.columns.size() == column_count
+  header.announcement() != content.unnamed_image
+    and (not is_title or cell.area.columns.size() == column_count)
 }
 
 fn about(table: Checked, index: Int, kind: Kind, fault: Str) -> Problem {

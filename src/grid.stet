@@ -1,4 +1,5 @@
 // Lays out one table: puts its row groups in order, bounds its spans and gives each cell its area.
+import ./content
 import ./layout { Area, Extent, Shape, is_unshifted }
 import ./page { ColumnGroup, Element, GroupKind, RowGroup }
 import ./problems { Kind, Problem, is_reported, quote }
@@ -244,6 +245,12 @@ pub fn Cell.id(self) -> Str? { @tag.get("id") }
 pub fn Cell.named_ids(self) -> List<Str> { (@tag.get("headers") else "").words().list() }
 
 pub fn Cell.is_blank(self) -> Bool { @text.is_empty() }
+
+// A <th> with an abbr attribute is announced by that.
+pub fn Cell.announcement(self) -> Text {
+  abbreviation = content.tidy(if @tag.name == "th" { @tag.get("abbr") else "" } else { "" })
+  if abbreviation.is_empty() { @text } else { abbreviation }
+}
 
 // Writes where a cell is, as in "R2 C3-4".
 pub fn Cell.address(self) -> Text { "R{numbers(@area.rows)} C{numbers(@area.columns)}" }

@@ -356,3 +356,30 @@ test "hidden cells are counted in one note, and a reference to one says so" (see
     expect found.count(problem => problem.message.ends_with("is hidden")) == references
   }
 }
+
+test "the first cell that hears only titles and unnamed images gets a warning" (seed: u64) {
+  for table in drawn.tables(seed, 10) {
+    // The first cell that's written in each row is an image, unless it's blank.
+    cells = lay_out(table)
+    is_image = cells.map(cell => cell.text.ends_with("c0"))
+    var html = table.html()
+    for index, cell in cells {
+      if is_image[index] { html = html.replace(cell.text, "<img>") }
+    }
+
+    (checked, found) = samples.check(html)
+    spans_all = cells.map(cell => {
+      cell.columns.first == 0 and cells.all(other => other.columns.last <= cell.columns.last)
+    })
+
+    weak = List.filled_by(cells.size, index => index).filter(index => {
+      heard = checked.assigned[index].headers.map(header => header.cell)
+      not cells[index].is_header()
+        and cells[index].text != ""
+        and not heard.is_empty()
+        and heard.all(header => is_image[header] or (spans_all[header] and not spans_all[index]))
+    })
+
+    expect flagged(checked, found, :weak_context) == weak.first_items(1)
+  }
+}

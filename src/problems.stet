@@ -19,6 +19,7 @@ pub table Kind     | severity: Severity {
   overlap          | :error
   unclosed_markup  | :error
   no_column_header | :warning
+  weak_context     | :warning
   blank_header     | :warning
   too_many_headers | :warning
   absurd_span      | :warning

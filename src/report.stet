@@ -1,7 +1,5 @@
 // Writes a review as plain lines, which read as well through a screen reader as on a screen.
 import printf
-import ./content
-import ./grid { Cell }
 import ./headers { Relation }
 import ./problems { Problem, Severity, quote }
 import ./review { Checked, Review, TableReview }
@@ -26,7 +24,7 @@ pub fn write<E>(file_name: Str, page: Review, print: fn(Str) fails E) fails E {
     print("")
     print(title(table))
     :checked(checked) = table.outcome else continue
-    announcements = checked.grid.cells.map(cell => announcement(cell))
+    announcements = checked.grid.cells.map(cell => cell.announcement())
     for index in 0..checked.grid.cells.size {
       print("  {cell_line(checked, index, announcements)}")
     }
@@ -73,12 +71,6 @@ fn cell_line(table: Checked, index: Int, announcements: [Text]) -> Text {
   }
 
   line
-}
-
-// A <th> with an abbr attribute is announced by that.
-fn announcement(cell: Cell) -> Text {
-  abbreviation = content.tidy(if cell.tag.name == "th" { cell.tag.get("abbr") else "" } else { "" })
-  if abbreviation.is_empty() { cell.text } else { abbreviation }
 }
 
 fn totals(found: [Problem]) -> Text {

@@ -1,5 +1,5 @@
 // Checks each table of a page on its own, and gathers the problems.
-import ./context { flags_every_orphan }
+import ./context { flags_every_orphan, flags_first_weak_context }
 import ./grid { Grid, flags_every_absurd_span }
 import ./headers { Assigned }
 import ./page { ColumnGroup, Page, RowGroup, Table, max_nesting }
@@ -33,6 +33,7 @@ fn Checked.of(row_groups: [RowGroup], column_groups: [ColumnGroup]) -> (Checked,
 spec fn flags_every_fault(outcome: Outcome, table_at: Position, found: [Problem]) -> Bool {
   :checked(table) = outcome else return true
   flags_every_orphan(table, table_at, found)
+    and flags_first_weak_context(table, found)
     and flags_every_broken_reference(table.grid.cells, found)
     and flags_every_absurd_span(table.grid.cells, found)
 }
@@ -63,7 +64,8 @@ pub fn Review.of(html: Page) -> Review {
 
   claim every reviewed in result.tables { is_checked_alone(reviewed.table, reviewed.outcome) }
 
-  // **No orphan, broken reference or absurd span is missed,** and the worst problems come first.
+  // **No orphan, weak context, broken reference or absurd span is missed,** and the worst problems
+  // come first.
   claim every reviewed in result.tables {
     flags_every_fault(reviewed.outcome, reviewed.table.at, result.problems)
   }
