@@ -6,7 +6,6 @@
 - **How wide is a cell with an absurd colspan?** It's 1,000 columns wide, as in a browser. Its neighbors then have no column header, which is better than the wrong one.
 - **Is `<script/>` closed?** It's taken to be, as in XHTML, and so are `<iframe/>` and the like. In an HTML page a browser skips all that follows, up to an end tag, so the report may have cells that a listener never gets.
 - **Should an MHTML archive be unpacked?** It's refused, since the report's lines and columns wouldn't be those of the file.
-- **Does any header count as context?** A cell passes if its only header is the table's title, a section's banner, `[image]` or `[table 2]`. It could get a warning.
 - **How much ARIA counts?** Only the header roles, a table's layout role, controls' roles and `aria-label`. So a `<th role="cell">` is still a header, and `aria-labelledby` gives a cell no text.
 - **Do bare `<col>` tags make a column group?** They don't here, though a browser puts a `<colgroup>` around them. A group header over them heads just its own columns, with a note.
 
@@ -73,4 +72,5 @@ The first rule that fits applies.
 ### Problems
 - A blank cell or a header is never an orphan. A table with no headers at all gets one error, and not one for each cell.
 - A cell that has some headers is reported for lacking a row or a column header only if another data cell of its table has one.
+- A data cell with text and headers has weak context if each of its headers, named or not, either is announced as just `[image]`, or spans all of the table's columns while the cell doesn't. The table gets one warning, at the first such cell in the report's order, and no cell's headers change.
 - A blank column header in the first column is taken for a corner, and isn't reported.

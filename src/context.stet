@@ -40,7 +40,7 @@ spec fn is_unexplained(table: Checked, index: Int) -> Bool {
     and table.assigned[index].headers.size > 0
     and every header in table.assigned[index].headers {
       cells.get(header.cell) is some(heard)
-        and not explains(heard, cells[index], table.grid.column_count)
+        and (is_unnamed_image(heard) or is_title(heard, cells[index], table.grid.column_count))
     }
 }
 
@@ -60,7 +60,7 @@ pub fn check(table: Checked, table_at: Position) -> List<Problem> {
   // **Weak context isn't missed.**
   claim flags_first_weak_context(table, result)
 
-  orphans(table, table_at) + gaps(table) + idle_headers(table)
+  orphans(table, table_at) + gaps(table) + weak_context(table) + idle_headers(table)
 }
 
 // A blank cell has nothing that needs explaining, and is often just a corner or a spacer.
@@ -68,11 +68,11 @@ fn holds_data(table: Checked, index: Int) -> Bool {
   table.roles[index] is none and not table.grid.cells[index].is_blank()
 }
 
-// A header that spans the whole table is a title, and only explains a cell that does so too.
-fn explains(header: Cell, cell: Cell, column_count: Int) -> Bool {
-  is_title = header.area.columns.size() == column_count
-  header.announcement() != content.unnamed_image
-    and (not is_title or cell.area.columns.size() == column_count)
+fn is_unnamed_image(header: Cell) -> Bool { header.announcement() == content.unnamed_image }
+
+// A header that spans the whole table is a mere title, except to a cell that does so too.
+fn is_title(header: Cell, cell: Cell, column_count: Int) -> Bool {
+  header.area.columns.size() == column_count and cell.area.columns.size() < column_count
 }
 
 fn about(table: Checked, index: Int, kind: Kind, fault: Str) -> Problem {
@@ -129,6 +129,28 @@ fn gaps(table: Checked) -> List<Problem> {
   }
 
   found
+}
+
+// One warning is enough, since the same missing headers usually affect the cells after it.
+fn weak_context(table: Checked) -> List<Problem> {
+  claim flags_first_weak_context(table, result)
+
+  // This is worked out once for each header, since one may be long and head many cells.
+  cells = table.grid.cells
+  is_image = cells.map(cell => is_unnamed_image(cell))
+  for index, assigned in table.assigned {
+    if not holds_data(table, index) or assigned.headers.is_empty() { continue }
+    is_weak = assigned.headers.all(header => {
+      is_image[header.cell] or is_title(cells[header.cell], cells[index], table.grid.column_count)
+    })
+
+    if is_weak {
+      fault = "is the first cell whose headers are only titles or images with no alt"
+      return [about(table, index, :weak_context, fault)]
+    }
+  }
+
+  []
 }
 
 fn idle_headers(table: Checked) -> List<Problem> {

@@ -76,3 +76,16 @@ test "a header with only an icon button is still blank, and gives no context" {
     `blank_header: R1 C2 "" is a header with nothing to announce`,
   ]
 }
+
+test "context is weak by what's announced, and a nested table is context enough" {
+  for (html, count) in [
+    ("<th>Title<tr><td>1", 0),
+    ("<th><img> Gold<tr><td>1", 0),
+    ("<th><table></table><tr><td>1", 0),
+    ("<th abbr=[image]>Gold<tr><td>1", 1),
+    ("<th colspan=2>Title<tr><th><img><td>1", 1),
+    ("<th id=t colspan=2>Title<tr><th>Pen<td headers=t>1", 1),
+  ] {
+    expect (html, samples.problems_in("<table>{html}", [:weak_context]).size) == (html, count)
+  }
+}
