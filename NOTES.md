@@ -1,13 +1,7 @@
 # Notes
 
 ## Open questions about the spec
-- **Does `headers=""` name a cell's headers?** It's taken to name none, so position and scope still apply. The HTML standard would leave such a cell with no headers.
-- **What if every name in `headers` is broken?** The cell gets no headers, and is reported as an orphan. A guess would hide the author's mistake.
-- **How wide is a cell with an absurd colspan?** It's 1,000 columns wide, as in a browser. Its neighbors then have no column header, which is better than the wrong one.
-- **Is `<script/>` closed?** It's taken to be, as in XHTML, and so are `<iframe/>` and the like. In an HTML page a browser skips all that follows, up to an end tag, so the report may have cells that a listener never gets.
-- **Should an MHTML archive be unpacked?** It's refused, since the report's lines and columns wouldn't be those of the file.
-- **How much ARIA counts?** Only the header roles, a table's layout role, controls' roles and `aria-label`. So a `<th role="cell">` is still a header, and `aria-labelledby` gives a cell no text.
-- **Do bare `<col>` tags make a column group?** They don't here, though a browser puts a `<colgroup>` around them. A group header over them heads just its own columns, with a note.
+None.
 
 ## Rules that must always hold
 1. A merged cell never shifts its neighbors under the wrong heading.
@@ -23,15 +17,18 @@
 ## Other rules
 ### Reading a page
 - A page that's valid UTF-8 is read as that, unless it's in ISO-2022-JP and says so. Any other goes by its byte-order mark, then its `<meta>`, and otherwise is Windows-1252. Bytes that don't decode become U+FFFD.
+- An MHTML archive is refused and not unpacked, since the report's lines and columns wouldn't be those of the file.
 - Python gets two minutes for a page. After that, the page counts as not checked.
 - Scripts and style sheets aren't run. What's in a `<template>` is skipped.
 - There are no tags inside a `<script>`, `<style>`, `<textarea>`, `<iframe>`, `<noembed>`, `<noframes>`, `<xmp>` or `<plaintext>`, or inside a `<title>` that comes before the page's first `<svg>`.
+- `<script/>` is closed, as in XHTML, and so are `<iframe/>` and the others of that list, though a browser would skip all that follows, up to an end tag.
 - A comment, a tag, a `<template>` or one of those elements that's still open when the page ends hides the rest of it, as in a browser. The earliest gets an `unclosed-markup` error at its `<`, and the tables before it are reported. That includes a tag with an unclosed quote, a `<!` or `<?` with no `>`, and any `<plaintext>`, which has no end tag.
 - Each `<table>` in a `<template>` that has `shadowrootmode`, with any value, gets a `shadow-table` warning, unless a plain `<template>` is around it too. It isn't checked or numbered. It does count as found, so a NUL doesn't get its page refused.
 - A page with that error or that warning, and no other tables, says "No tables were checked." in place of "It has no tables."
 - Only `<table>` elements are tables. One with `role="presentation"` or `role="none"` is listed, but its cells aren't. The tables inside it are checked.
 - Tables may nest 32 deep. Deeper ones get one warning, and aren't checked.
 - A cell's text is its `aria-label`, or else its text with images' `alt`, or else the `aria-label` or `title` of something inside it. Form fields, media, images with no `alt` and nested tables appear in brackets. Failing all those, so does a data cell's first button, link or other control. A cell with none of these is blank.
+- Of ARIA, only the header roles, a table's layout role, controls' roles and `aria-label` count. So a `<th role="cell">` is still a header, and `aria-labelledby` gives a cell no text.
 - The words on the two sides of a block, a list or a `<select>` are kept apart.
 - Quoted text is cut at 80 characters, and control characters are replaced.
 
@@ -45,8 +42,11 @@
 ### The grid
 - The first `<thead>` is at the top and every `<tfoot>` is at the bottom, wherever they're written.
 - A colspan over 1,000 or a rowspan over 65,534 is absurd, and is cut to that. A rowspan stops at the end of its row group, and `rowspan=0` goes that far. An invalid span counts as 1.
+- The cells after an absurd colspan begin 1,000 columns on, as in a browser. They then have no column header, which is better than the wrong one.
 - A colspan that's more than the number of columns in which cells begin is kept, with a warning.
 - Cells that overlap both keep their size.
+- Bare `<col>` tags make no column group, though a browser puts a `<colgroup>` around them. A group header over them gets a note.
+- An absurd rowspan in every row may take time as the square of the rows.
 
 ### Guessing a `<th>` with no valid scope
 The first rule that fits applies.
@@ -61,16 +61,20 @@ The first rule that fits applies.
 - A column header heads the cells below it, and a row header those after it. Headers get headers too. The outermost is listed first.
 - A later header replaces an earlier one that reaches the same columns or rows, if another cell is between them. A guess doesn't replace a header that has a scope, and a group header and a plain one don't replace each other.
 - A group header reaches the end of its `<colgroup>` or row group, or the next group header that's as far out. With no `<colgroup>`, it heads its own columns.
+- A group header heads the later cells of its group that are as far out as itself. So a row group header heads the cells below it in its own column, and a column group header those after it in its own row.
 - `role="columnheader"` and `role="rowheader"` count as scopes, even on a `<td>`. A `scope` on any other `<td>` is ignored.
 - A blank header isn't announced, but still replaces others. A `<th>` with `abbr` is announced by that.
 - A cell gets at most 50 row headers and 50 column headers in this way, and the table gets a warning if there were more.
 
 ### Named headers
 - An id is looked up in the cell's own table, where the first cell in reading order counts. If an earlier element of the page has that id too, the header is still shown, with an error, since a browser would find the other.
+- `headers=""` names no headers, so position and scope still apply.
+- If every name in `headers` is broken, the cell gets no headers, and is reported as an orphan. A guess would hide the author's mistake.
 - A named `<td>` is announced, with a warning. A named header doesn't bring its own headers with it.
 
 ### Problems
 - A blank cell or a header is never an orphan. A table with no headers at all gets one error, and not one for each cell.
 - A cell that has some headers is reported for lacking a row or a column header only if another data cell of its table has one.
 - A data cell with text and headers has weak context if each of its headers, named or not, either is announced as just `[image]`, or spans all of the table's columns while the cell doesn't. The table gets one warning, at the first such cell in the report's order, and no cell's headers change.
+- A header that's only a nested table, such as `[table 2]`, counts as context like any other.
 - A blank column header in the first column is taken for a corner, and isn't reported.
