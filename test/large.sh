@@ -31,6 +31,15 @@ check() {
 { echo '<table><tr><th abbr="'; repeat 50000 word; echo '">h'; repeat 20000 '<tr><td>1'; echo '</table>'; } |
   check 0 'R20001 C1 "1" | column: "word word'
 
+{ echo '<table><tr hidden>'; seq -f '<th id=h%g>h' 20000; seq -f '<tr><td headers=h%g>x' 20000; echo '</table>'; } |
+  check 1 'the report leaves out 20,000 hidden cells'
+
+{ echo '<table><td style="display:none;'; repeat 50000 'a:b;/**/'; repeat 50000 '(['; echo '"></table>'; } |
+  check 0 'the report leaves out 1 hidden cell'
+
+{ repeat 30000 '<template shadowrootmode=open><table>'; repeat 30000 '</template>'; } |
+  check 0 '0 errors, 30,000 warnings'
+
 # Each of these is one long tag, which mustn't be read again from every "<" inside it.
 { repeat 100000 '</a b=">"'; echo '>'; } |
   check 0 'Problems: none'
