@@ -22,7 +22,7 @@ None.
 - Scripts and style sheets aren't run. What's in a `<template>` is skipped.
 - There are no tags inside a `<script>`, `<style>`, `<textarea>`, `<iframe>`, `<noembed>`, `<noframes>`, `<xmp>` or `<plaintext>`, or inside a `<title>` that comes before the page's first `<svg>`.
 - `<script/>` is closed, as in XHTML, and so are `<iframe/>` and the others of that list, though a browser would skip all that follows, up to an end tag.
-- A comment, a tag, a `<template>` or one of those elements that's still open when the page ends hides the rest of it, as in a browser. The earliest gets an `unclosed-markup` error at its `<`, and the tables before it are reported. That includes a tag with an unclosed quote, a `<!` or `<?` with no `>`, and any `<plaintext>`, which has no end tag.
+- A comment, a tag, a `<template>` or an element that holds no tags that's still open when the page ends hides the rest of it, as in a browser. The earliest gets an `unclosed-markup` error at its `<`, and the tables before it are reported. That includes a tag with an unclosed quote, a `<!` or `<?` with no `>`, and any `<plaintext>`, which has no end tag.
 - Each `<table>` in a `<template>` that has `shadowrootmode`, with any value, gets a `shadow-table` warning, unless a plain `<template>` is around it too. It isn't checked or numbered. It does count as found, so a NUL doesn't get its page refused.
 - A page with that error or that warning, and no other tables, says "No tables were checked." in place of "It has no tables."
 - Only `<table>` elements are tables. One with `role="presentation"` or `role="none"` is listed, but its cells aren't. The tables inside it are checked.

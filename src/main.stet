@@ -1,7 +1,7 @@
 // table-headers PAGE...
 //
 // Prints each cell of each table with the headers that a screen reader should announce, and then
-// the problems. Exits with 1 if there's an error in a table, and with 2 if a page couldn't be
+// the problems. Exits with 1 if there's an error in a page, and with 2 if a page couldn't be
 // checked.
 import cli
 import io

@@ -72,7 +72,7 @@ pub fn Review.of(html: Page) -> Review {
 
   claim problems.is_worst_first(result.problems)
 
-  // **Nothing is lost without a word.**
+  // **What's known to be lost is reported.**
   claim flags_all_that_is_lost(html, result.problems)
 
   var tables = List<TableReview>(), all_found = List<Problem>()
