@@ -1,9 +1,11 @@
 # Notes
 
 ## Open questions about the spec
-None.
+1. What should `weak-reference` say when `headers` names an ARIA data cell? It may not call it a `<td>`, and no case gives the words. For now it says "it's a data cell, which some screen readers skip".
+2. Should an `<img>` or `<input>` that's itself an ARIA cell be heard by its `alt` or its kind? Void elements hold nothing, so for now it's blank unless it has an `aria-label`.
 
 ## Rules that must always hold
+They cover ARIA tables as well as `<table>` elements.
 1. A merged cell never shifts its neighbors under the wrong heading.
 2. When the author has named a cell's headers, the cell gets those, and no guesses.
 3. A nested table never borrows from the table around it, nor lends to it.
@@ -13,6 +15,8 @@ None.
 7. No report is made from a stream of tags that doesn't match the page.
 8. A hidden cell is never announced, and never changes the place or the role of a cell that's shown.
 9. No table that's lost to unclosed markup or a shadow root goes without a problem that says so.
+10. An ARIA cell with a valid `aria-colindex` begins in that column, whatever spans or cells come before it.
+11. An ARIA table that says the same as a `<table>` gets the same places and headers.
 
 ## Other rules
 ### Reading a page
@@ -23,17 +27,43 @@ None.
 - There are no tags inside a `<script>`, `<style>`, `<textarea>`, `<iframe>`, `<noembed>`, `<noframes>`, `<xmp>` or `<plaintext>`, or inside a `<title>` that comes before the page's first `<svg>`.
 - `<script/>` is closed, as in XHTML, and so are `<iframe/>` and the others of that list, though a browser would skip all that follows, up to an end tag.
 - A comment, a tag, a `<template>` or an element that holds no tags that's still open when the page ends hides the rest of it, as in a browser. The earliest gets an `unclosed-markup` error at its `<`, and the tables before it are reported. That includes a tag with an unclosed quote, a `<!` or `<?` with no `>`, and any `<plaintext>`, which has no end tag.
-- Each `<table>` in a `<template>` that has `shadowrootmode`, with any value, gets a `shadow-table` warning, unless a plain `<template>` is around it too. It isn't checked or numbered. It does count as found, so a NUL doesn't get its page refused.
+- Each table, of either kind, in a `<template>` that has `shadowrootmode`, with any value, gets a `shadow-table` warning, unless a plain `<template>` is around it too. It isn't checked or numbered. It does count as found, so a NUL doesn't get its page refused.
 - A page with that error or that warning, and no other tables, says "No tables were checked." in place of "It has no tables."
-- Only `<table>` elements are tables. One with `role="presentation"` or `role="none"` is listed, but its cells aren't. The tables inside it are checked.
-- Tables may nest 32 deep. Deeper ones get one warning, and aren't checked.
+- A `<table>` with `role="presentation"` or `role="none"` is listed, but its cells aren't. The tables inside it are checked.
+- Either kind of table may hold either, 32 deep in all. Deeper ones get one warning, and aren't checked.
 - A cell's text is its `aria-label`, or else its text with images' `alt`, or else the `aria-label` or `title` of something inside it. Form fields, media, images with no `alt` and nested tables appear in brackets. Failing all those, so does a data cell's first button, link or other control. A cell with none of these is blank.
-- Of ARIA, only the header roles, a table's layout role, controls' roles and `aria-label` count. So a `<th role="cell">` is still a header, and `aria-labelledby` gives a cell no text.
+- In a `<table>`, the only ARIA that counts is the header roles, the layout role, controls' roles, `aria-label` and `aria-hidden`. So a `<th role="cell">` is still a header. In neither kind does `aria-labelledby` give any text.
 - The words on the two sides of a block, a list or a `<select>` are kept apart.
 - Quoted text is cut at 80 characters, and control characters are replaced.
 
+### Finding ARIA tables
+- An element whose role is `table`, `grid` or `treegrid` is an ARIA table. `<table>` and its parts never make an ARIA table or a part of one. The other rules here apply to both kinds, unless they say otherwise.
+- Both kinds are numbered together. An ARIA table's title gives its role and any `aria-label`.
+- Roles belong to the innermost table, of either kind. A `<td>`, `<tr>` or other such tag belongs to the innermost `<table>`, and ends the ARIA tables that are open in that. With no `<table>` around it, it isn't even a wrapper.
+- An element ends at its end tag, when one around it ends, or where HTML lets its end tag be left out. A start tag ends an open `<p>`, `<li>`, `<dt>` or `<dd>` where it would in a browser, along with all that's open inside it.
+- Void elements hold nothing. A `/>` only closes an element of SVG or MathML, or one that holds no tags.
+- An end tag is ignored if it matches nothing open, or would reach out of a `<table>`. A stray `</p>` or `</br>` still keeps words apart.
+- An ARIA table that lacks a required end tag of its own gets `unclosed-table`. Whether one is required goes by the element's name alone, so a `<p>` or an `<li>` never gets it.
+
+### ARIA rows and cells
+- The parts have the roles `rowgroup`, `row`, `cell`, `gridcell`, `columnheader` and `rowheader`. Any other element is only a wrapper. So is a part inside a cell, a row or group inside a row, and a group inside a group.
+- Groups stay in written order. Each run of rows outside any group makes one. Only a group that's shown ends a run, even if it's empty.
+- A shown cell that's in no row gets a `misplaced-cell` error, and is left out. A hidden one is just counted as hidden.
+- An ARIA table with no cells to list gets an `empty-table` warning.
+- Header roles count as scopes, and nothing is guessed. `scope` and `abbr` are ignored. `no-headers` advises roles, and no message calls an ARIA cell a `<td>`.
+
+### ARIA spans and columns
+- `aria-colspan` and `aria-rowspan` work as `colspan` and `rowspan` do, with the same limits and warnings, which name the attribute as written.
+- On an ARIA cell, `colspan` and `rowspan` are ignored, and `headers` still wins. Each of the three gets an `html-only` warning, in that order.
+- A cell's `aria-colindex` gives its first column, even out of order. It's read as a span's number is. Unless it's from 1 to 100,000, it's ignored, with an `invalid-index` warning.
+- A cell with no index begins in the first free column after the cell written before it in its row. A column is free if no cell written earlier covers it.
+- Cells are listed by row, then column, then written order. One that overlaps any listed before it gets one `overlap` error, which names a cell in the leftmost column where it does.
+- Of two overlapping cells that begin in the same row or column, the one that's listed later counts as below or after the other, and so may be headed by it.
+- `aria-colspan`, `aria-rowspan` and `aria-colindex` mean nothing on a `<td>` or `<th>`.
+
 ### Hidden cells
-- A cell, row or row group is hidden if it has a `hidden` attribute, or if the last `display` in its `style` is `none`, ignoring case, surrounding spaces, comments and `!important`.
+- A cell, row or row group is hidden if it has a `hidden` attribute, if its `aria-hidden` is `true`, ignoring case and surrounding spaces, or if the last `display` in its `style` is `none`, ignoring those, comments and `!important`.
+- In an ARIA table, a hidden wrapper hides the parts inside it.
 - Nothing else counts as hidden. A table that's itself hidden, or is inside something hidden, is checked, since tabs and dialogs get opened.
 - A table is laid out and checked as if its hidden parts weren't written. A rowspan counts only the rows that are shown. A `<tr>` whose cells are all hidden is still a row, but hidden cells with no `<tr>` make none.
 - A checked table with hidden cells gets one note, at its start tag, that counts them.
