@@ -39,7 +39,12 @@ pub table Look   | attribute: Str                        | is_hidden: Bool {
   in_comment     | " style='/*;display:none;*/'"         | false
   in_string      | " style='content:\";display:none;\"'" | false
   invisible      | " style=visibility:hidden"            | false
-  aria_hidden    | " aria-hidden=true class=hidden"      | false
+  hidden_class   | " class=hidden"                       | false
+  aria_hidden    | " aria-hidden=true"                   | true
+  aria_spaced    | " ARIA-HIDDEN=' True '"               | true
+  aria_false     | " aria-hidden=false"                  | false
+  aria_empty     | " aria-hidden"                        | false
+  aria_overruled | " aria-hidden=false hidden"           | true
 }
 
 // There are few ids, so that cells often share one, and often name one that's there.

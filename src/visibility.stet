@@ -4,6 +4,7 @@ import ./tokenizer { Tag }
 
 pub fn is_hidden(tag: Tag) -> Bool {
   tag.get("hidden") is not none
+    or (tag.get("aria-hidden") is some(value) and value.trim().equals_no_case_ascii("true"))
     or (tag.get("style") is some(style) and last_display(style) == "none")
 }
 
