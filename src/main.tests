@@ -397,3 +397,91 @@ test "an image with no alt is weak context, unless its header has an abbreviatio
     """
   expect run_on(html) == reported(expected, exit_code: 0)
 }
+
+test "aria-hidden hides a part of either kind of table, and a hidden wrapper hides those in it"
+    with scenarios {
+  html = """
+    <div role=grid aria-hidden=true>
+    <div role=row><b role=columnheader>Item</b><b role=columnheader aria-hidden=" TRUE ">Id</b><b role=columnheader aria-hidden=false>Price</b></div>
+    <div style="display:none"><div role=row><i role=gridcell>Ink</i><i role=gridcell>5</i></div></div>
+    <div role=row><i role=gridcell>Pen</i><span hidden><i role=gridcell>17</i></span><i role=gridcell>3</i></div>
+    </div>
+    <table><tr><th>Item<tr aria-hidden=true><td>Spacer<tr><td>Pen</table>
+
+    """
+  expected = """
+    Page -
+
+    Table 1 (ARIA grid) at line 1: 2 rows, 2 columns
+      R1 C1 "Item" (column header)
+      R1 C2 "Price" (column header)
+      R2 C1 "Pen" | column: "Item" (scope)
+      R2 C2 "3" | column: "Price" (scope)
+
+    Table 2 at line 6: 2 rows, 1 column
+      R1 C1 "Item" (column header)
+      R2 C1 "Pen" | column: "Item" (guess)
+
+    Problems: 0 errors, 0 warnings, 2 notes
+      -:1:1: note: table 1: the report leaves out 4 hidden cells [hidden-cells]
+      -:6:1: note: table 2: the report leaves out 1 hidden cell [hidden-cells]
+    """
+  expect run_on(html) == reported(expected, exit_code: 0)
+}
+
+test "an ARIA table ends with the element around it, and its parts' end tags may be left out"
+    with scenarios {
+  html = """
+    <section><div role=table><ul role=rowgroup>
+    <li role=row><p role=columnheader>Item<p role=columnheader>Price
+    <li role=row><p role=cell>Red<br>pen</span><p role=cell><b>3
+    </ul></section>
+    <div role=row><i role=cell>After</i></div>
+
+    """
+  expected = """
+    Page -
+
+    Table 1 (ARIA table) at line 1: 2 rows, 2 columns
+      R1 C1 "Item" (column header)
+      R1 C2 "Price" (column header)
+      R2 C1 "Red pen" | column: "Item" (scope)
+      R2 C2 "3" | column: "Price" (scope)
+
+    Problems: 0 errors, 1 warning, 0 notes
+      -:1:10: warning: table 1: the table has no </div>, so it may not end where its author meant it to [unclosed-table]
+    """
+  expect run_on(html) == reported(expected, exit_code: 0)
+}
+
+test "an ARIA table in a shadow root gets a warning, and ARIA's spans mean nothing on a <td>"
+    with scenarios {
+  pages: List<(Str, [u8])> = [
+    (
+      "a.html",
+      "<x-grid><template shadowrootmode=open><div role=grid><div role=row><i role=gridcell>1</i></div></div></template></x-grid>\n",
+    ),
+    (
+      "b.html",
+      "<table role=grid><tr><th>Item<th>Price<tr><td aria-colindex=2 aria-colspan=2>Pen<td>3</table>\n",
+    ),
+  ]
+  expected = """
+    Page a.html
+    No tables were checked.
+
+    Problems: 0 errors, 1 warning, 0 notes
+      a.html:1:39: warning: this table is in a shadow root, so it isn't checked [shadow-table]
+
+    Page b.html
+
+    Table 1 at line 1: 2 rows, 2 columns
+      R1 C1 "Item" (column header)
+      R1 C2 "Price" (column header)
+      R2 C1 "Pen" | column: "Item" (guess)
+      R2 C2 "3" | column: "Price" (guess)
+
+    Problems: none
+    """
+  expect run_on_files(pages) == reported(expected, exit_code: 0)
+}

@@ -1,6 +1,9 @@
 // Finds a page's tables in its stream of tags. It closes the cells, rows and row groups whose end
-// tags were left out, and opens those whose start tags were, as a browser does.
+// tags were left out, and opens those whose start tags were, as a browser does. What's inside an
+// ARIA table is passed on to aria.stet.
+import ./aria
 import ./content { Content }
+import ./nesting
 import ./stream { Stream }
 import ./tokenizer { Position, Tag }
 import ./visibility { is_hidden }
@@ -27,7 +30,23 @@ pub data Table {
   column_groups: List<ColumnGroup> = [],
   row_groups: List<RowGroup> = [],  // These have only the groups, rows and cells that are shown.
   hidden_cells: List<Element> = [],
-  has_end_tag: Bool = false,
+  has_end_tag: Bool = false,  // This is also true if its element needs none.
+}
+
+pub fn Table.last_group(self) -> edit RowGroup {
+  @row_groups.last() else panic("a row is always in a row group")
+}
+
+pub fn Table.add_to_last_row(edit self, take element: Element, inside: Content) {
+  text = text_of(element.tag, inside)
+  edit row = @last_group().rows.last() else panic("a cell is always in a row")
+  row.push(Cell { at: element.at, tag: element.tag, text })
+}
+
+// These never make an ARIA table or a part of one, whatever their roles are.
+pub fn is_html_part(name: Str) -> Bool {
+  name is "td" | "th" | "tr" | "table" | "caption" | "colgroup" | "col" | "thead" | "tbody"
+    | "tfoot"
 }
 
 pub data Page {
@@ -48,7 +67,7 @@ pub fn Page.parse(tags: Stream) -> Page {
         templates.push(Template { at: token.at, is_shown })
       }
       :end(name) if name == "template" and not templates.is_empty() => _ = templates.pop()
-      :start(tag) if tag.name == "table" and templates.last()?.is_shown == true => {
+      :start(tag) if templates.last()?.is_shown == true and begins_table(tag) => {
         reader.page.shadow_tables.push(token.at)
       }
       _ if not templates.is_empty() => {}
@@ -59,15 +78,24 @@ pub fn Page.parse(tags: Stream) -> Page {
   }
 
   while not reader.open.is_empty() { reader.close_table(has_end_tag: false) }
+  reader.end_from(0)
   reader.page.tables.sort_by_int(table => table.number)
   reader.page.unclosed = templates.first()?.at else tags.unclosed
   take reader.page
 }
 
+fn begins_table(tag: Tag) -> Bool { tag.name == "table" or aria.table_role(tag) is not none }
+
 // A template is shown if it's a shadow root, and so are all those around it.
 data Template { at: Position, is_shown: Bool }
 
-type Reader { page: Page = Page {}, open: List<OpenTable> = [] }
+// `open` has the <table> elements. They're among `elements` too, but their parts aren't.
+type Reader {
+  page: Page = Page {},
+  open: List<OpenTable> = [],
+  open_aria: List<aria.OpenTable> = [],
+  elements: nesting.Elements = nesting.Elements.new(),
+}
 
 // The innermost element of a table that's still open.
 type Inside = table | caption | column_group | row_group | row | cell(Element)
@@ -78,6 +106,7 @@ type RowState = shown | hidden | implied
 // `group_kind`, `is_group_hidden` and `row` are about the latest row group and row.
 type OpenTable {
   table: Table,
+  level: Int,
   inside: Inside = :table,
   content: Content = Content.new(),
   group_kind: GroupKind = :tbody,
@@ -85,51 +114,111 @@ type OpenTable {
   row: RowState = :implied,
 }
 
+fn Reader.is_in_aria_table(self) -> Bool { @open_aria.last()?.table.depth == @depth() }
+
+fn Reader.depth(self) -> Int { @open.size + @open_aria.size }
+
 // Text goes to the innermost table alone. Outside its cells and caption, nothing keeps it.
 fn Reader.content(self) -> edit Content? {
+  if @is_in_aria_table() { return @open_aria[@open_aria.size - 1].content() }
   edit current = try @open.last()
-  if current.inside is not :cell(_) | :caption { return none }
+  if not current.holds_content() { return none }
   current.content
 }
 
 fn Reader.start(edit self, at: Position, tag: Tag) {
   if tag.get("id") is some(id) and not @page.ids.has(id) { @page.ids[id] = at }
-  match tag.name {
-    "table" => @open_table(at, tag)
-    "caption" | "colgroup" | "col" | "thead" | "tbody" | "tfoot" | "tr" | "td" | "th" => {
-      if edit @open.last() is some(current) {
-        current.start_part(Element { at, tag })
-      } else if tag.name is "td" | "th" {
-        @page.stray_cells.push(at)
-      }
-    }
-    else => if edit @content() is some(inside) { inside.add_start(tag) }
+  while @elements.ended_by_start_tag(tag.name) is some(level) { @end_from(level) }
+  if tag.name == "table" {
+    @open_table(at, tag)
+  } else if not is_html_part(tag.name) {
+    @start_element(at, tag)
+  } else if edit @open.last() is some(current) {
+    current.start_part(Element { at, tag })
+    @end_from(current.level + 1)
+  } else if tag.name is "td" | "th" {
+    @page.stray_cells.push(at)
   }
 }
 
+fn Reader.start_element(edit self, at: Position, tag: Tag) {
+  level = @elements.push(tag.name)
+  if aria.table_role(tag) is not none {
+    @open_aria.push(aria.OpenTable.new(@new_table(at, tag), level))
+  } else if edit @content() is some(inside) {
+    inside.add_start(tag)
+  } else if @is_in_aria_table() {
+    @open_aria[@open_aria.size - 1].start(Element { at, tag }, level)
+  }
+
+  if nesting.holds_nothing(tag.name) { @end_from(level) }
+}
+
 fn Reader.end(edit self, name: Str) {
+  if not is_html_part(name) { return @end_element(name) }
   edit current = @open.last() else return
   if name == "table" { return @close_table(has_end_tag: true) }
-  current.end_part(name)
+  if current.end_part(name) { @end_from(current.level + 1) }
+}
+
+fn Reader.end_element(edit self, name: Str) {
+  if @elements.ended_by_end_tag(name) is some(level) {
+    @end_from(level, has_end_tag: true)
+  } else if @is_in_aria_table() and name is not "p" | "br" {
+    // Any other stray end tag is nothing to a browser, but these two break the line.
+    return
+  }
+
   if edit @content() is some(inside) { inside.add_end(name) }
 }
 
-fn Reader.open_table(edit self, at: Position, tag: Tag) {
-  // Only a cell or a caption can hold a table. Anywhere else, a new table ends the open one.
-  if not @open.is_empty() and @content() is none { @close_table(has_end_tag: false) }
+// Ends the element at this level and those inside it, with the ARIA tables and parts that they are.
+fn Reader.end_from(edit self, level: Int, has_end_tag: Bool = false) {
+  while edit @open_aria.last() is some(current) {
+    if current.level < level {
+      current.end_from(level)
+      break
+    }
 
-  number = @page.tables.size + @open.size + 1
+    is_closed =
+      (has_end_tag and current.level == level) or not nesting.needs_end_tag(current.table.tag.name)
+    ended = @open_aria.pop() else panic("the loop has just found it")
+    @page.tables.push(ended.finish(has_end_tag: is_closed))
+  }
+
+  @elements.end_from(level)
+}
+
+// Numbers a table of either kind, and mentions it in the cell or caption that holds it.
+fn Reader.new_table(edit self, at: Position, tag: Tag) -> Table {
+  number = @page.tables.size + @depth() + 1
   if edit @content() is some(inside) { inside.add_text(" [table {number}] ") }
-  parent = if @open.last() is some(outer) { some(outer.table.number) } else { none }
-  @open.push(OpenTable { table: Table { number, at, tag, parent, depth: @open.size + 1 } })
+  parent = if @is_in_aria_table() {
+    @open_aria.last()?.table.number
+  } else {
+    @open.last()?.table.number
+  }
+
+  Table { number, at, tag, parent, depth: @depth() + 1 }
+}
+
+fn Reader.open_table(edit self, at: Position, tag: Tag) {
+  // Only a cell or a caption can hold a <table>. Anywhere else, a new one ends the open one.
+  if @open.last()?.holds_content() == false { @close_table(has_end_tag: false) }
+
+  table = @new_table(at, tag)
+  @open.push(OpenTable { table, level: @elements.push(tag.name) })
 }
 
 fn Reader.close_table(edit self, has_end_tag: Bool) {
   var current = @open.pop() else panic("a table is only closed while it's open")
+  @end_from(current.level)
   current.close_content()
   current.table.has_end_tag = has_end_tag
   @page.tables.push(take current.table)
 }
+
+fn OpenTable.holds_content(self) -> Bool { @inside is :cell(_) | :caption }
 
 fn OpenTable.start_part(edit self, take element: Element) {
   @close_content()
@@ -152,20 +241,19 @@ fn OpenTable.start_part(edit self, take element: Element) {
   }
 }
 
-// An end tag that matches nothing that's open is ignored, as is </td> after <th>.
-fn OpenTable.end_part(edit self, name: Str) {
+// An end tag that matches nothing that's open is ignored, as is </td> after <th>. Returns false
+// for one of those.
+fn OpenTable.end_part(edit self, name: Str) -> Bool {
   match @inside {
     :cell(element) if name == element.tag.name => @close_content()
     :cell(_) | :row if name == "tr" => @close_to(:row_group)
     :cell(_) | :row | :row_group if name == @group_kind.name => @close_to(:table)
     :caption if name == "caption" => @close_content()
     :column_group if name == "colgroup" => @inside = :table
-    else => {}
+    else => return false
   }
-}
 
-fn OpenTable.row_group(self) -> edit RowGroup {
-  @table.row_groups.last() else panic("a row is always in a row group")
+  true
 }
 
 fn OpenTable.open_column_group(edit self, take element: Element?) {
@@ -183,7 +271,7 @@ fn OpenTable.open_row_group(edit self, kind: GroupKind, is_group_hidden: Bool) {
 fn OpenTable.open_row(edit self, row: RowState) {
   if @inside is not :row_group | :row { @open_row_group(:tbody, is_group_hidden: false) }
   @row = if @is_group_hidden { :hidden } else { row }
-  if @row == :shown { @row_group().rows.push([]) }
+  if @row == :shown { @table.last_group().rows.push([]) }
   @inside = :row
 }
 
@@ -211,12 +299,9 @@ fn OpenTable.close_content(edit self) {
 
 fn OpenTable.add_cell(edit self, take element: Element) {
   if @row == :hidden or is_hidden(element.tag) { return @table.hidden_cells.push(element) }
-  if @row == :implied { @row_group().rows.push([]) }
+  if @row == :implied { @table.last_group().rows.push([]) }
   @row = :shown
-
-  text = text_of(element.tag, @content)
-  edit row = @row_group().rows.last() else panic("a cell is always in a row")
-  row.push(Cell { at: element.at, tag: element.tag, text })
+  @table.add_to_last_row(element, @content)
 }
 
 fn text_of(cell: Tag, inside: Content) -> Text {

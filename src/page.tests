@@ -1,20 +1,7 @@
 import html/appearance
+import ./samples { outline }
 
 fn read_page(html: Str) -> Page { Page.parse(Stream.read(html)) }
-
-// Writes each table as in "thead(a,b) tbody(c,d/e,f)", with " | " between tables.
-fn outline(html: Str) -> Text {
-  read_page(html).tables
-    .map(
-      table => table.row_groups
-        .map(group => {
-          rows = group.rows.map(row => row.map(cell => cell.text).join(","))
-          "{group.kind.name}({rows.join("/")})"
-        })
-        .join(" ")
-    )
-    .join(" | ")
-}
 
 fn cell_text(html: Str) -> Text {
   read_page("<table><td>{html}").tables[0].row_groups[0].rows[0][0].text

@@ -63,11 +63,14 @@ pub fn worst_first(problems: [Problem]) -> List<Problem> {
 
 const max_quoted_chars = 80
 
-// Quotes text from the page. Long text is cut, since a header is repeated for each of its cells.
-pub fn quote(text: Str) -> Text {
-  var quoted = "\"", length = 0
+pub fn quote(text: Str) -> Text { "\"{excerpt(text)}\"" }
+
+// Makes text from the page safe to print. Long text is cut, since a header is repeated for each of
+// its cells.
+pub fn excerpt(text: Str) -> Text {
+  var quoted = "", length = 0
   for char in text.chars {
-    if length == max_quoted_chars { return quoted + "…\"" }
+    if length == max_quoted_chars { return quoted + "…" }
     if char is '"' | '\\' { quoted.push('\\') }
     if not unicode.is_default_ignorable(char) or not char.is_unsafe_to_print() {
       quoted.push_char(if char.is_unsafe_to_print() { '\u{fffd}' } else { char })
@@ -76,7 +79,7 @@ pub fn quote(text: Str) -> Text {
     length += 1
   }
 
-  quoted + "\""
+  quoted
 }
 
 expect quote("5\" \u{1b}[2J\u{200f}") == "\"5\\\" \u{fffd}[2J\""

@@ -145,7 +145,8 @@ fn check_table(table: Table, page_ids: Map<Text, Position>) -> (Outcome, List<Pr
 
   var found = List<Problem>()
   if not table.has_end_tag {
-    message = "the table has no </table>, so it may not end where its author meant it to"
+    name = problems.excerpt(table.tag.name)
+    message = "the table has no </{name}>, so it may not end where its author meant it to"
     found.push(Problem { kind: :unclosed_table, at: table.at, message })
   }
 

@@ -120,6 +120,8 @@ table Step    | html: Str {
   close       | "</template>"
   whole_table | "<table><td>1</table>"
   open_table  | "<table role=none><td>"
+  whole_grid  | "<div role=grid></div>"
+  open_grid   | "<div role=table>"
 }
 
 test "a table that no plain template is around is either numbered or warned of" (seed: u64) {

@@ -35,3 +35,17 @@ pub fn report_lines(html: Str) -> List<Text> {
   report.write("page", Review.of(Page.parse(Stream.read(html))), line => lines.push(line))
   lines
 }
+
+// Writes each table as in "thead(a,b) tbody(c,d/e,f)", with " | " between tables.
+pub fn outline(html: Str) -> Text {
+  Page.parse(Stream.read(html)).tables
+    .map(
+      table => table.row_groups
+        .map(group => {
+          rows = group.rows.map(row => row.map(cell => cell.text).join(","))
+          "{group.kind.name}({rows.join("/")})"
+        })
+        .join(" ")
+    )
+    .join(" | ")
+}

@@ -1,0 +1,87 @@
+import ./page { Page }
+import ./problems { Kind }
+import ./samples { outline }
+import ./stream { Stream }
+
+fn row(text: Str) -> Text { "<div role=row><i role=cell>{text}</i></div>" }
+fn group(inside: Str) -> Text { "<div role=rowgroup>{inside}</div>" }
+fn grid(inside: Str) -> Text { "<div role=grid>{inside}</div>" }
+
+test "an ARIA table has one of three roles, and isn't a part of a <table>" {
+  for role in ["table", "GRID", "' treegrid table'"] {
+    expect outline("<x-list role={role}>{row("a")}") == "tbody(a)"
+  }
+
+  expect outline("<div role=list>{row("a")}<tbody role=grid>{row("b")}") == ""
+  expect outline("<table role=grid><tr role=grid><td role=table>{row("a")}") == "tbody(a)"
+  expect outline(grid("<tr role=row><td role=cell>a")) == ""
+}
+
+test "each run of rows makes a group, which only a group that's shown ends" {
+  expect outline(grid("{row("a")}<nav>{row("b")}</nav>{group(row("c"))}{row("d")}{row("e")}"))
+    == "tbody(a/b) tbody(c) tbody(d/e)"
+  expect outline(grid("{row("a")}{group("")}{row("b")}")) == "tbody(a) tbody() tbody(b)"
+  expect outline(grid("{row("a")}<nav hidden>{group(row("x"))}</nav>{row("b")}")) == "tbody(a/b)"
+}
+
+test "a part where it can't be one is only a wrapper" {
+  expect outline(grid(row("a{group(row("b"))}c"))) == "tbody(a b c)"
+  expect outline(grid("<div role=row>{row("a")}{group(row("b"))}<i role=cell>c")) == "tbody(a,b,c)"
+  expect outline(grid(group("{row("a")}{group(row("b"))}{row("c")}"))) == "tbody(a/b/c)"
+  expect outline(grid("<div role=row><b role=row hidden><i role=cell>x</b><i role=cell>a"))
+    == "tbody(a)"
+}
+
+test "a void element holds nothing" {
+  expect outline(grid("<hr role=row><div role=row><input role=cell aria-label=A>x<br role=cell>y"))
+    == "tbody(/A,)"
+  expect outline(grid("<div role=row><img hidden><i role=cell>a<img alt=b>")) == "tbody(a b)"
+}
+
+test "a stray end tag parts no words in a cell, unless it would in a browser" {
+  expect outline(grid(row("a</section></td></table>b</br>c</p>d"))) == "tbody(ab c d)"
+}
+
+test "either kind of table may hold either, and keeps its parts to itself" {
+  html = grid("{row("a{grid(row("b"))}")}<table><td>{row("c")}{grid(row("d"))}</table>{row("e")}")
+  expect outline(html) == "tbody(a [table 2]/e) | tbody(b) | tbody(c [table 4]) | tbody(d)"
+  expect Page.parse(Stream.read(html)).tables.map(table => (table.parent, table.depth))
+    == [(none, 1), (some(1), 2), (some(1), 2), (some(3), 3)]
+}
+
+test "a table inside a hidden part is still checked" {
+  expect outline(grid("<div hidden>{row(grid(row("a")))}</div>{row("b")}")) == "tbody(b) | tbody(a)"
+}
+
+test "whatever ends a <td> ends the ARIA table inside it" {
+  for end in ["<td>", "</td><td>", "<tr><td>", "</tr><td>", "</tbody><td>", "</table><table><td>"] {
+    html = "<table><td><div role=grid><div role=row><i role=cell>a</th>b{end}c</div>d"
+    tables = outline(html).split_text(" | ").list()
+    expect tables[1] == "tbody(ab)" and outline(html).contains("c d)")
+  }
+}
+
+test "nesting is bounded, whichever kinds of table it's made of" {
+  html = "{"<div role=grid><table><td>".repeat(16)}<div role=grid><div role=grid>"
+  expect samples.problems_in(html, [:too_deep]).size == 1
+  expect samples.report_lines(html)
+    .has("Table 33 (ARIA grid) at line 1, inside table 32: nested too deeply to check")
+}
+
+test "a table is unclosed only if it needs an end tag, and lacks its own" {
+  for (html, lacked) in [
+    ("<div role=grid><div role=row><b></div></div>", ""),
+    ("<ul><li role=grid><li><p role=grid></ul><br role=grid><body role=grid>", ""),
+    ("<div role=grid><div></div>", "div"),
+    ("<b><span role=grid></b></span>", "span"),
+    ("<p><span role=grid><div></div></span>", "span"),
+    ("<div role=grid><table></div></table>", "div"),
+    ("<table><td><div role=grid></table></div>", "div"),
+    ("<x\u{1b}y role=grid>", "x\u{fffd}y"),
+  ] {
+    warning =
+      "unclosed_table: the table has no </{lacked}>, so it may not end where its author meant it to"
+    expect (html, samples.problems_in(html, [Kind.unclosed_table]).join("\n"))
+      == (html, if lacked == "" { "" } else { warning })
+  }
+}
