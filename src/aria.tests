@@ -85,3 +85,16 @@ test "a table is unclosed only if it needs an end tag, and lacks its own" {
       == (html, if lacked == "" { "" } else { warning })
   }
 }
+
+test "scope means nothing on an ARIA cell, and no message calls one a <td>" {
+  cells = "<b role=columnheader scope=colgroup>A</b><b role=rowheader scope=x>B</b><i role=cell scope=col id=c>C</i><i role=cell headers=c>D</i>"
+  html = grid("<div role=row>{cells}</div>")
+  expect samples.check(html).0.roles.map(role => role?.scope)
+    == [some(:col), some(:row), none, none]
+  expect samples.problems_in(html, [:invalid_scope, :data_cell_scope, :weak_reference]) == [
+    `weak_reference: R1 C3 "C" is named as the header "c", but it's a data cell, which some screen readers skip`,
+  ]
+  expect samples.problems_in(grid(row("a")), Kind.all) == [
+    `no_headers: there are no headers, which orphans 1 cell; add cells with role="columnheader" or role="rowheader"`,
+  ]
+}

@@ -94,7 +94,13 @@ fn orphans(table: Checked, table_at: Position) -> List<Problem> {
     or table.assigned.any(assigned => not assigned.headers.is_empty())
   if has_headers or found.is_empty() { return found }
 
-  message = "there are no headers, which orphans {found.size.with_noun("cell", "cells")}; add <th> cells, or role=\"presentation\" if the table is only for layout"
+  advice = if table.grid.cells.any(cell => cell.is_aria()) {
+    `add cells with role="columnheader" or role="rowheader"`
+  } else {
+    `add <th> cells, or role="presentation" if the table is only for layout`
+  }
+
+  message = "there are no headers, which orphans {found.size.with_noun("cell", "cells")}; {advice}"
   [Problem { kind: :no_headers, at: table_at, message }]
 }
 

@@ -239,6 +239,10 @@ pub fn Grid.column_group(self, column: Int) -> Extent? {
   if group.has(column) { group } else { none }
 }
 
+pub fn Cell.is_aria(self) -> Bool { is_aria_cell(@tag) }
+
+fn is_aria_cell(tag: Tag) -> Bool { tag.name is not "td" | "th" }
+
 pub fn Cell.id(self) -> Str? { @tag.get("id") }
 
 // Returns the ids in the cell's headers attribute.

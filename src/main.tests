@@ -485,3 +485,34 @@ test "an ARIA table in a shadow root gets a warning, and ARIA's spans mean nothi
     """
   expect run_on_files(pages) == reported(expected, exit_code: 0)
 }
+
+test "an ARIA table's headers come from their roles, whatever is wrapped around its parts"
+    with scenarios {
+  html = """
+    <div role=grid aria-label=Orders>
+    <div role=rowgroup><div role=row>
+    <div role=columnheader abbr=No>Order</div><div role=columnheader scope=row>Item</div>
+    </div></div>
+    <div class=scroll><div role=ROW>
+    <div role=rowheader>A1</div>
+    <div class=pad><div role=gridcell><div>Pen</div><div role=cell>blue</div></div></div>
+    <div role=gridcell>3</div>
+    </div></div>
+    </div>
+
+    """
+  expected = """
+    Page -
+
+    Table 1 (ARIA grid) "Orders" at line 1: 2 rows, 3 columns
+      R1 C1 "Order" (column header)
+      R1 C2 "Item" (column header)
+      R2 C1 "A1" (row header) | column: "Order" (scope)
+      R2 C2 "Pen blue" | row: "A1" (scope) | column: "Item" (scope)
+      R2 C3 "3" | row: "A1" (scope)
+
+    Problems: 0 errors, 1 warning, 0 notes
+      -:8:1: warning: table 1: R2 C3 "3" has no column header, though other cells do [no-column-header]
+    """
+  expect run_on(html) == reported(expected, exit_code: 0)
+}

@@ -114,7 +114,8 @@ fn header_fault(
 
   if cell.is_blank() { return (:weak_reference, "it has nothing to announce") }
   if role is none {
-    return (:weak_reference, "it's a <td>, which some screen readers skip")
+    what = if cell.is_aria() { "a data cell" } else { "a <td>" }
+    return (:weak_reference, "it's {what}, which some screen readers skip")
   }
 
   none

@@ -40,8 +40,12 @@ fn role_of(cell: Cell, survey: Survey) -> Role? {
 
 fn is_header(cell: Cell) -> Bool { cell.tag.name == "th" or stated_scope(cell) is not none }
 
+fn scope_attribute(cell: Cell) -> Str? {
+  if cell.is_aria() { none } else { cell.tag.get("scope") }
+}
+
 fn stated_scope(cell: Cell) -> Scope? {
-  written = Scope.from_name((cell.tag.get("scope") else "").lower_ascii())
+  written = Scope.from_name((scope_attribute(cell) else "").lower_ascii())
   match cell.tag.role() else "" {
     "columnheader" => if written == :colgroup { :colgroup } else { :col }
     "rowheader" => if written == :rowgroup { :rowgroup } else { :row }
@@ -50,7 +54,7 @@ fn stated_scope(cell: Cell) -> Scope? {
 }
 
 fn check_scope(cell: Cell, edit found: List<Problem>) {
-  scope = cell.tag.get("scope") else return
+  scope = scope_attribute(cell) else return
   if not is_header(cell) {
     message = "{cell.name()} is a <td>, so its scope is ignored; make it a <th>"
     found.push(Problem { kind: :data_cell_scope, at: cell.at, message })
