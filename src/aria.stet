@@ -86,6 +86,6 @@ fn OpenTable.add_row(edit self) {
 
 fn OpenTable.add_cell(edit self, take cell: OpenCell) {
   if @hidden is not none { return @table.hidden_cells.push(cell.element) }
-  if @row is none { return }
+  if @row is none { return @table.misplaced_cells.push(cell.element.at) }
   @table.add_to_last_row(cell.element, cell.content)
 }

@@ -98,3 +98,14 @@ test "scope means nothing on an ARIA cell, and no message calls one a <td>" {
     `no_headers: there are no headers, which orphans 1 cell; add cells with role="columnheader" or role="rowheader"`,
   ]
 }
+
+test "a cell in no row is misplaced unless it's hidden, and a table may be left empty" {
+  misplaced = "misplaced_cell: this cell isn't in a row, so it's left out"
+  empty = "empty_table: the table has no cells that can be checked"
+  hidden = "hidden_cells: the report leaves out 1 hidden cell"
+  expect samples.problems_in(grid(group("<i role=cell>{row("a")}</i>")), Kind.all)
+    == [misplaced, empty]
+  expect samples.problems_in(grid("<b hidden><i role=cell>a</i></b>"), Kind.all) == [empty, hidden]
+  expect samples.problems_in(grid("<div role=row></div>"), Kind.all) == [empty]
+  expect samples.problems_in("<table role=grid></table>", Kind.all).is_empty()
+}

@@ -516,3 +516,38 @@ test "an ARIA table's headers come from their roles, whatever is wrapped around 
     """
   expect run_on(html) == reported(expected, exit_code: 0)
 }
+
+test "an ARIA cell in no row is an error, and an ARIA table with no cells gets a warning"
+    with scenarios {
+  pages: List<(Str, [u8])> = [
+    (
+      "a.html",
+      "<div role=table>\n<div class=head><b role=columnheader>Item</b></div>\n<div role=row><i role=cell>Pen</i><i role=cell>3</i></div>\n</div>\n",
+    ),
+    (
+      "b.html",
+      "<div role=grid>\n<table role=presentation><tr role=row><td role=gridcell>1</table>\n</div>\n",
+    ),
+  ]
+  expected = """
+    Page a.html
+
+    Table 1 (ARIA table) at line 1: 1 row, 2 columns
+      R1 C1 "Pen" | no headers
+      R1 C2 "3" | no headers
+
+    Problems: 2 errors, 0 warnings, 0 notes
+      a.html:1:1: error: table 1: there are no headers, which orphans 2 cells; add cells with role="columnheader" or role="rowheader" [no-headers]
+      a.html:2:17: error: table 1: this cell isn't in a row, so it's left out [misplaced-cell]
+
+    Page b.html
+
+    Table 1 (ARIA grid) at line 1: 0 rows, 0 columns
+
+    Table 2 at line 2, inside table 1: marked as layout, so no headers are announced
+
+    Problems: 0 errors, 1 warning, 0 notes
+      b.html:1:1: warning: table 1: the table has no cells that can be checked [empty-table]
+    """
+  expect run_on_files(pages) == reported(expected, exit_code: 1)
+}

@@ -30,7 +30,8 @@ pub data Table {
   column_groups: List<ColumnGroup> = [],
   row_groups: List<RowGroup> = [],  // These have only the groups, rows and cells that are shown.
   hidden_cells: List<Element> = [],
-  has_end_tag: Bool = false,  // This is also true if its element needs none.
+  misplaced_cells: List<Position> = [],  // These are ARIA cells that are shown, but in no row.
+  has_end_tag: Bool = false,             // This is also true if its element needs none.
 }
 
 pub fn Table.last_group(self) -> edit RowGroup {

@@ -17,6 +17,7 @@ pub table Kind     | severity: Severity {
   broken_reference | :error
   shadowed_id      | :error
   overlap          | :error
+  misplaced_cell   | :error
   unclosed_markup  | :error
   no_column_header | :warning
   weak_context     | :warning
@@ -30,6 +31,7 @@ pub table Kind     | severity: Severity {
   weak_reference   | :warning
   too_deep         | :warning
   unclosed_table   | :warning
+  empty_table      | :warning
   stray_cell       | :warning
   shadow_table     | :warning
   long_span        | :warning

@@ -158,8 +158,23 @@ fn check_table(table: Table, page_ids: Map<Text, Position>) -> (Outcome, List<Pr
   }
 
   (checked, in_markup) = Checked.of(table.row_groups, table.column_groups)
+  found.append(unlisted(table, checked.grid))
   found.append(in_markup)
   found.append(references.check(checked.grid.cells, checked.roles, table.hidden_cells, page_ids))
   found.append(context.check(checked, table.at))
   (:checked(checked), found)
+}
+
+// Unlike a <table>, which a browser mends, an ARIA table loses the cells that aren't in its rows.
+fn unlisted(table: Table, laid_out: Grid) -> List<Problem> {
+  var found = table.misplaced_cells.map(at => {
+    Problem { kind: :misplaced_cell, at, message: "this cell isn't in a row, so it's left out" }
+  })
+
+  if table.tag.name != "table" and laid_out.cells.is_empty() {
+    message = "the table has no cells that can be checked"
+    found.push(Problem { kind: :empty_table, at: table.at, message })
+  }
+
+  found
 }
