@@ -109,3 +109,11 @@ test "a cell in no row is misplaced unless it's hidden, and a table may be left 
   expect samples.problems_in(grid("<div role=row></div>"), Kind.all) == [empty]
   expect samples.problems_in("<table role=grid></table>", Kind.all).is_empty()
 }
+
+test "each attribute that's only for a <table> gets a warning, in a fixed order" {
+  html = grid("<div role=row><i role=cell headers rowspan=70000 colspan=x>a</i></div>")
+  expect samples.problems_in(html, [:html_only, :absurd_span, :invalid_span])
+    == ["colspan", "rowspan", "headers"].map(
+      name => "html_only: R1 C1 \"a\" has {name}, which browsers only heed in a <table>"
+    )
+}

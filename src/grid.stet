@@ -33,16 +33,24 @@ spec fn Cell.is_from(self, written: page.Cell) -> Bool {
   @at == written.at and @tag == written.tag and @text == written.text
 }
 
+spec fn written_colspan(tag: Tag) -> spans.Written {
+  spans.parse(if tag.name is "td" | "th" { tag.get("colspan") } else { tag.get("aria-colspan") })
+}
+
+spec fn written_rowspan(tag: Tag) -> spans.Written {
+  spans.parse(if tag.name is "td" | "th" { tag.get("rowspan") } else { tag.get("aria-rowspan") })
+}
+
 spec fn Cell.has_its_spans(self) -> Bool {
   rows_left = @group.rows.end - @area.rows.start
   @group.rows.has(@area.rows.start)
-    and @area.columns.size() == spans.across(spans.parse(@tag.get("colspan"))).size
-    and @area.rows.size() == spans.down(spans.parse(@tag.get("rowspan")), rows_left).size
+    and @area.columns.size() == spans.across(written_colspan(@tag)).size
+    and @area.rows.size() == spans.down(written_rowspan(@tag), rows_left).size
 }
 
 pub spec fn has_absurd_span(tag: Tag) -> Bool {
-  (spans.parse(tag.get("colspan")) is :number(width) and width > 1000)
-    or (spans.parse(tag.get("rowspan")) is :number(height) and height > 65534)
+  (written_colspan(tag) is :number(width) and width > 1000)
+    or (written_rowspan(tag) is :number(height) and height > 65534)
 }
 
 pub spec fn flags_every_absurd_span(cells: [Cell], found: [Problem]) -> Bool {
@@ -87,6 +95,7 @@ pub fn Grid.of(row_groups: [RowGroup], columns: [ColumnGroup], edit found: List<
   find_flawed_spans(cells, edit found)
   find_overlaps(cells, edit found)
   find_wide_cells(cells, edit found)
+  find_ignored_attributes(cells, edit found)
   Grid {
     column_groups: column_groups(columns, edit found),
     row_count,
@@ -151,10 +160,18 @@ fn display_order(groups: [RowGroup]) -> List<Int> {
     .sorted_by(index => (head != index, groups[index].kind == :tfoot))
 }
 
-fn width_of(tag: Tag) -> Span { spans.across(spans.parse(tag.get("colspan"))) }
+fn colspan_name(tag: Tag) -> Str {
+  if is_aria_cell(tag) { "aria-colspan" } else { "colspan" }
+}
+
+fn rowspan_name(tag: Tag) -> Str {
+  if is_aria_cell(tag) { "aria-rowspan" } else { "rowspan" }
+}
+
+fn width_of(tag: Tag) -> Span { spans.across(spans.parse(tag.get(colspan_name(tag)))) }
 
 fn height_of(tag: Tag, row: Int, group: Group) -> Span {
-  spans.down(spans.parse(tag.get("rowspan")), group.rows.end - row)
+  spans.down(spans.parse(tag.get(rowspan_name(tag))), group.rows.end - row)
 }
 
 fn shape_of(source: Source) -> Shape {
@@ -168,8 +185,8 @@ fn find_flawed_spans(cells: [Cell], edit found: List<Problem>) {
 
   for cell in cells {
     height = height_of(cell.tag, cell.area.rows.start, cell.group)
-    report_flaw(cell.at, cell.tag, "colspan", width_of(cell.tag), edit found)
-    report_flaw(cell.at, cell.tag, "rowspan", height, edit found)
+    report_flaw(cell.at, cell.tag, colspan_name(cell.tag), width_of(cell.tag), edit found)
+    report_flaw(cell.at, cell.tag, rowspan_name(cell.tag), height, edit found)
   }
 }
 
@@ -231,6 +248,17 @@ fn find_wide_cells(cells: [Cell], edit found: List<Problem>) {
     if span.size <= used or span.flaw is not none { continue }
     message = "{cell.name()} spans {span.size} columns, but the table's cells begin in only {used}"
     found.push(Problem { kind: :long_span, at: cell.at, message })
+  }
+}
+
+fn find_ignored_attributes(cells: [Cell], edit found: List<Problem>) {
+  for cell in cells {
+    if not cell.is_aria() { continue }
+    for attribute in ["colspan", "rowspan", "headers"] {
+      if cell.tag.get(attribute) is none { continue }
+      message = "{cell.name()} has {attribute}, which browsers only heed in a <table>"
+      found.push(Problem { kind: :html_only, at: cell.at, message })
+    }
   }
 }
 

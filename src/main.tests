@@ -551,3 +551,74 @@ test "an ARIA cell in no row is an error, and an ARIA table with no cells gets a
     """
   expect run_on_files(pages) == reported(expected, exit_code: 1)
 }
+
+test "an ARIA cell has ARIA's spans, and not HTML's" with scenarios {
+  html = """
+    <div role=table>
+    <div role=row><b role=columnheader>Day</b><b role=columnheader aria-colspan=2>Hours</b></div>
+    <div role=rowgroup>
+    <div role=row><b role=rowheader aria-rowspan=3>Mon</b><i role=cell>9</i><i role=cell>12</i></div>
+    <div role=row><i role=cell colspan=2>13</i><i role=cell>17</i></div>
+    </div>
+    <div role=row><b role=rowheader>Sun</b><i role=cell aria-colspan=5000>Shut</i></div>
+    </div>
+
+    """
+  expected = """
+    Page -
+
+    Table 1 (ARIA table) at line 1: 4 rows, 1,001 columns
+      R1 C1 "Day" (column header)
+      R1 C2-3 "Hours" (column header)
+      R2-3 C1 "Mon" (row header) | column: "Day" (scope)
+      R2 C2 "9" | row: "Mon" (scope) | column: "Hours" (scope)
+      R2 C3 "12" | row: "Mon" (scope) | column: "Hours" (scope)
+      R3 C2 "13" | row: "Mon" (scope) | column: "Hours" (scope)
+      R3 C3 "17" | row: "Mon" (scope) | column: "Hours" (scope)
+      R4 C1 "Sun" (row header) | column: "Day" (scope)
+      R4 C2-1001 "Shut" | row: "Sun" (scope) | column: "Hours" (scope)
+
+    Problems: 0 errors, 3 warnings, 0 notes
+      -:4:15: warning: table 1: aria-rowspan="3" runs past the end of its row group, so it counts as 2 [long-span]
+      -:5:15: warning: table 1: R3 C2 "13" has colspan, which browsers only heed in a <table> [html-only]
+      -:7:40: warning: table 1: aria-colspan="5000" is absurdly large, so it counts as 1000 [absurd-span]
+    """
+  expect run_on(html) == reported(expected, exit_code: 0)
+}
+
+test "tables of the two kinds hold each other, and none borrows" with scenarios {
+  html = """
+    <table><tr><th id=o>Order<tr><td>
+    <div role=table>
+    <div role=row><b role=columnheader id=i>Item</b><b role=columnheader>Parts</b></div>
+    <div role=row>
+    <div role=cell headers="o i">Pen</div>
+    <div role=cell><table><tr><th>Part<tr role=row><td></div><b role=cell>Nib</b></table></div>
+    </div>
+    </div>
+    </table>
+
+    """
+  expected = """
+    Page -
+
+    Table 1 at line 1: 2 rows, 1 column
+      R1 C1 "Order" (column header)
+      R2 C1 "[table 2]" | column: "Order" (guess)
+
+    Table 2 (ARIA table) at line 2, inside table 1: 2 rows, 2 columns
+      R1 C1 "Item" (column header)
+      R1 C2 "Parts" (column header)
+      R2 C1 "Pen" | column: "Item" (named)
+      R2 C2 "[table 3]" | column: "Parts" (scope)
+
+    Table 3 at line 6, inside table 2: 2 rows, 1 column
+      R1 C1 "Part" (column header)
+      R2 C1 "Nib" | column: "Part" (guess)
+
+    Problems: 1 error, 1 warning, 0 notes
+      -:5:1: error: table 2: R2 C1 "Pen" names the header "o", but the element with that id, at 1:12, isn't a cell of this table [broken-reference]
+      -:5:1: warning: table 2: R2 C1 "Pen" has headers, which browsers only heed in a <table> [html-only]
+    """
+  expect run_on(html) == reported(expected, exit_code: 1)
+}
