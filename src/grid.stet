@@ -93,8 +93,9 @@ pub fn Grid.of(row_groups: [RowGroup], columns: [ColumnGroup], edit found: List<
   (sources, row_count) = reading_order(row_groups)
   cells = place(sources)
   find_flawed_spans(cells, edit found)
-  find_overlaps(cells, edit found)
-  find_wide_cells(cells, edit found)
+  starts = Set.of(cells.map(cell => cell.area.columns.start)).keys().sorted()
+  find_overlaps(cells, starts, edit found)
+  find_wide_cells(cells, used: starts.size, edit found)
   find_ignored_attributes(cells, edit found)
   Grid {
     column_groups: column_groups(columns, edit found),
@@ -223,26 +224,32 @@ fn columns_of(element: Element, edit found: List<Problem>) -> Int {
   span.size
 }
 
-// A cell begins in a free slot, so it can only overlap one that begins in one of its other columns.
-fn find_overlaps(cells: [Cell], edit found: List<Problem>) {
-  var last_tall_cell = Map<Int, Int>()
+// If two cells share any column, they share one in which a cell begins, so only `starts` are tried.
+fn find_overlaps(cells: [Cell], starts: [Int], edit found: List<Problem>) {
+  // For each of those columns, this has the cell that reaches furthest down it so far.
+  var lowest = List<Int?>.filled(starts.size, none)
   for index, cell in cells {
-    for column in cell.area.columns.start + 1..cell.area.columns.end {
-      tall = cells[last_tall_cell.get(column) else continue]
-      if not tall.area.rows.meets(cell.area.rows) { continue }
-      message =
-        "{cell.name()} overlaps {tall.name()}, so screen readers may disagree on their headers"
-      found.push(Problem { kind: :overlap, at: cell.at, message })
-      break
+    Area { rows, columns } = cell.area
+    var overlapped: Int? = none
+    for at in starts.partition_point(start => start < columns.start)..starts.size {
+      if starts[at] >= columns.end { break }
+      if lowest[at] is some(other) and cells[other].area.rows.meets(rows) {
+        if overlapped is none { overlapped = other }
+        if cells[other].area.rows.end >= rows.end { continue }
+      }
+
+      lowest[at] = index
     }
 
-    if cell.area.rows.size() > 1 { last_tall_cell[cell.area.columns.start] = index }
+    other = cells[overlapped else continue]
+    message =
+      "{cell.name()} overlaps {other.name()}, so screen readers may disagree on their headers"
+    found.push(Problem { kind: :overlap, at: cell.at, message })
   }
 }
 
 // A colspan can be within the limit, and still be more than the table has a use for.
-fn find_wide_cells(cells: [Cell], edit found: List<Problem>) {
-  used = Set.of(cells.map(cell => cell.area.columns.start)).size
+fn find_wide_cells(cells: [Cell], used: Int, edit found: List<Problem>) {
   for cell in cells {
     span = width_of(cell.tag)
     if span.size <= used or span.flaw is not none { continue }

@@ -43,3 +43,8 @@ test "column groups take their width from their columns, or else from their span
   expect laid_out.column_groups == [Extent { start: 1, end: 3 }, Extent { start: 3, end: 6 }]
   expect lay_out("<colgroup span=5000>").1.map(problem => problem.kind) == [:absurd_span]
 }
+
+test "a cell that overlaps several gets one error, which names the leftmost" {
+  expect messages("<td>a<td>b<td rowspan=3>c<tr><td>d<td rowspan=2>e<tr><td colspan=3>f")
+    == ["R3 C1-3 \"f\" overlaps R2-3 C2 \"e\", so screen readers may disagree on their headers"]
+}
