@@ -117,3 +117,22 @@ test "each attribute that's only for a <table> gets a warning, in a fixed order"
       name => "html_only: R1 C1 \"a\" has {name}, which browsers only heed in a <table>"
     )
 }
+
+test "an index is read as a span's number is, and has to be from 1 to 100,000" {
+  for (index, column) in [
+    ("1", some(1)),
+    (" +07px", some(7)),
+    ("100000", some(100_000)),
+    ("100001", none),
+    ("0", none),
+    ("-1", none),
+    ("", none),
+    ("99999999999999999999", none),
+  ] {
+    html = grid("<div role=row><i role=cell>a</i><i role=cell aria-colindex='{index}'>b</i></div>")
+    expect samples.check(html).0.grid.cells[1].address() == "R1 C{column else 2}"
+    expect samples.problems_in(html, [:invalid_index]).is_empty() == (column is not none)
+  }
+
+  expect samples.problems_in("<table><td aria-colindex=0>", [:invalid_index]).is_empty()
+}

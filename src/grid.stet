@@ -9,7 +9,9 @@ import ./tokenizer { Position, Tag }
 pub data Group { kind: GroupKind, rows: Extent }
 pub data Cell { at: Position, tag: Tag, text: Text, area: Area, group: Group }
 
-// The cells are in reading order: by their first row, and then by their first column.
+const max_column_index = 100_000
+
+// The cells are in reading order: by their first row, then their first column, and then as written.
 pub data Grid { cells: List<Cell>, column_groups: List<Extent>, row_count: Int, column_count: Int }
 
 // A cell as it's written, with the row that it begins in.
@@ -77,9 +79,21 @@ pub spec fn has_just_the_cells_of(row_groups: [RowGroup], cells: [Cell]) -> Bool
     }
 }
 
-// Each cell has the size that its spans give it, and begins in the first free slot.
+spec fn valid_index(tag: Tag) -> Int? {
+  if tag.name is "td" | "th" { return none }
+  if spans.parse(tag.get("aria-colindex")) is :number(n) and 1 <= n <= 100_000 { n } else { none }
+}
+
+spec fn Cell.is_at_its_index(self) -> Bool {
+  if valid_index(@tag) is some(index) { @area.columns.start + 1 == index }
+}
+
+// Each cell has the size that its spans give it, and begins where its index says. If no cell has
+// one, each begins in the first free slot.
 pub spec fn are_in_place(cells: [Cell]) -> Bool {
-  (every cell in cells { cell.has_its_spans() }) and is_unshifted(cells.map(cell => cell.area))
+  (every cell in cells { cell.has_its_spans() and cell.is_at_its_index() })
+    and ((any cell in cells { valid_index(cell.tag) is not none })
+      or is_unshifted(cells.map(cell => cell.area)))
 }
 
 pub fn Grid.of(row_groups: [RowGroup], columns: [ColumnGroup], edit found: List<Problem>) -> Grid {
@@ -90,8 +104,8 @@ pub fn Grid.of(row_groups: [RowGroup], columns: [ColumnGroup], edit found: List<
   // **An absurd span earns a warning.**
   claim flags_every_absurd_span(result.cells, found)
 
-  (sources, row_count) = reading_order(row_groups)
-  cells = place(sources)
+  (sources, row_count) = top_to_bottom(row_groups)
+  cells = in_reading_order(place(sources))
   find_flawed_spans(cells, edit found)
   starts = Set.of(cells.map(cell => cell.area.columns.start)).keys().sorted()
   find_overlaps(cells, starts, edit found)
@@ -106,7 +120,7 @@ pub fn Grid.of(row_groups: [RowGroup], columns: [ColumnGroup], edit found: List<
 }
 
 // Returns the cells from the top row down, and the number of rows.
-fn reading_order(groups: [RowGroup]) -> (List<Source>, Int) {
+fn top_to_bottom(groups: [RowGroup]) -> (List<Source>, Int) {
   claim every group in groups { are_listed(group.rows, result.0) }
   claim every source in result.0 { is_written_in(groups, source.cell) }
 
@@ -140,14 +154,23 @@ fn cells_of(written: RowGroup, first_row: Int) -> List<Source> {
 
 fn place(sources: [Source]) -> List<Cell> {
   claim result.size == sources.size
-  claim every i, cell in result { cell.is_from(sources[i].cell) and cell.has_its_spans() }
-  claim is_unshifted(result.map(cell => cell.area))
+  claim every i, cell in result { cell.is_from(sources[i].cell) }
+  claim are_in_place(result)
 
   areas = layout.place(sources.map(source => shape_of(source)))
   List.filled_by(sources.size, index => {
     Source { cell, group, .. } = sources[index]
     Cell { at: cell.at, tag: cell.tag, text: cell.text, area: areas[index], group }
   })
+}
+
+// Only an index can put the cells of a row out of order.
+fn in_reading_order(take cells: List<Cell>) -> List<Cell> {
+  if cells.any(cell => stated_column(cell.tag) is not none) {
+    cells.sort_by(cell => (cell.area.rows.start, cell.area.columns.start))
+  }
+
+  cells
 }
 
 // Wherever they're written, the first <thead> is at the top, and each <tfoot> is at the bottom.
@@ -175,10 +198,17 @@ fn height_of(tag: Tag, row: Int, group: Group) -> Span {
   spans.down(spans.parse(tag.get(rowspan_name(tag))), group.rows.end - row)
 }
 
+// Returns the column that an ARIA cell's index gives it, counting from 0.
+fn stated_column(tag: Tag) -> Int? {
+  if not is_aria_cell(tag) { return none }
+  :number(index) = spans.parse(tag.get("aria-colindex")) else return none
+  if 1 <= index <= max_column_index { index - 1 } else { none }
+}
+
 fn shape_of(source: Source) -> Shape {
   Source { cell, row, group } = source
   rows = Extent { start: row, end: row + height_of(cell.tag, row, group).size }
-  Shape { rows, width: width_of(cell.tag).size }
+  Shape { rows, width: width_of(cell.tag).size, column: stated_column(cell.tag) }
 }
 
 fn find_flawed_spans(cells: [Cell], edit found: List<Problem>) {
@@ -265,6 +295,11 @@ fn find_ignored_attributes(cells: [Cell], edit found: List<Problem>) {
       if cell.tag.get(attribute) is none { continue }
       message = "{cell.name()} has {attribute}, which browsers only heed in a <table>"
       found.push(Problem { kind: :html_only, at: cell.at, message })
+    }
+
+    if cell.tag.get("aria-colindex") is some(value) and stated_column(cell.tag) is none {
+      message = "aria-colindex={quote(value)} isn't a valid column, so it's ignored"
+      found.push(Problem { kind: :invalid_index, at: cell.at, message })
     }
   }
 }

@@ -622,3 +622,34 @@ test "tables of the two kinds hold each other, and none borrows" with scenarios 
     """
   expect run_on(html) == reported(expected, exit_code: 1)
 }
+
+test "aria-colindex gives a cell its column, even out of order" with scenarios {
+  html = """
+    <div role=treegrid>
+    <div role=row><b role=columnheader>Name</b><b role=columnheader aria-colindex=7>July</b><b role=columnheader>August</b></div>
+    <div role=row><i role=gridcell aria-colindex=8>80</i><b role=rowheader aria-colindex=1>Ann</b><i role=gridcell aria-colindex=7>70</i></div>
+    <div role=row><b role=rowheader aria-colindex=0>Bob</b><i role=gridcell aria-colindex=7 aria-colspan=2>Away</i>
+    <i role=gridcell aria-colindex=8>81</i></div>
+    </div>
+
+    """
+  expected = """
+    Page -
+
+    Table 1 (ARIA treegrid) at line 1: 3 rows, 8 columns
+      R1 C1 "Name" (column header)
+      R1 C7 "July" (column header)
+      R1 C8 "August" (column header)
+      R2 C1 "Ann" (row header) | column: "Name" (scope)
+      R2 C7 "70" | row: "Ann" (scope) | column: "July" (scope)
+      R2 C8 "80" | row: "Ann" (scope) | column: "August" (scope)
+      R3 C1 "Bob" (row header) | column: "Name" (scope)
+      R3 C7-8 "Away" | row: "Bob" (scope) | column: "July" (scope), "August" (scope)
+      R3 C8 "81" | row: "Bob" (scope) | column: "August" (scope)
+
+    Problems: 1 error, 1 warning, 0 notes
+      -:5:1: error: table 1: R3 C8 "81" overlaps R3 C7-8 "Away", so screen readers may disagree on their headers [overlap]
+      -:4:15: warning: table 1: aria-colindex="0" isn't a valid column, so it's ignored [invalid-index]
+    """
+  expect run_on(html) == reported(expected, exit_code: 1)
+}

@@ -25,6 +25,7 @@ pub table Kind     | severity: Severity {
   too_many_headers | :warning
   absurd_span      | :warning
   invalid_span     | :warning
+  invalid_index    | :warning
   html_only        | :warning
   invalid_scope    | :warning
   data_cell_scope  | :warning
