@@ -58,14 +58,20 @@ pub data Cell {
   rowspan: Span,
   id: Id?,
   names: List<Id>?,
+  index: Int? = none,  // This is its aria-colindex.
   inner_html: Text = "",
 }
 
 pub data Row { look: Look, cells: List<Cell> }
 pub data Group { kind: GroupKind, look: Look, rows: List<Row> = [] }
 
+// All but the first are ARIA tables. `lists` has end tags that are optional. `wrapped` has a
+// wrapper with each part's look, and its first group is just a run of rows.
+pub type Markup = html | divs | lists | wrapped
+
 // `column_groups` has the width of each.
 pub data Table {
+  markup: Markup = :html,
   caption_html: Text = "Drawn",
   column_groups: List<Int> = [],
   groups: List<Group> = [],
@@ -77,6 +83,38 @@ pub fn tables(seed: u64, count: Int) -> List<Table> {
   var rng = random.new(seed), all = List<Table>()
   for _ in 0..count { all.push(draw_table(edit rng)) }
   all.sorted_by(table => table.cell_count())
+}
+
+// These have only what ARIA can say, so each means the same in any markup, but for its indexes.
+pub fn aria_tables(seed: u64, count: Int) -> List<Table> {
+  var rng = random.new(seed), all = tables(~seed, count)
+  for edit table in all {
+    table.markup = pick(edit rng, [Markup.divs, :lists, :wrapped])
+    table.column_groups = []
+    indexes = pick(edit rng, [0.0, 0.2, 0.7])
+    for edit group in table.groups {
+      group.kind = :tbody
+      for edit row in group.rows {
+        for edit cell in row.cells {
+          cell.kind = nearest_in_aria(cell.kind)
+          if rng.chance(indexes) { cell.index = pick(edit rng, [1, 2, 3, 4, 5, 7, 0, 100_001]) }
+        }
+      }
+    }
+  }
+
+  all
+}
+
+pub fn both_kinds(seed: u64, count: Int) -> List<Table> {
+  tables(seed, count) + aria_tables(seed, count)
+}
+
+table nearest_in_aria(kind: Kind) -> Kind {
+  :td                            => :td
+  :scoped_td                     => :scoped_td
+  :row or :rowgroup or :aria_row => :aria_row
+  else                           => :aria_column
 }
 
 // What the cells of one table have in common. With only a few kinds, like headers often meet.
@@ -137,20 +175,23 @@ pub fn Cell.text(self, group: Int, row: Int, index: Int) -> Text {
   if @is_blank { "" } else { "g{group}r{row}c{index}" }
 }
 
-pub fn Cell.start_tag(self) -> Text {
-  var tag = "<{@kind.element} {@kind.attribute}{@look.attribute}"
-  if @colspan != :absent { tag.add(" colspan={@colspan.written}") }
-  if @rowspan != :absent { tag.add(" rowspan={@rowspan.written}") }
+// `prefix` goes before the name of each span.
+fn Cell.attributes(self, prefix: Str) -> Text {
+  var tag = " {@kind.attribute}"
+  if @colspan != :absent { tag.add(" {prefix}colspan={@colspan.written}") }
+  if @rowspan != :absent { tag.add(" {prefix}rowspan={@rowspan.written}") }
+  if @index is some(index) { tag.add(" aria-colindex={index}") }
   if @id is some(id) { tag.add(" id=id-{id.name}") }
   if @names is some(names) {
     tag.add(" headers='{names.map(id => "id-{id.name}").join(" ")}'")
   }
 
-  tag + ">"
+  tag
 }
 
 // Writes the table with all of its end tags.
 pub fn Table.html(self) -> Text {
+  if @markup != :html { return @aria_html() }
   var html = "<table><caption>{@caption_html}</caption>"
   for index, width in @column_groups {
     start = if index % 2 == 0 {
@@ -167,7 +208,8 @@ pub fn Table.html(self) -> Text {
     for r, row in group.rows {
       html.add("<tr{row.look.attribute}>")
       for c, cell in row.cells {
-        html.add("{cell.start_tag()}{cell.text(g, r, c)}{cell.inner_html}</{cell.kind.element}>")
+        html.add("<{cell.kind.element}{cell.attributes("")}{cell.look.attribute}>")
+        html.add("{cell.text(g, r, c)}{cell.inner_html}</{cell.kind.element}>")
       }
 
       html.add("</tr>")
@@ -177,4 +219,35 @@ pub fn Table.html(self) -> Text {
   }
 
   html + "</table>"
+}
+
+fn Table.aria_html(self) -> Text {
+  var groups = ""
+  for g, group in @groups {
+    var rows = ""
+    for r, row in group.rows {
+      var cells = ""
+      for c, cell in row.cells {
+        role = if cell.kind is :td | :scoped_td { " role=cell" } else { "" }
+        inside = "{cell.text(g, r, c)}{cell.inner_html}"
+        cells.add(@markup.part("dd", role + cell.attributes("aria-"), cell.look, inside))
+      }
+
+      rows.add(@markup.part("li", " role=row", row.look, "<dl>{cells}</dl>"))
+    }
+
+    role = if @markup == :wrapped and g == 0 { "" } else { " role=rowgroup" }
+    groups.add(@markup.part("ul", role, group.look, rows))
+  }
+
+  "<div role=grid><header>{@caption_html}</header>{groups}</div>"
+}
+
+fn Markup.part(self, in_list: Str, attributes: Str, look: Look, inside: Str) -> Text {
+  name = if self == :lists { in_list } else { "div" }
+  if self != :wrapped {
+    return "<{name}{attributes}{look.attribute}>{inside}</{name}>"
+  }
+
+  "<div{look.attribute}><br hidden><div{attributes}>{inside}</div></div>"
 }

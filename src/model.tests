@@ -82,6 +82,10 @@ fn lay_out(table: drawn.Table) -> List<Cell> {
           x = there.columns.last + 1
         }
 
+        if table.markup != :html and written.index is some(index) and 1 <= index <= 100_000 {
+          x = index - 1
+        }
+
         cells.push(Cell {
           written,
           text: written.text(g, r, c),
@@ -90,13 +94,15 @@ fn lay_out(table: drawn.Table) -> List<Cell> {
           group_kind: group.kind,
           group_rows,
         })
+
+        x += width(written.colspan)
       }
     }
 
     top += count_shown(group.rows)
   }
 
-  cells
+  cells.sorted_by(cell => (cell.rows.first, cell.columns.first))
 }
 
 table stated_scope(kind: drawn.Kind) -> Scope? {
@@ -241,7 +247,7 @@ fn flagged(checked: Checked, found: [Problem], kind: Kind) -> List<Int> {
 }
 
 test "each cell is where the model puts it, with a problem if it's absurd or overlaps" (seed: u64) {
-  for table in drawn.tables(seed, 10) {
+  for table in drawn.both_kinds(seed, 10) {
     (checked, found) = samples.check(table.html())
     cells = lay_out(table)
     expect checked.grid.cells.size == cells.size
@@ -269,7 +275,7 @@ test "each cell is where the model puts it, with a problem if it's absurd or ove
 }
 
 test "each cell has the model's role and headers, with a problem if it's an orphan" (seed: u64) {
-  for table in drawn.tables(seed, 10) {
+  for table in drawn.both_kinds(seed, 10) {
     (checked, found) = samples.check(table.html())
     cells = lay_out(table)
     expect checked.roles == cells.map(cell => cell.role(cells))
@@ -300,7 +306,7 @@ test "each cell has the model's role and headers, with a problem if it's an orph
 }
 
 test "each broken reference is one problem, and no other reference is" (seed: u64) {
-  for table in drawn.tables(seed, 10) {
+  for table in drawn.both_kinds(seed, 10) {
     (checked, found) = samples.check(table.html())
     cells = lay_out(table)
     var broken = List<Int>()
@@ -315,7 +321,7 @@ test "each broken reference is one problem, and no other reference is" (seed: u6
 }
 
 test "a data cell is reported if it lacks a row or a column header that another has" (seed: u64) {
-  for table in drawn.tables(seed, 5) {
+  for table in drawn.both_kinds(seed, 5) {
     (checked, found) = samples.check(table.html())
     cells = lay_out(table)
     relations = checked.assigned.map(assigned => assigned.headers.map(header => header.relation))
@@ -338,7 +344,7 @@ test "a data cell is reported if it lacks a row or a column header that another 
 }
 
 test "hidden cells are counted in one note, and a reference to one says so" (seed: u64) {
-  for table in drawn.tables(seed, 10) {
+  for table in drawn.both_kinds(seed, 10) {
     found = samples.check(table.html()).1
     (cells, hidden) = (lay_out(table), hidden_cells(table))
     note = "1:1 the report leaves out {hidden.size.with_noun("hidden cell", "hidden cells")}"
@@ -358,7 +364,7 @@ test "hidden cells are counted in one note, and a reference to one says so" (see
 }
 
 test "the first cell that hears only titles and unnamed images gets a warning" (seed: u64) {
-  for table in drawn.tables(seed, 10) {
+  for table in drawn.both_kinds(seed, 10) {
     // The first cell that's written in each row is an image, unless it's blank.
     cells = lay_out(table)
     is_image = cells.map(cell => cell.text.ends_with("c0"))
@@ -381,5 +387,23 @@ test "the first cell that hears only titles and unnamed images gets a warning" (
     })
 
     expect flagged(checked, found, :weak_context) == weak.first_items(1)
+  }
+}
+
+test "an ARIA table warns of each invalid index and headers attribute, and of having no cells" (
+  seed: u64,
+) {
+  for table in drawn.aria_tables(seed, 10) {
+    (checked, found) = samples.check(table.html())
+    cells = lay_out(table)
+    all = List.filled_by(cells.size, index => index)
+    expect flagged(checked, found, :invalid_index)
+      == all.filter(index => cells[index].written.index is some(0 | 100_001))
+    expect flagged(checked, found, :html_only)
+      == all.filter(index => cells[index].written.names is not none)
+    expect found.count(problem => problem.kind == :empty_table)
+      == if cells.is_empty() { 1 } else { 0 }
+    expect not found.any(problem => problem.kind is :misplaced_cell | :unclosed_table)
+    expect not found.any(problem => problem.message.contains("<td>"))
   }
 }
