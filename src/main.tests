@@ -95,7 +95,7 @@ test "the problems that each table has alone are all printed, worst first, and s
   seed: u64,
 ) with scenarios {
   var html = "", all_lines = List<Text>()
-  for index, table in drawn.tables(seed, 1 + Int(seed % 3)) {
+  for index, table in drawn.both_kinds(seed, 1 + Int(seed % 3)) {
     // Each table gets its own line and its own ids, so that it makes no difference to the others.
     number = index + 1
     own_html = table.html().replace("id-", "id{number}-")

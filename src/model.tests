@@ -407,3 +407,36 @@ test "an ARIA table warns of each invalid index and headers attribute, and of ha
     expect not found.any(problem => problem.message.contains("<td>"))
   }
 }
+
+// Returns the size in the table's title, and the report's line for each of its cells.
+fn listing(table: drawn.Table) -> List<Text> {
+  samples.report_lines(table.html()).filter_map(line => {
+    if line.starts_with("Table ") { return "{try line.cut(':').1}" }
+    if line.starts_with("  R") { line } else { none }
+  })
+}
+
+test "an ARIA table that says the same as a <table> gets the same places and headers" (seed: u64) {
+  for table in drawn.aria_tables(seed, 5) {
+    // The <table> keeps the indexes that were drawn, since they mean nothing there.
+    twin = drawn.Table { ..table, markup: :html }
+    laid_out = lay_out(twin)
+    var plain = copy table, indexed = copy table
+    for g, group in table.groups {
+      for r, row in group.rows {
+        for c, cell in row.cells {
+          placed = laid_out.first_where(each => each.text == cell.text(g, r, c))
+          plain.groups[g].rows[r].cells[c].index = none
+          indexed.groups[g].rows[r].cells[c].index = if cell.is_blank {
+            none
+          } else {
+            placed.map(each => each.columns.first + 1)
+          }
+        }
+      }
+    }
+
+    expect listing(plain) == listing(twin)
+    expect listing(indexed) == listing(twin)
+  }
+}

@@ -82,7 +82,7 @@ const fillings: List<Text> = [
 ]
 
 test "leaving out optional end tags changes nothing in the report" (seed: u64) {
-  var rng = random.new(seed), tables = drawn.tables(seed, 4)
+  var rng = random.new(seed), tables = drawn.both_kinds(seed, 4)
   for edit table in tables {
     table.caption_html = drawn.pick(edit rng, fillings)
     for edit group in table.groups {
@@ -128,6 +128,26 @@ test "hidden cells, rows and row groups change nothing in the report but one not
         ""
       }
 
+      written.add("{piece}>{hidden}")
+      unwritten.add("{piece}>{" ".repeat(hidden.size)}")
+    }
+
+    expect without_hidden_note(written) == without_hidden_note(unwritten)
+  }
+}
+
+test "hidden parts and wrappers change nothing in an ARIA table's report but one note" (seed: u64) {
+  var rng = random.new(seed)
+  inside = "<u role=row><i role=columnheader aria-colindex=1 aria-rowspan=0>unheard</i></u>"
+  for table in drawn.aria_tables(seed, 4) {
+    var written = "", unwritten = ""
+    for piece in table.html().trim_suffix(">").split('>') {
+      begins_cell =
+        ["role=cell", "role=columnheader", "role=rowheader"].any(role => piece.contains(role))
+      role = drawn.pick(edit rng, ["none", "rowgroup", "row", "rowheader"])
+      look = drawn.pick(edit rng, drawn.Look.all.filter(each => each.is_hidden))
+      is_added = rng.chance(0.3) and not begins_cell
+      hidden = if is_added { "<b role={role} colspan=2{look.attribute}>{inside}</b>" } else { "" }
       written.add("{piece}>{hidden}")
       unwritten.add("{piece}>{" ".repeat(hidden.size)}")
     }

@@ -48,7 +48,7 @@ fn holding(take outer: drawn.Table, html: Str, seed: u64) -> Text {
 }
 
 test "two tables get the same headers with one inside the other as they do alone" (seed: u64) {
-  tables = drawn.tables(seed, 4)
+  tables = drawn.both_kinds(seed, 4)
   for index, outer in tables {
     inner = tables[(index + 1) % tables.size].html()
     nested = holding(outer, inner, seed)
