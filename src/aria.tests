@@ -38,6 +38,15 @@ test "a void element holds nothing" {
   expect outline(grid("<div role=row><img hidden><i role=cell>a<img alt=b>")) == "tbody(a b)"
 }
 
+test "a slash closes an element of SVG, or one that holds no tags, and no other" {
+  chart =
+    "<svg role=table><g role=row><rect role=cell aria-label='a'/><path hidden /><text role=cell>b"
+  expect outline(chart) == "tbody(a,b)"
+  expect outline(grid("<svg aria-hidden='true'/><iframe hidden/>{row("a")}")) == "tbody(a)"
+  expect outline(grid("<div role=row><i role='cell'/>a</i>")) == "tbody(a)"
+  expect outline("<svg><foreignObject><div role='grid'/>{row("a")}") == "tbody(a)"
+}
+
 test "a stray end tag parts no words in a cell, unless it would in a browser" {
   expect outline(grid(row("a</section></td></table>b</br>c</p>d"))) == "tbody(ab c d)"
 }

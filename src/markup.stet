@@ -1,5 +1,6 @@
 // Reads a page's tags and text as the HTML standard does, so that stream.stet can check Python's
-// tokens against them. All that a report takes from here is the place of any unclosed markup.
+// tokens against them. All that a report takes from here is the place of any unclosed markup, and
+// which tags end in "/>".
 import html
 import unicode
 import ./tokenizer { Event }
@@ -52,7 +53,7 @@ pub fn Reader.next(edit self) -> (Piece, Int)? {
 }
 
 // These hold no markup. tokenizer.py has the same list.
-const raw_elements: Set<Text> = Set.of([
+pub const raw_elements: Set<Text> = Set.of([
   "iframe", "noembed", "noframes", "plaintext", "script", "style", "textarea", "title", "xmp",
 ])
 

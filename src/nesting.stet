@@ -2,12 +2,14 @@
 // is the number of open elements around it. Nothing here searches them, since a page may leave any
 // number open.
 import html
+import ./markup
 
 // `levels` has those of the open elements with each name, with the innermost last.
 pub type Elements { open: List<Open> = [], levels: Map<Text, List<Int>> = Map() }
 
 // A start tag inside this element may end the one at the level `paragraph` or `item`.
-data Open { name: Text, paragraph: Int?, item: Int? }
+// `is_foreign` is true if it's an element of SVG or MathML.
+data Open { name: Text, paragraph: Int?, item: Int?, is_foreign: Bool }
 
 pub fn Elements.new() -> Elements { Elements {} }
 
@@ -20,7 +22,11 @@ pub fn Elements.push(edit self, name: Str) -> Int {
   if name == "p" { paragraph = level }
   if name is "li" | "dt" | "dd" { item = level }
 
-  @open.push(Open { name, paragraph, item })
+  is_foreign = name is "svg" | "math"
+    or (@open.last() is some(parent)
+      and parent.is_foreign
+      and not html.is_integration_tag(parent.name))
+  @open.push(Open { name, paragraph, item, is_foreign })
   @levels.get_or_insert(name, []).push(level)
   level
 }
@@ -48,6 +54,11 @@ pub fn Elements.ended_by_start_tag(self, name: Str) -> Int? {
   if current.item is some(level) and is_ended_by(@open[level].name, name) { return level }
   if current.paragraph is some(level) and ends_paragraph(name) { return level }
   if is_ended_by(current.name, name) { @open.size - 1 } else { none }
+}
+
+// Whether a "/>" closes the element at this level. For most of HTML, the slash means nothing.
+pub fn Elements.can_close_itself(self, level: Int) -> Bool {
+  @open[level].is_foreign or markup.raw_elements.has(@open[level].name)
 }
 
 // A <head> shows nothing, so it's ended at once, and then it can't matter where </head> is.

@@ -72,7 +72,7 @@ pub fn Page.parse(tags: Stream) -> Page {
         reader.page.shadow_tables.push(token.at)
       }
       _ if not templates.is_empty() => {}
-      :start(tag) => reader.start(token.at, tag)
+      :start(tag) => reader.start(token.at, tag, tags.self_closing.has(token.at))
       :end(name) => reader.end(name)
       :text(text) => if edit reader.content() is some(inside) { inside.add_text(text) }
     }
@@ -127,13 +127,13 @@ fn Reader.content(self) -> edit Content? {
   current.content
 }
 
-fn Reader.start(edit self, at: Position, tag: Tag) {
+fn Reader.start(edit self, at: Position, tag: Tag, is_self_closing: Bool) {
   if tag.get("id") is some(id) and not @page.ids.has(id) { @page.ids[id] = at }
   while @elements.ended_by_start_tag(tag.name) is some(level) { @end_from(level) }
   if tag.name == "table" {
     @open_table(at, tag)
   } else if not is_html_part(tag.name) {
-    @start_element(at, tag)
+    @start_element(at, tag, is_self_closing)
   } else if edit @open.last() is some(current) {
     current.start_part(Element { at, tag })
     @end_from(current.level + 1)
@@ -142,7 +142,7 @@ fn Reader.start(edit self, at: Position, tag: Tag) {
   }
 }
 
-fn Reader.start_element(edit self, at: Position, tag: Tag) {
+fn Reader.start_element(edit self, at: Position, tag: Tag, is_self_closing: Bool) {
   level = @elements.push(tag.name)
   if aria.table_role(tag) is not none {
     @open_aria.push(aria.OpenTable.new(@new_table(at, tag), level))
@@ -152,7 +152,8 @@ fn Reader.start_element(edit self, at: Position, tag: Tag) {
     @open_aria[@open_aria.size - 1].start(Element { at, tag }, level)
   }
 
-  if nesting.holds_nothing(tag.name) { @end_from(level) }
+  is_closed = is_self_closing and @elements.can_close_itself(level)
+  if is_closed or nesting.holds_nothing(tag.name) { @end_from(level, has_end_tag: true) }
 }
 
 fn Reader.end(edit self, name: Str) {

@@ -5,8 +5,10 @@ import ./markup
 import ./tokenizer { Position, Token, Tokenizer }
 
 // `unclosed` is the comment, tag or element that holds no markup which is open when the page ends.
+// `self_closing` has the start tags that end in "/>".
 pub type Stream {
   pub readonly tokens: List<Token>,
+  pub readonly self_closing: Set<Position>,
   pub readonly unclosed: Position?,
   pub readonly looks_like_text: Bool,
 }
@@ -43,7 +45,7 @@ const page_start = Position { line: 1, column: 1 }
 
 // The tokens have to be just what's written in the page, in order and each at its place.
 fn Stream.checked(page: Str, take tokens: List<Token>) -> Stream {
-  var reader = markup.Reader.new(page), matched = 0
+  var reader = markup.Reader.new(page), matched = 0, self_closing = Set<Position>()
   var offset = 0, here = page_start
   while reader.next() is some((piece, size_left)) {
     here = position_after(here, page[offset..page.size - size_left])
@@ -53,13 +55,14 @@ fn Stream.checked(page: Str, take tokens: List<Token>) -> Stream {
       fail StreamError.mismatch(min(token.at, here))
     }
 
+    if piece is :start(tag) and tag.is_self_closing { self_closing.add(here) }
     matched += 1
   }
 
   if tokens.get(matched) is some(extra) { fail StreamError.mismatch(extra.at) }
   unclosed =
     reader.unclosed.map(size_left => position_after(page_start, page[..page.size - size_left]))
-  Stream { tokens, unclosed, looks_like_text: encoding.looks_like_text(page) }
+  Stream { tokens, self_closing, unclosed, looks_like_text: encoding.looks_like_text(page) }
 }
 
 fn position_after(start: Position, text: Str) -> Position {
