@@ -166,6 +166,9 @@ fn place(sources: [Source]) -> List<Cell> {
 
 // Only an index can put the cells of a row out of order.
 fn in_reading_order(take cells: List<Cell>) -> List<Cell> {
+  claim is_permutation(result, old cells)
+  claim if are_in_place(old cells) { are_in_place(result) }
+
   if cells.any(cell => stated_column(cell.tag) is not none) {
     cells.sort_by(cell => (cell.area.rows.start, cell.area.columns.start))
   }

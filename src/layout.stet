@@ -105,6 +105,7 @@ pub fn place(shapes: [Shape]) -> List<Area> {
     } else {
       while passed < open.size and open[passed].columns.start <= column {
         invariant every i in 0..passed { open[i].columns.end <= column }
+        invariant column >= after_previous(areas, row)
         invariant every left in after_previous(areas, row)..column { is_covered(areas, row, left) }
 
         column = max(column, open[passed].columns.end)

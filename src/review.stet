@@ -30,9 +30,17 @@ fn Checked.of(row_groups: [RowGroup], column_groups: [ColumnGroup]) -> (Checked,
   (Checked { grid: laid_out, roles: cell_roles, assigned }, found)
 }
 
-spec fn flags_every_fault(outcome: Outcome, table_at: Position, found: [Problem]) -> Bool {
+spec fn flags_all_that_is_unlisted(table: Table, laid_out: Grid, found: [Problem]) -> Bool {
+  (every at in table.misplaced_cells { is_reported(found, :misplaced_cell, at) })
+    and if table.tag.name != "table" and laid_out.cells.size == 0 {
+      is_reported(found, :empty_table, table.at)
+    }
+}
+
+spec fn flags_every_fault(outcome: Outcome, written: Table, found: [Problem]) -> Bool {
   :checked(table) = outcome else return true
-  flags_every_orphan(table, table_at, found)
+  flags_every_orphan(table, written.at, found)
+    and flags_all_that_is_unlisted(written, table.grid, found)
     and flags_first_weak_context(table, found)
     and flags_every_broken_reference(table.grid.cells, found)
     and flags_every_absurd_span(table.grid.cells, found)
@@ -64,10 +72,10 @@ pub fn Review.of(html: Page) -> Review {
 
   claim every reviewed in result.tables { is_checked_alone(reviewed.table, reviewed.outcome) }
 
-  // **No orphan, weak context, broken reference or absurd span is missed,** and the worst problems
-  // come first.
+  // **No orphan, weak context, broken reference, absurd span, misplaced cell or empty ARIA table is
+  // missed,** and the worst problems come first.
   claim every reviewed in result.tables {
-    flags_every_fault(reviewed.outcome, reviewed.table.at, result.problems)
+    flags_every_fault(reviewed.outcome, reviewed.table, result.problems)
   }
 
   claim problems.is_worst_first(result.problems)
@@ -78,7 +86,7 @@ pub fn Review.of(html: Page) -> Review {
   var tables = List<TableReview>(), all_found = List<Problem>()
   for table in html.tables {
     invariant every reviewed in tables {
-      flags_every_fault(reviewed.outcome, reviewed.table.at, all_found)
+      flags_every_fault(reviewed.outcome, reviewed.table, all_found)
     }
 
     // One warning stands for a table that's too deep and for all those inside it.
@@ -87,7 +95,7 @@ pub fn Review.of(html: Page) -> Review {
     (outcome, found) = check_table(table, html.ids)
     add_problems(edit all_found, found, table.number)
     prove every reviewed in tables {
-      flags_every_fault(reviewed.outcome, reviewed.table.at, all_found)
+      flags_every_fault(reviewed.outcome, reviewed.table, all_found)
     }
 
     tables.push(TableReview { table, outcome })
@@ -127,7 +135,10 @@ fn add_problems(edit all_found: List<Problem>, found: [Problem], table: Int) {
 
 pub fn Review.has_errors(self) -> Bool {
   claim every problem in @problems {
-    if problem.kind is :orphan | :no_headers | :broken_reference | :unclosed_markup { result }
+    if problem.kind is :orphan | :no_headers | :broken_reference | :misplaced_cell
+        | :unclosed_markup {
+      result
+    }
   }
 
   @problems.any(problem => problem.kind.severity == :error)
@@ -135,7 +146,7 @@ pub fn Review.has_errors(self) -> Bool {
 
 fn check_table(table: Table, page_ids: Map<Text, Position>) -> (Outcome, List<Problem>) {
   claim is_checked_alone(table, result.0)
-  claim flags_every_fault(result.0, table.at, result.1)
+  claim flags_every_fault(result.0, table, result.1)
 
   if table.depth > max_nesting {
     message =
@@ -167,6 +178,8 @@ fn check_table(table: Table, page_ids: Map<Text, Position>) -> (Outcome, List<Pr
 
 // Unlike a <table>, which a browser mends, an ARIA table loses the cells that aren't in its rows.
 fn unlisted(table: Table, laid_out: Grid) -> List<Problem> {
+  claim flags_all_that_is_unlisted(table, laid_out, result)
+
   var found = table.misplaced_cells.map(at => {
     Problem { kind: :misplaced_cell, at, message: "this cell isn't in a row, so it's left out" }
   })

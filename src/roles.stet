@@ -16,6 +16,15 @@ pub spec fn follows_markup(cells: [Cell], cell_roles: [Role?]) -> Bool {
     is_marked = cell.tag.name == "th" or cell.tag.role() is some("columnheader" | "rowheader")
     (cell_roles[i] is not none) == is_marked
       and if stated_scope(cell) is some(scope) { cell_roles[i] == Role { scope, is_guess: false } }
+      and if cell.tag.name is not "td" | "th" { follows_aria_role(cell, cell_roles[i]) }
+  }
+}
+
+spec fn follows_aria_role(cell: Cell, role: Role?) -> Bool {
+  match cell.tag.role() else "" {
+    "columnheader" => role == Role { scope: :col, is_guess: false }
+    "rowheader" => role == Role { scope: :row, is_guess: false }
+    else => role is none
   }
 }
 
