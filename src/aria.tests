@@ -1,3 +1,5 @@
+import random
+import ./drawn
 import ./page { Page }
 import ./problems { Kind }
 import ./samples { outline }
@@ -144,4 +146,41 @@ test "an index is read as a span's number is, and has to be from 1 to 100,000" {
   }
 
   expect samples.problems_in("<table><td aria-colindex=0>", [:invalid_index]).is_empty()
+}
+
+const names = "div div span p li dd svg br table td tr caption col"
+const roles = "none grid rowgroup row row cell cell columnheader"
+
+test "whatever the tags are, each table is numbered, and no cell is in two" (seed: u64) {
+  var rng = random.new(seed)
+  for _ in 0..20 {
+    var html = "", tables = List<Int>()
+    for line in 1..=rng.between(1, 60) {
+      name = drawn.pick(edit rng, names.words().list())
+      role = drawn.pick(edit rng, roles.words().list())
+      if rng.chance(0.3) {
+        html.add("</{name}>\n")
+        continue
+      }
+
+      html.add("<{name} role={role} {drawn.pick(edit rng, ["", "", "", "hidden", "/"])}>\n")
+      if name == "table" or (role == "grid" and name is not "td" | "tr" | "caption" | "col") {
+        tables.push(line)
+      }
+    }
+
+    found = Page.parse(Stream.read(html)).tables
+    expect found.map(table => table.at.line) == tables
+    var cells = List<Int>()
+    for index, table in found {
+      expect table.number == index + 1
+      expect table.depth == 1 + (table.parent.map(parent => found[parent - 1].depth) else 0)
+      shown = table.row_groups.flat_map(each => each.rows.flat_map(cells_in => cells_in))
+      expect shown.all(cell => (cell.tag.name == "td") == (table.tag.name == "table"))
+      places = shown.map(cell => cell.at) + table.hidden_cells.map(cell => cell.at)
+      cells.append((places + table.misplaced_cells).map(at => at.line))
+    }
+
+    expect Set.of(cells).size == cells.size
+  }
 }

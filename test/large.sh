@@ -40,6 +40,21 @@ check() {
 { repeat 30000 '<template shadowrootmode=open><table>'; repeat 30000 '</template>'; } |
   check 0 '0 errors, 30,000 warnings'
 
+{ echo '<div role=grid><p role=row><b role=columnheader aria-colindex=100000>Z</b>'
+  repeat 25000 '<p role=row><i role=cell aria-colindex=100000>1</i><b role=rowheader aria-colindex=1>r</b>'
+  echo '</div>'; } |
+  check 0 'R25001 C100000 "1" | row: "r" (scope) | column: "Z" (scope)'
+
+{ echo '<div role=grid><div role=row>'; seq -f '<br role=cell aria-colindex=%g aria-colspan=1000>' 20000 -1 1; echo '</div></div>'; } |
+  check 1 '19,999 errors'
+
+{ repeat 30000 '<div role=grid>'; repeat 30000 '</div>'; } |
+  check 0 '[too-deep]'
+
+# None of these tags may search all the elements that are open.
+{ echo '<li><p><button>'; repeat 50000 '<span>'; repeat 50000 '</b><li></li><div></div>'; } |
+  check 0 'Problems: none'
+
 # Each of these is one long tag, which mustn't be read again from every "<" inside it.
 { repeat 100000 '</a b=">"'; echo '>'; } |
   check 0 'Problems: none'
