@@ -87,8 +87,9 @@ test "a page that was saved as a single file isn't reported on" with scenarios {
 table severity_of(code: Str) -> Str {
   "no-headers" or "orphan" or "broken-reference" or "shadowed-id" or "overlap" => "error"
   "no-row-header" or "unused-header" or "no-column-group" or "empty-reference" => "note"
-  "hidden-cells" => "note"
-  else           => "warning"
+  "misplaced-cell" => "error"
+  "hidden-cells"   => "note"
+  else             => "warning"
 }
 
 test "the problems that each table has alone are all printed, worst first, and set the exit code" (
