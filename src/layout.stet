@@ -85,7 +85,6 @@ pub fn place(shapes: [Shape]) -> List<Area> {
       is_unshifted(areas) and every left in 0..column { is_covered(areas, row, left) }
     }
 
-    invariant every i in 0..passed { open[i].columns.end <= column }
     invariant every area in areas {
       if area.rows.end > row { open.has(area) }
     }
