@@ -1,8 +1,7 @@
 # Notes
 
 ## Open questions about the spec
-1. What should `weak-reference` say when `headers` names an ARIA data cell? It may not call it a `<td>`, and no case gives the words. For now it says "it's a data cell, which some screen readers skip".
-2. Should an `<img>` or `<input>` that's itself an ARIA cell be heard by its `alt` or its kind? Void elements hold nothing, so for now it's blank unless it has an `aria-label`.
+1. Should a `<th>` that has an `abbr`, and holds only something hidden, be announced by its `abbr`? The ticket says that `abbr` still counts, but also that a cell with nothing left is blank. An empty `<th>` with an `abbr` has always been blank, and has to stay so. For now this one is too, and gets `blank-header` as that one does.
 
 ## Rules that must always hold
 They cover ARIA tables as well as `<table>` elements.
@@ -17,6 +16,7 @@ They cover ARIA tables as well as `<table>` elements.
 9. No table that's lost to unclosed markup or a shadow root goes without a problem that says so.
 10. An ARIA cell with a valid `aria-colindex` begins in that column, whatever spans or cells come before it.
 11. An ARIA table that says the same as a `<table>` gets the same places and headers.
+12. What's hidden inside a cell is never announced as part of that cell.
 
 ## Other rules
 ### Reading a page
@@ -50,7 +50,7 @@ They cover ARIA tables as well as `<table>` elements.
 - Groups stay in written order. Each run of rows outside any group makes one. Only a group that's shown ends a run, even if it's empty.
 - A shown cell that's in no row gets a `misplaced-cell` error, and is left out. A hidden one is just counted as hidden.
 - An ARIA table with no cells to list gets an `empty-table` warning.
-- Header roles count as scopes, and nothing is guessed. `scope` and `abbr` are ignored. `no-headers` advises roles, and no message calls an ARIA cell a `<td>`.
+- Header roles count as scopes, and nothing is guessed. `scope` and `abbr` are ignored. `no-headers` advises roles, and no message calls an ARIA cell a `<td>`. `weak-reference` calls it "a data cell".
 
 ### ARIA spans and columns
 - `aria-colspan` and `aria-rowspan` work as `colspan` and `rowspan` do, with the same limits and warnings, which name the attribute as written.
@@ -68,6 +68,13 @@ They cover ARIA tables as well as `<table>` elements.
 - A table is laid out and checked as if its hidden parts weren't written. A rowspan counts only the rows that are shown. A `<tr>` whose cells are all hidden is still a row, but hidden cells with no `<tr>` make none.
 - A checked table with hidden cells gets one note, at its start tag, that counts them.
 - A hidden cell's id still counts in the page. Naming one of the cell's own table is a broken reference, which says that it's hidden. If a shown cell of that table has the id too, that cell is the header, with an error if the hidden one comes first.
+
+### What's hidden inside a cell
+- An element inside a cell or a caption is hidden by the same three tests as a cell. So is a nested table of either kind. A `<caption>` that's itself hidden still gives its text.
+- A hidden element and all that it holds add nothing to the text: no words, label, title, brackets or space. `aria-hidden="false"` inside it brings nothing back.
+- It ends where any element does, by the rules under "Finding ARIA tables", and at the latest with its cell. If its start tag ends a `<p>` or an `<li>` that's shown, that one still keeps words apart, as its end tag would.
+- A cell with nothing left is blank. It keeps its place, and isn't counted as a hidden cell.
+- Ids in hidden content count in the page. A table there is numbered and checked, and its own cells have their text.
 
 ### The grid
 - The first `<thead>` is at the top and every `<tfoot>` is at the bottom, wherever they're written.
