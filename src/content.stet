@@ -1,8 +1,16 @@
 // Works out the words that a cell or a caption holds, from the tags and text inside it.
 import unicode
 import ./tokenizer { Tag }
+import ./visibility { is_hidden }
 
-pub type Content { text: Text = "", inner_label: Text = "", first_control: Text? = none }
+// `hidden` is the level of the outermost hidden element that's open inside the cell or caption, as
+// nesting.stet counts.
+pub type Content {
+  text: Text = "",
+  inner_label: Text = "",
+  first_control: Text? = none,
+  hidden: Int? = none,
+}
 
 // The words on the two sides of these tags don't run together. If one's end tag is optional, like
 // </p>, then each tag that can stand in for it has to be here too.
@@ -18,9 +26,13 @@ pub const unnamed_image = "[image]"
 
 pub fn Content.new() -> Content { Content {} }
 
-pub fn Content.add_text(edit self, text: Str) { @text.add(text) }
+pub fn Content.add_text(edit self, text: Str) {
+  if @hidden is none { @text.add(text) }
+}
 
-pub fn Content.add_start(edit self, tag: Tag) {
+pub fn Content.add_start(edit self, tag: Tag, level: Int) {
+  if @hidden is none and is_hidden(tag) { @hidden = level }
+  if @hidden is not none { return }
   if stand_in(tag) is some(words) { @text.add(" {words} ") }
   if separators.has(tag.name) { @text.push(' ') }
   for attribute in ["aria-label", "title"] {
@@ -31,7 +43,15 @@ pub fn Content.add_start(edit self, tag: Tag) {
 }
 
 pub fn Content.add_end(edit self, name: Str) {
-  if separators.has(name) { @text.push(' ') }
+  if @hidden is none and separators.has(name) { @text.push(' ') }
+}
+
+// Ends the element that has this name and level, and those inside it. It keeps words apart if it's
+// shown, whichever tag ended it, and even if it held something hidden that was still open.
+pub fn Content.end_from(edit self, name: Str, level: Int) {
+  if @hidden is some(inner) and inner > level { @hidden = none }
+  @add_end(name)
+  if @hidden == level { @hidden = none }
 }
 
 // An icon often has no text, and then its label is all that there is to hear.

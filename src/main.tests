@@ -654,3 +654,121 @@ test "aria-colindex gives a cell its column, even out of order" with scenarios {
     """
   expect run_on(html) == reported(expected, exit_code: 1)
 }
+
+test "sort icons and sort keys that are hidden aren't read out" with scenarios {
+  html = """
+    <table>
+    <caption>Towns<span hidden> (draft)</span></caption>
+    <tr><th scope=col>Name<span aria-hidden=" TRUE ">arrow_upward</span></th><th scope=col>People<span aria-hidden=false> (2026)</span></th></tr>
+    <tr><th scope=row>York<span class=sr-only>, England</span></th><td><span style="display:none">0000142</span>142,000</td></tr>
+    </table>
+
+    """
+  expected = """
+    Page -
+
+    Table 1 "Towns" at line 1: 2 rows, 2 columns
+      R1 C1 "Name" (column header)
+      R1 C2 "People (2026)" (column header)
+      R2 C1 "York, England" (row header) | column: "Name" (scope)
+      R2 C2 "142,000" | row: "York, England" (scope) | column: "People (2026)" (scope)
+
+    Problems: none
+    """
+  expect run_on(html) == reported(expected, exit_code: 0)
+}
+
+test "a header that holds only a hidden icon is blank" with scenarios {
+  html = """
+    <table>
+    <tr><th scope=col>Subject</th>
+    <th scope=col><i aria-hidden=true title=Files>attach_file</i></th>
+    <th scope=col aria-label=Starred><i aria-hidden=true>star</i></th></tr>
+    <tr><td>Hello</td>
+    <td>2</td>
+    <td><i aria-hidden=true>check</i></td></tr>
+    </table>
+
+    """
+  expected = """
+    Page -
+
+    Table 1 at line 1: 2 rows, 3 columns
+      R1 C1 "Subject" (column header)
+      R1 C2 "" (column header)
+      R1 C3 "Starred" (column header)
+      R2 C1 "Hello" | column: "Subject" (scope)
+      R2 C2 "2" | no headers
+      R2 C3 "" | column: "Starred" (scope)
+
+    Problems: 1 error, 1 warning, 0 notes
+      -:6:1: error: table 1: R2 C2 "2" has no headers [orphan]
+      -:3:1: warning: table 1: R1 C2 "" is a header with nothing to announce [blank-header]
+    """
+  expect run_on(html) == reported(expected, exit_code: 1)
+}
+
+test "what's hidden in an ARIA cell is left out, but not a button around it" with scenarios {
+  html = """
+    <div role=grid>
+    <div role=row><div role=columnheader><div aria-hidden=true><div><input type=checkbox aria-label="Pick all"></div><b aria-hidden=false>1</b></div>Athlete</div><div role=columnheader><button aria-label=Sort><span aria-hidden=true>swap_vert</span></button></div></div>
+    <div role=row><div role=gridcell>Ann</div><div role=gridcell><a href=x hidden></a><button><svg aria-hidden=true><title>Pencil</title><path d=""/></svg></button></div></div>
+    </div>
+
+    """
+  expected = """
+    Page -
+
+    Table 1 (ARIA grid) at line 1: 2 rows, 2 columns
+      R1 C1 "Athlete" (column header)
+      R1 C2 "Sort" (column header)
+      R2 C1 "Ann" | column: "Athlete" (scope)
+      R2 C2 "[button]" | column: "Sort" (scope)
+
+    Problems: none
+    """
+  expect run_on(html) == reported(expected, exit_code: 0)
+}
+
+test "a hidden element adds no brackets and no space" with scenarios {
+  html = """
+    <table>
+    <tr><th scope=col><img src=a.png aria-hidden=true>Price</th><th scope=col><img src=b.png alt=Flag hidden>Code</th></tr>
+    <tr><td>12<div hidden>x</div>50<input style="display:none"> each</td><td>A<br hidden>B<br>C</td></tr>
+    </table>
+
+    """
+  expected = """
+    Page -
+
+    Table 1 at line 1: 2 rows, 2 columns
+      R1 C1 "Price" (column header)
+      R1 C2 "Code" (column header)
+      R2 C1 "1250 each" | column: "Price" (scope)
+      R2 C2 "AB C" | column: "Code" (scope)
+
+    Problems: none
+    """
+  expect run_on(html) == reported(expected, exit_code: 0)
+}
+
+test "an id in hidden content still counts in the page" with scenarios {
+  html = """
+    <table>
+    <tr><th scope=col id=h>Plan</th></tr>
+    <tr><td headers="h tip">Basic<span id=tip hidden>Our cheapest</span></td></tr>
+    </table>
+
+    """
+  expected = """
+    Page -
+
+    Table 1 at line 1: 2 rows, 1 column
+      R1 C1 "Plan" (column header)
+      R2 C1 "Basic" | column: "Plan" (named)
+
+    Problems: 1 error, 0 warnings, 0 notes
+      -:3:5: error: table 1: R2 C1 "Basic" names the header "tip", but the element with that id, at 3:30, isn't a cell of this table [broken-reference]
+    """
+  expect run_on(html) == reported(expected, exit_code: 1)
+}

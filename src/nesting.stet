@@ -39,6 +39,8 @@ pub fn Elements.end_from(edit self, level: Int) {
   }
 }
 
+pub fn Elements.name_at(self, level: Int) -> Str? { (try @open.get(level)).name[..] }
+
 pub fn Elements.innermost(self, name: Str) -> Int? { try (try @levels.get(name)).last() }
 
 // Returns the level of the element that an end tag closes, or none if the tag is ignored.

@@ -147,7 +147,7 @@ fn Reader.start_element(edit self, at: Position, tag: Tag, is_self_closing: Bool
   if aria.table_role(tag) is not none {
     @open_aria.push(aria.OpenTable.new(@new_table(at, tag), level))
   } else if edit @content() is some(inside) {
-    inside.add_start(tag)
+    inside.add_start(tag, level)
   } else if @is_in_aria_table() {
     @open_aria[@open_aria.size - 1].start(Element { at, tag }, level)
   }
@@ -164,13 +164,10 @@ fn Reader.end(edit self, name: Str) {
 }
 
 fn Reader.end_element(edit self, name: Str) {
-  if @elements.ended_by_end_tag(name) is some(level) {
-    @end_from(level, has_end_tag: true)
-  } else if @is_in_aria_table() and name is not "p" | "br" {
-    // Any other stray end tag is nothing to a browser, but these two break the line.
-    return
-  }
+  if @elements.ended_by_end_tag(name) is some(level) { return @end_from(level, has_end_tag: true) }
 
+  // Any other stray end tag is nothing to a browser, but these two break the line.
+  if @is_in_aria_table() and name is not "p" | "br" { return }
   if edit @content() is some(inside) { inside.add_end(name) }
 }
 
@@ -186,6 +183,10 @@ fn Reader.end_from(edit self, level: Int, has_end_tag: Bool = false) {
       (has_end_tag and current.level == level) or not nesting.needs_end_tag(current.table.tag.name)
     ended = @open_aria.pop() else panic("the loop has just found it")
     @page.tables.push(ended.finish(has_end_tag: is_closed))
+  }
+
+  if @elements.name_at(level) is some(name) and edit @content() is some(inside) {
+    inside.end_from(name, level)
   }
 
   @elements.end_from(level)

@@ -150,3 +150,44 @@ test "words are kept apart just where a browser's own style parts them" {
   expect cell_text("a<plaintext>b") == "a b"
   expect cell_text("<svg><title>Up</title>5</svg>") == "Up 5"
 }
+
+// Expects this text of a <td>, of a caption and of an ARIA cell that each hold `html`.
+fn expect_heard(html: Str, text: Str) {
+  in_aria = outline("<x-grid role=grid><x-row role=row><x-cell role=cell>{html}")
+  expect (html, cell_text(html)) == (html, text)
+  expect (html, read_page("<table><caption>{html}").tables[0].caption) == (html, text)
+  expect (html, in_aria) == (html, "tbody({text})")
+}
+
+test "a hidden element gives no label, title or control, and nothing in it is brought back" {
+  expect_heard("<i hidden aria-label=A></i><b hidden><i title=B></i></b><i title=C></i>", "C")
+  expect_heard("<button hidden></button><b hidden><a href=x></a></b>", "")
+  expect_heard("a<b hidden><i aria-hidden=false>x</i><i hidden>y</i>z</b>b", "ab")
+  expect_heard("a<b hidden><b>x</b>y</p></br></div></b>b", "ab")
+}
+
+test "a hidden element ends where any other would" {
+  expect_heard("a<svg aria-hidden='true'/>b<textarea hidden>x</textarea>c<i hidden />x", "abc")
+  expect_heard("<select><option hidden>x<option>a</select>", "[select] a")
+  expect_heard("a<p hidden>x<p hidden>y</p>b", "ab")
+  expect_heard("<b>a<div hidden>x</b>b", "ab")
+  expect_heard("<div>a<b hidden>x</div>b", "a b")
+}
+
+test "a paragraph or an item that a hidden one ends still keeps words apart" {
+  for name in ["p", "li", "dd", "option"] {
+    expect_heard("<{name}>a</{name}><{name} hidden>x</{name}>b", "a b")
+    expect_heard("<{name}>a<{name} hidden>x</{name}>b", "a b")
+  }
+}
+
+test "a hidden element that's left open hides nothing after its cell or caption" {
+  expect outline("<table><caption><b hidden>x<td>a<b hidden>x<td>b<i hidden></td><td>c")
+    == "tbody(a,b,c)"
+  expect outline("<ul role=grid><li role=row><i role=cell>a<b hidden>x</i><i role=cell>b")
+    == "tbody(a,b)"
+}
+
+test "a caption that's itself hidden still gives its text" {
+  expect read_page("<table><caption hidden>a<b hidden>x</b>").tables[0].caption == "a"
+}

@@ -53,6 +53,14 @@ test "a header is announced by its abbreviation" {
   expect lines_for("<table><th abbr=Qty>Quantity ordered<td>x", "x") == [`row: "Qty" (guess)`]
 }
 
+test "a header's abbreviation counts beside what's hidden, but not if the header is left blank" {
+  expect lines_for("<table><th abbr=Qty>Quantity<i hidden>up</i><td>x", "x")
+    == [`row: "Qty" (guess)`]
+  for inside in ["", "<i hidden>up</i>"] {
+    expect lines_for("<table><th abbr=Qty>{inside}<td>x", "x") == ["no headers"]
+  }
+}
+
 const optional_ends = "caption colgroup thead tbody tfoot tr td th p li dt dd rt rp option optgroup"
 
 // Leaves out about half of the optional end tags. A comment of the same length takes each one's
