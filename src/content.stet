@@ -31,7 +31,7 @@ pub fn Content.add_text(edit self, text: Str) {
 }
 
 pub fn Content.add_start(edit self, tag: Tag, level: Int) {
-  if @hidden is none and is_hidden(tag) { @hidden = level }
+  @enter(tag, level)
   if @hidden is not none { return }
   if stand_in(tag) is some(words) { @text.add(" {words} ") }
   if separators.has(tag.name) { @text.push(' ') }
@@ -40,6 +40,16 @@ pub fn Content.add_start(edit self, tag: Tag, level: Int) {
   }
 
   if @first_control is none { @first_control = control_name(tag) }
+}
+
+// A nested table of either kind is only mentioned. What it holds goes to its own cells.
+pub fn Content.add_table(edit self, tag: Tag, level: Int, number: Int) {
+  @enter(tag, level)
+  @add_text(" [table {number}] ")
+}
+
+fn Content.enter(edit self, tag: Tag, level: Int) {
+  if @hidden is none and is_hidden(tag) { @hidden = level }
 }
 
 pub fn Content.add_end(edit self, name: Str) {

@@ -772,3 +772,26 @@ test "an id in hidden content still counts in the page" with scenarios {
     """
   expect run_on(html) == reported(expected, exit_code: 1)
 }
+
+test "a table in hidden content is still numbered and checked" with scenarios {
+  html = """
+    <table><tr><th>Plan<tr><td>Basic<div hidden>Details
+    <table><tr><td>5 GB</table>
+    </div></table>
+
+    """
+  expected = """
+    Page -
+
+    Table 1 at line 1: 2 rows, 1 column
+      R1 C1 "Plan" (column header)
+      R2 C1 "Basic" | column: "Plan" (guess)
+
+    Table 2 at line 2, inside table 1: 1 row, 1 column
+      R1 C1 "5 GB" | no headers
+
+    Problems: 1 error, 0 warnings, 0 notes
+      -:2:1: error: table 2: there are no headers, which orphans 1 cell; add <th> cells, or role="presentation" if the table is only for layout [no-headers]
+    """
+  expect run_on(html) == reported(expected, exit_code: 1)
+}

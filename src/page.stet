@@ -145,7 +145,7 @@ fn Reader.start(edit self, at: Position, tag: Tag, is_self_closing: Bool) {
 fn Reader.start_element(edit self, at: Position, tag: Tag, is_self_closing: Bool) {
   level = @elements.push(tag.name)
   if aria.table_role(tag) is not none {
-    @open_aria.push(aria.OpenTable.new(@new_table(at, tag), level))
+    @open_aria.push(aria.OpenTable.new(@new_table(at, tag, level), level))
   } else if edit @content() is some(inside) {
     inside.add_start(tag, level)
   } else if @is_in_aria_table() {
@@ -193,9 +193,9 @@ fn Reader.end_from(edit self, level: Int, has_end_tag: Bool = false) {
 }
 
 // Numbers a table of either kind, and mentions it in the cell or caption that holds it.
-fn Reader.new_table(edit self, at: Position, tag: Tag) -> Table {
+fn Reader.new_table(edit self, at: Position, tag: Tag, level: Int) -> Table {
   number = @page.tables.size + @depth() + 1
-  if edit @content() is some(inside) { inside.add_text(" [table {number}] ") }
+  if edit @content() is some(inside) { inside.add_table(tag, level, number) }
   parent = if @is_in_aria_table() {
     @open_aria.last()?.table.number
   } else {
@@ -209,8 +209,9 @@ fn Reader.open_table(edit self, at: Position, tag: Tag) {
   // Only a cell or a caption can hold a <table>. Anywhere else, a new one ends the open one.
   if @open.last()?.holds_content() == false { @close_table(has_end_tag: false) }
 
-  table = @new_table(at, tag)
-  @open.push(OpenTable { table, level: @elements.push(tag.name) })
+  level = @elements.push(tag.name)
+  table = @new_table(at, tag, level)
+  @open.push(OpenTable { table, level })
 }
 
 fn Reader.close_table(edit self, has_end_tag: Bool) {

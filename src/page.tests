@@ -191,3 +191,27 @@ test "a hidden element that's left open hides nothing after its cell or caption"
 test "a caption that's itself hidden still gives its text" {
   expect read_page("<table><caption hidden>a<b hidden>x</b>").tables[0].caption == "a"
 }
+
+test "a table that's hidden in a cell isn't mentioned there, but has its number and its text" {
+  cells = ["<table><td>", "<ul role=grid><li role=row><i role=cell>"]
+  tables = [
+    "<table LOOK><td>x<u hidden>y</u>z<u hidden></table>",
+    "<div role=grid LOOK><p role=row><b role=cell>x<u hidden>y</u>z<u hidden></div>",
+  ]
+  for cell in cells {
+    for table in tables {
+      (shown, hidden) = (table.replace("LOOK", ""), table.replace("LOOK", "hidden"))
+      for inner in [hidden, "<nav hidden>y{shown}y</nav>", "<nav hidden>y{hidden}y</nav>"] {
+        expect (inner, outline("{cell}a{inner}b{shown}c"))
+          == (inner, "tbody(ab [table 3] c) | tbody(xz) | tbody(xz)")
+      }
+    }
+  }
+}
+
+test "a hidden table that lacks its end tag hides nothing after it ends" {
+  expect cell_text("a<table hidden><tr><table></table>b") == "a [table 3] b"
+  expect cell_text("<div>a<b role=grid hidden><i role=row><u role=cell>x</div>b") == "a b"
+  expect cell_text("a<br role=grid hidden>b") == "ab"
+  expect cell_text("<p>a<table hidden></table>b") == "a b"
+}
