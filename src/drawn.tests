@@ -59,6 +59,7 @@ pub data Cell {
   id: Id?,
   names: List<Id>?,
   index: Int? = none,  // This is its aria-colindex.
+  icon: Look? = none,  // This is how an element before its text is hidden, if it has one.
   inner_html: Text = "",
 }
 
@@ -157,11 +158,16 @@ fn draw_cell(edit rng: Rng, style: Style) -> Cell {
     rowspan: if rng.chance(style.spans) { pick(edit rng, Span.all) } else { :absent },
     id: if rng.chance(style.names) { pick(edit rng, Id.all) } else { none },
     names: if rng.chance(style.names) { names } else { none },
+    icon: if rng.chance(style.looks) { hidden_look(edit rng) } else { none },
   }
 }
 
 fn draw_look(edit rng: Rng, style: Style) -> Look {
   if rng.chance(style.looks) { pick(edit rng, Look.all) } else { :plain }
+}
+
+pub fn hidden_look(edit rng: Rng) -> Look {
+  pick(edit rng, Look.all.filter(look => look.is_hidden))
 }
 
 pub fn pick<T: Copy>(edit rng: Rng, choices: [T]) -> T {
@@ -170,9 +176,14 @@ pub fn pick<T: Copy>(edit rng: Rng, choices: [T]) -> T {
 
 pub fn Table.cell_count(self) -> Int { @groups.sum(group => group.rows.sum(row => row.cells.size)) }
 
-// A cell's text says where it's written, so no two are the same.
+// A cell's text says where it's written, so no two are the same. Its icon adds nothing to that.
 pub fn Cell.text(self, group: Int, row: Int, index: Int) -> Text {
   if @is_blank { "" } else { "g{group}r{row}c{index}" }
+}
+
+fn Cell.inside(self, group: Int, row: Int, index: Int) -> Text {
+  icon = @icon.map(look => "<span title=Sort{look.attribute}>up<img></span>") else ""
+  "{icon}{@text(group, row, index)}{@inner_html}"
 }
 
 // `prefix` goes before the name of each span.
@@ -209,7 +220,7 @@ pub fn Table.html(self) -> Text {
       html.add("<tr{row.look.attribute}>")
       for c, cell in row.cells {
         html.add("<{cell.kind.element}{cell.attributes("")}{cell.look.attribute}>")
-        html.add("{cell.text(g, r, c)}{cell.inner_html}</{cell.kind.element}>")
+        html.add("{cell.inside(g, r, c)}</{cell.kind.element}>")
       }
 
       html.add("</tr>")
@@ -229,7 +240,7 @@ fn Table.aria_html(self) -> Text {
       var cells = ""
       for c, cell in row.cells {
         role = if cell.kind is :td | :scoped_td { " role=cell" } else { "" }
-        inside = "{cell.text(g, r, c)}{cell.inner_html}"
+        inside = cell.inside(g, r, c)
         cells.add(@markup.part("dd", role + cell.attributes("aria-"), cell.look, inside))
       }
 

@@ -1,4 +1,6 @@
+import random
 import html/appearance
+import ./drawn
 import ./samples { outline }
 
 fn read_page(html: Str) -> Page { Page.parse(Stream.read(html)) }
@@ -214,4 +216,67 @@ test "a hidden table that lacks its end tag hides nothing after it ends" {
   expect cell_text("<div>a<b role=grid hidden><i role=row><u role=cell>x</div>b") == "a b"
   expect cell_text("a<br role=grid hidden>b") == "ab"
   expect cell_text("<p>a<table hidden></table>b") == "a b"
+}
+
+// An element's look goes in place of its "?", and what it holds in place of any "$".
+const shapes: List<Text> = [
+  "<span?>$</span>",
+  "<div?>$</div>",
+  "<i title=Tip?>$</i>",
+  "<b aria-label=Label?>$</b>",
+  "<a href=x?>$</a>",
+  "<u role=checkbox?>$</u>",
+  "<ul?><li>$</li></ul>",
+  "<svg?><title>Icon</title><path /></svg>",
+  "<svg? />",
+  "<img alt=Alt?>",
+  "<input?>",
+  "<br?>",
+  "<table?><tr><td>$</table>",
+  "<div role=grid?><div role=row><div role=cell>$</div></div></div>",
+]
+
+// Returns some HTML, and the same with its hidden elements never written.
+fn draw_content(edit rng: random.Rng, depth: Int) -> (Text, Text) {
+  var whole = "", shown = ""
+  for _ in 0..rng.between(0, 3) {
+    if depth == 0 or rng.chance(0.3) {
+      word = drawn.pick(edit rng, ["a", "b", " "])
+      whole.add(word)
+      shown.add(word)
+      continue
+    }
+
+    shape = drawn.pick(edit rng, shapes)
+    look = if rng.chance(0.5) { drawn.pick(edit rng, drawn.Look.all) } else { :plain }
+    (inside, shown_inside) = draw_content(edit rng, depth - 1)
+    whole.add(shape.replace("?", look.attribute).replace("$", inside))
+    if not look.is_hidden { shown.add(shape.replace("?", "").replace("$", shown_inside)) }
+  }
+
+  (whole, shown)
+}
+
+// Hidden tables are numbered too, so the numbers of the others are left out.
+fn first_table_text(html: Str) -> Text {
+  table = read_page(html).tables[0]
+  cells = table.row_groups.flat_map(group => group.rows.flat_map(row => row))
+  text = "{table.caption}|{cells.map(cell => cell.text).join("|")}"
+  text.split_in(digits).list().join("")
+}
+
+const digits = ascii_set("0123456789")
+
+test "a cell or a caption has the text that it would if what's hidden weren't written" (seed: u64) {
+  var rng = random.new(seed)
+  for around in [
+    "<table><caption>$<th>$<td>$<td>end",
+    "<nav role=grid><nav role=row><nav role=rowheader>$</nav><nav role=cell>$</nav><i role=cell>end",
+  ] {
+    for _ in 0..5 {
+      (whole, shown) = draw_content(edit rng, 3)
+      expect (whole, first_table_text(around.replace("$", whole)))
+        == (whole, first_table_text(around.replace("$", shown)))
+    }
+  }
 }

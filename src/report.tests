@@ -85,6 +85,10 @@ const fillings: List<Text> = [
   "<ul><li>a</li><li>b</li></ul>c",
   "<dl><dt>a</dt><dd>b</dd></dl>c",
   "<ruby>a<rp>(</rp><rt>b</rt><rp>)</rp></ruby>c",
+  "<p>a</p><div hidden>x</div>b<p hidden>x</p><hr hidden>c",
+  "<ul><li hidden>x</li><li>a</li><li hidden><p>x</p></li></ul>b",
+  "<ruby>a<rp hidden>(</rp><rt>b</rt><rp hidden>)</rp></ruby>c",
+  "<p>a</p><table hidden><tr><td>x</td></tr></table>b",
   "<table><caption>a</caption></table>b",
   "<table><colgroup></colgroup><tbody><tr><th>a</th><td>b</td></tr></tbody></table>c",
 ]
@@ -118,7 +122,7 @@ table parts_after(tag: Str) -> Str {
 }
 
 fn draw_hidden(edit rng: random.Rng, name: Str) -> Text {
-  look = drawn.pick(edit rng, drawn.Look.all.filter(each => each.is_hidden))
+  look = drawn.hidden_look(edit rng)
   inside = if name is "td" | "th" { "unheard" } else { "<th rowspan=0>unheard<td colspan=x>" }
   "<{name} colspan=2 rowspan=3 scope=row headers=gone{look.attribute}>{inside}</{name}>"
 }
@@ -153,7 +157,7 @@ test "hidden parts and wrappers change nothing in an ARIA table's report but one
       begins_cell =
         ["role=cell", "role=columnheader", "role=rowheader"].any(role => piece.contains(role))
       role = drawn.pick(edit rng, ["none", "rowgroup", "row", "rowheader"])
-      look = drawn.pick(edit rng, drawn.Look.all.filter(each => each.is_hidden))
+      look = drawn.hidden_look(edit rng)
       is_added = rng.chance(0.3) and not begins_cell
       hidden = if is_added { "<b role={role} colspan=2{look.attribute}>{inside}</b>" } else { "" }
       written.add("{piece}>{hidden}")
