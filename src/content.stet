@@ -11,6 +11,15 @@ pub type Content {
   first_control: Text? = none,
   hidden: Int? = none,
 }
+  // **Nothing is added while a hidden element is open,** and only an end brings words back.
+  claim every method except [end_from] {
+    if old @hidden is not none { identical(self, old self) }
+  }
+
+// Whether `hidden` is all that has changed, so that a listener would hear the same.
+spec fn adds_nothing(before: Content, after: Content, hidden: Int?) -> Bool {
+  identical(after, Content { ..before, hidden })
+}
 
 // The words on the two sides of these tags don't run together. If one's end tag is optional, like
 // </p>, then each tag that can stand in for it has to be here too.
@@ -27,10 +36,16 @@ pub const unnamed_image = "[image]"
 pub fn Content.new() -> Content { Content {} }
 
 pub fn Content.add_text(edit self, text: Str) {
+  claim if old @hidden is none { @text == old @text + text and @hidden is none }
+
   if @hidden is none { @text.add(text) }
 }
 
 pub fn Content.add_start(edit self, tag: Tag, level: Int) {
+  claim if old @hidden is none {
+    if is_hidden(tag) { adds_nothing(old self, self, level) } else { @hidden is none }
+  }
+
   @enter(tag, level)
   if @hidden is not none { return }
   if stand_in(tag) is some(words) { @text.add(" {words} ") }
@@ -44,6 +59,10 @@ pub fn Content.add_start(edit self, tag: Tag, level: Int) {
 
 // A nested table of either kind is only mentioned. What it holds goes to its own cells.
 pub fn Content.add_table(edit self, tag: Tag, level: Int, number: Int) {
+  claim if old @hidden is none {
+    if is_hidden(tag) { adds_nothing(old self, self, level) } else { @hidden is none }
+  }
+
   @enter(tag, level)
   @add_text(" [table {number}] ")
 }
@@ -59,6 +78,17 @@ pub fn Content.add_end(edit self, name: Str) {
 // Ends the element that has this name and level, and those inside it. It keeps words apart if it's
 // shown, whichever tag ended it, and even if it held something hidden that was still open.
 pub fn Content.end_from(edit self, name: Str, level: Int) {
+  // Hiding lasts just until the hidden element ends, and its own end adds no space.
+  claim if old @hidden is some(hiding) {
+    if level > hiding {
+      identical(self, old self)
+    } else if level == hiding {
+      adds_nothing(old self, self, none)
+    } else {
+      @hidden is none
+    }
+  }
+
   if @hidden is some(inner) and inner > level { @hidden = none }
   @add_end(name)
   if @hidden == level { @hidden = none }
