@@ -55,6 +55,10 @@ check() {
 { echo '<li><p><button>'; repeat 50000 '<span>'; repeat 50000 '</b><li></li><div></div>'; } |
   check 0 'Problems: none'
 
+{ echo '<table><tr><th>A<tr><td>12<b hidden>'; repeat 30000 '<div hidden>x<p>'; repeat 30000 '</i></div>'
+  echo '</b>50</table>'; } |
+  check 0 'R2 C1 "1250" | column: "A" (guess)'
+
 # Each of these is one long tag, which mustn't be read again from every "<" inside it.
 { repeat 100000 '</a b=">"'; echo '>'; } |
   check 0 'Problems: none'
