@@ -58,3 +58,75 @@ These follow README.md or NOTES.md, but could mislead a tester. The likeliest to
 9. **Misnested tags can reveal hidden text, or lose rows.** A header of `<p><a hidden href=x><div>sort</div></a></p>` passes as "sort", which a browser hides. In an ARIA grid that's inside a `<span>`, a stray `</span>` in a cell drops all later rows, with only `unclosed-table` and exit code 0.
 10. **Some tables go unchecked with no problem:** one in an `<iframe srcdoc>`, and one after a `<!--` that a later comment closes. A JSON file also passes, with "It has no tables."
 11. **The open question in NOTES.md can fail a page.** `<th abbr=Status><i aria-hidden=true>*</i>` leaves its column with `orphan` errors, though the ticket says that `abbr` still counts.
+
+## 2027-01-06, second review, at 1f92533
+There are six more bugs. The first loses the reports of good pages, and the rest need uncommon markup. The code is the same as in the review above, so its bugs still stand. Inputs were given to `tmp/main -` unless a command is shown, and no browser was run.
+
+### What I tried
+- Runs of several pages in which Python is slow, stopped or killed. Also 800 pages in one run (memory stayed at 22 MB), 12 runs at once, `-` twice, a slow pipe, a link to the program, an empty environment, and stray Python modules in the working folder.
+- About 80 pages by hand: the guesses on everyday tables, sections and subtotals, named headers, ids, fallback roles, references in attributes, a document inside a cell, and where a `<meta>` may be.
+- 23 shapes of large page, each at two sizes, such as many tables with ids, 40,000 columns or groups, and huge styles, scripts and `headers` lists. Time grew in line with size.
+
+### Bugs, worst first
+**1. One page that Python can't finish takes the later pages with it.**
+
+    python3 -c "print('<p>&#' + '1' * 12000000 + ';<table><tr><th>A<tr><td>1</table>', end='')" > slow.html
+    echo '<table><tr><th>A<tr><td>1</table>' > ok.html
+    tmp/main ok.html slow.html ok.html examples/trains.html
+
+- Right: only slow.html is "not checked", and the others get their reports, in about two minutes in all. NOTES.md gives the two minutes to each page, and the pages after a missing file are checked.
+- Got: the first ok.html is reported. Each of the other three gets "Python's HTML parser didn't finish", at 120, 240 and 360 seconds, though the last two take under a second alone.
+- That page is hostile, and I found no ordinary one that's so slow.
+- The later pages are lost too if Python dies, as it might when memory runs out. I sent it SIGKILL during the second of three pages. The program panicked with exit code 101, not 2, didn't name the page, and never checked the third.
+
+**2. A role is missed if an unknown word comes before it.**
+
+    <div role=table><div role=row><div role=columnheader>A</div><div role=columnheader>B</div></div><div role=row><div role="datacell cell">1</div><div role=cell>2</div></div></div>
+
+- Right: "1" is under "A", and "2" is under "B". In ARIA, an element's role is the first word that's a real role, and no browser knows `datacell`. Neither README.md nor NOTES.md gives this as a limit.
+- Got: "1" is left out, and "2" is under "A", with only an `unused-header` note and exit code 0.
+- A whole table is lost in the same way. `<div role="datagrid grid"><div role=row><div role=cell>1</div></div></div>` gets "It has no tables." and exit code 0, where `no-headers` is due.
+
+**3. A `<template>`'s own id doesn't count in the page.**
+
+    <template id=name></template><table><tr><th id=name>Name<tr><td headers=name>Ann</table>
+
+- Right: a `shadowed-id` error and exit code 1, as with `<script id=name></script>`. NOTES.md asks for that if "an earlier element of the page has that id too". It only skips what's *in* a template.
+- Got: "Problems: none", and exit code 0. With no id on the `<th>`, the report says that "nothing has that id".
+
+**4. A bare `&` in an attribute can garble a header.**
+
+    <table><tr><th abbr="Country&region">C<th><img alt="Terms&notes"><tr><td>1<td>2</table>
+
+- Right: "Country&region" and "Terms&notes". In an attribute, HTML doesn't decode a name that has no `;` if a letter follows it. README.md only makes an exception for `&copy=1`.
+- Got: "Country®ion" and "Terms¬es". Also, `headers="name&amp;region"` doesn't find `id="name&region"`, which gives two false errors.
+
+**5. The page's `<meta>` is passed over in two more cases.** They're akin to bug 3 above. Put `<table><tr><th>Имя<tr><td>да</table>` after each of these, and save it as Windows-1251:
+
+    <head><meta http-equiv=Content-Type content="text/html;
+    charset=windows-1251"></head><body><meta charset=utf-8>
+
+    <script src="a.js"/><body><meta charset="windows-1251">
+
+- Right: "Имя" and "да". The first gets that with a space for its line break, since the earlier `<meta>` wins. The second gets it with `></script>` for `/>`, and NOTES.md says that `<script/>` is closed.
+- Got: "���" and "��" for the first, and "Èìÿ" and "äà" for the second, both with "Problems: none".
+
+**6. A stray `</div>` splits a word in a `<td>`.**
+
+    <table><tr><th>A<tr><td>12</div>50</table>
+
+- Right: "1250". NOTES.md says, of both kinds of table, that such an end tag is ignored, apart from `</p>` and `</br>`. An ARIA cell does ignore a stray `</section>`.
+- Got: "12 50".
+
+### For the owner to decide
+These follow README.md or NOTES.md, but could mislead a tester. The likeliest to matter come first.
+
+1. **A subtotal row in bold `<th>` cells replaces the column headers.** In `<thead><tr><th>Item<th>Cost<tbody><tr><td>Fig<td>2<tr><th>Subtotal<th>2<tr><td>Pea<td>3`, "Pea" gets only "Subtotal", and "3" gets only "2", with "Problems: none". Should a guess that replaces a header with other words get a note?
+2. **A blank `<td>` at the end of a second header row turns that row sideways.** In `<tr><th colspan=4>Hours<tr><th>Name<th>Mon<th>Tue<td><tr><th>Ann<td>1<td>2<td>Edit`, "Mon" and "Tue" become row headers of the blank cell. No data gets them, and it's "Problems: none".
+3. **Swapped `headers` pass.** In `<tr><td><th id=m scope=col>Mon<th id=t scope=col>Tue<tr><th id=a scope=row>Ann<td headers="a t">1<td headers="a m">2`, each cell names the other's column. They're listed as `other`, with "Problems: none". Should naming the `scope=col` header of another column get a note?
+4. **More headers pass with nothing useful to hear.** A `<th>` that holds only an icon font's character (`&#xf0dc;`), an unlabeled checkbox, or `<svg><desc>Created with Sketch.</desc></svg>` gets no problem. Nor does one that holds only a pasted document's `<title>`, if any `<svg>` comes earlier in the page. With no `<svg>`, its column gets `orphan`.
+5. **One spare cell turns off `weak-context`.** `<tr><th colspan=2>Prices<tr><td>a<td>1<td>` gets "Problems: none", since the title no longer spans every column.
+6. **Data can go unchecked with no warning.** If a grid's header row is in `<div>` elements and its other rows are in a layout `<table>`, there's no `empty-table`, only `unused-header`. An ARIA row whose text is in no cell is dropped with "Problems: none". So is a whole `<frameset>` page, which "has no tables".
+7. **A guess can cut a stated scope short.** In one `<tbody>`, a `<th colspan=2>Citrus` in a row of its own ends the reach of `<th scope=rowgroup colspan=2>Fruit`, so the rows below lose "Fruit". NOTES.md has that rule, but also says that a guess doesn't replace a header that has a scope.
+8. **Long headers can't be told apart.** Two that differ only after 80 characters, as in a census table, print the same, so the tester can't see which one a cell got.
+9. **Some text isn't what a listener hears.** `<img alt=UK><noscript><img alt=UK></noscript>` reads "UK UK". A `<select>` reads all of its options, a closed `<dialog>` is read out, and `<input type=submit value=Buy>` is just "[input]".
