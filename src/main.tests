@@ -1,4 +1,6 @@
 // These tests run the real main, and the real Python, on a simulated machine.
+import glue
+import sim
 import server/scenarios { CommandResult, run_command }
 import ./drawn
 import ./samples
@@ -137,6 +139,54 @@ fn run_on_files(files: [(Str, [u8])]) -> CommandResult {
 
 fn reported(pages: Str, exit_code: u8) -> CommandResult {
   CommandResult { exit_code, stdout: "{pages}\n\n{report.caveat}\n" }
+}
+
+// Pages that go wrong in each way, or that could leave something behind in the parser.
+table Trouble | html: Str {
+  sound       | "<title><table></title><table><tr><th id=a>A<tr><td headers=a>1</table>"
+  crash       | "crash"
+  timeout     | "timeout"
+  exception   | "exception"
+  mismatch    | "mismatch"
+  empty       | ""
+  archive     | "MIME-Version: 1.0"
+  left_open   | "<svg id=a><table><td><script>"
+}
+
+// This is the real parser, except on the pages that name a fault.
+type FaultyTokenizer {}
+
+FaultyTokenizer is tokenizer.Tokenizer {
+  fn tokenize(self, page: Str) -> tokenizer.Tokenizer.tokenize {
+    match page {
+      "crash" => panic("this is what a call does if Python dies")
+      "timeout" => {
+        Sim.delay(1h.ms())
+        :timed_out
+      }
+      "exception" => :failed(glue.LibraryError { message: "oops" })
+      "mismatch" => :ok([])
+      else => tokenizer.Tokenizer.tokenize(page)
+    }
+  }
+}
+
+test "a page gets the same report whatever pages come before it" (troubles: [Trouble; 4])
+    with scenarios, tokenizer.Tokenizer = FaultyTokenizer {} {
+  sim.allow_panics(2 * troubles.count(trouble => trouble == :crash))
+  with_tool(() => {
+    var expected = CommandResult {}
+    for trouble in troubles {
+      scenarios.write_file(trouble.name, trouble.html)
+      alone = run_command(trouble.name)
+      expected.exit_code = max(expected.exit_code, alone.exit_code)
+      expected.stdout.add(alone.stdout.trim_suffix("{report.caveat}\n"))
+      expected.stderr.add(alone.stderr)
+    }
+
+    if not expected.stdout.is_empty() { expected.stdout.add("{report.caveat}\n") }
+    expect run_command(troubles.map(trouble => trouble.name).join(" ")) == expected
+  })
 }
 
 test "a hidden cell puts no data under the wrong header" with scenarios {
