@@ -1,5 +1,6 @@
 // The tags and text of a page. Nothing can be proved about the Python that finds them, so its
 // answer is checked against the page here, and only this module can make a Stream.
+import tasks
 import ./encoding
 import ./markup
 import ./tokenizer { Position, Token, Tokenizer }
@@ -32,7 +33,12 @@ pub fn Stream.read(source: [u8]) -> Stream {
   page = encoding.decode(source).replace("\r\n", "\n").replace("\r", "\n")
   if encoding.is_archive(page) { fail StreamError.archive }
 
-  tokens = match take Tokenizer.tokenize(page) {
+  // If Python dies or runs out of time, only this page is lost.
+  answer = tasks.isolated(() => Tokenizer.tokenize(page)) catch tasks.StopReport(_) {
+    fail StreamError.no_answer
+  }
+
+  tokens = match take answer {
     :ok(found) => found
     :failed(e) => fail StreamError.parser_failed(e.message)
     :timed_out | :canceled | :malformed => fail StreamError.no_answer

@@ -1,10 +1,14 @@
 """The Python side of tokenizer.stet. It reports what html.parser sees, and decides nothing about tables."""
+import faulthandler
 import gc
 import html.parser
+import os
 import re
 import sys
 
 from stet import Attribute, Event, Position, Tag, Token
+
+SECONDS_FOR_A_PAGE = 120
 
 # html.unescape converts the digits of "&#...;" with int(), which would refuse a very long number.
 sys.set_int_max_str_digits(0)
@@ -114,7 +118,13 @@ class Recorder(html.parser.HTMLParser):
 
 
 def tokenize(page: str) -> list[Token]:
-    recorder = Recorder()
-    recorder.feed(page)
-    recorder.close()
-    return recorder.tokens
+    with open(os.devnull, "wb") as nowhere:
+        # Unlike a thread of Python's own, this watchdog runs even during one long call, such as int().
+        faulthandler.dump_traceback_later(SECONDS_FOR_A_PAGE, exit=True, file=nowhere)
+        try:
+            recorder = Recorder()
+            recorder.feed(page)
+            recorder.close()
+            return recorder.tokens
+        finally:
+            faulthandler.cancel_dump_traceback_later()

@@ -17,7 +17,10 @@ pub type Event = start(Tag) | end(Text) | text(Text)
 pub data Token { at: Position, event: Event }
 
 pub port Tokenizer {
-  tokenize(page: Str) readonly within 2m -> ok(List<Token>) | failed(glue.LibraryError)
+  // Stet can't interrupt Python, so Python ends its own process once it has parsed for two minutes.
+  // The call then panics, as it does however Python dies, and the next call starts a new process.
+  // `within` is only a last resort, and leaves time to hand over the tokens.
+  tokenize(page: Str) readonly within 3m -> ok(List<Token>) | failed(glue.LibraryError)
 }
 
 // As in a browser, the first of two attributes with the same name counts.
