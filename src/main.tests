@@ -845,3 +845,78 @@ test "a table in hidden content is still numbered and checked" with scenarios {
     """
   expect run_on(html) == reported(expected, exit_code: 1)
 }
+
+test "a subtotal row that takes over the column headers gets a warning" with scenarios {
+  html = """
+    <table>
+    <thead><tr><th>Item<th>Cost
+    <tbody><tr><td>Fig<td>2
+    <tr><th>Subtotal<th>2
+    <tr><td>Pea<td>3
+    </table>
+
+    """
+  expected = """
+    Page -
+
+    Table 1 at line 1: 4 rows, 2 columns
+      R1 C1 "Item" (column header)
+      R1 C2 "Cost" (column header)
+      R2 C1 "Fig" | column: "Item" (guess)
+      R2 C2 "2" | column: "Cost" (guess)
+      R3 C1 "Subtotal" (column header) | column: "Item" (guess)
+      R3 C2 "2" (column header) | column: "Cost" (guess)
+      R4 C1 "Pea" | column: "Subtotal" (guess)
+      R4 C2 "3" | column: "2" (guess)
+
+    Problems: 0 errors, 1 warning, 0 notes
+      -:4:5: warning: table 1: R3 C1 "Subtotal" is guessed to be a column header, and replaces one above it; give it a scope, or make it a <td> [replaced-header]
+    """
+  expect run_on(html) == reported(expected, exit_code: 0)
+}
+
+test "a header may be repeated in the same words, or replaced by one that has a scope"
+    with scenarios {
+  html = """
+    <table>
+    <tr><th>Item<th abbr=Cost>Cost in pounds<th>Stock
+    <tr><td>Fig<td>2<td>5
+    <tr><th>Item<th>Cost<th>Sold
+    <tr><td>Pea<td>3<td>6
+    </table>
+    <table>
+    <tr><th>Fruit
+    <tr><td>Fig
+    <tr><th scope=col>Nuts
+    <tr><td>Pecan
+    </table>
+
+    """
+  expected = """
+    Page -
+
+    Table 1 at line 1: 4 rows, 3 columns
+      R1 C1 "Item" (column header)
+      R1 C2 "Cost in pounds" (column header)
+      R1 C3 "Stock" (column header)
+      R2 C1 "Fig" | column: "Item" (guess)
+      R2 C2 "2" | column: "Cost" (guess)
+      R2 C3 "5" | column: "Stock" (guess)
+      R3 C1 "Item" (column header) | column: "Item" (guess)
+      R3 C2 "Cost" (column header) | column: "Cost" (guess)
+      R3 C3 "Sold" (column header) | column: "Stock" (guess)
+      R4 C1 "Pea" | column: "Item" (guess)
+      R4 C2 "3" | column: "Cost" (guess)
+      R4 C3 "6" | column: "Sold" (guess)
+
+    Table 2 at line 7: 4 rows, 1 column
+      R1 C1 "Fruit" (column header)
+      R2 C1 "Fig" | column: "Fruit" (guess)
+      R3 C1 "Nuts" (column header) | column: "Fruit" (guess)
+      R4 C1 "Pecan" | column: "Nuts" (scope)
+
+    Problems: 0 errors, 1 warning, 0 notes
+      -:4:21: warning: table 1: R3 C3 "Sold" is guessed to be a column header, and replaces one above it; give it a scope, or make it a <td> [replaced-header]
+    """
+  expect run_on(html) == reported(expected, exit_code: 0)
+}
