@@ -1,5 +1,6 @@
 // A slow, plain version of the rules in NOTES.md, to compare the program with. It starts from a
 // drawn table and not from its HTML, and mustn't call the code that it checks.
+import random
 import ./drawn
 import ./headers { Basis, Header, Relation }
 import ./page { GroupKind, Page }
@@ -227,6 +228,24 @@ fn by_position(path: [Met], index: Int, relation: Relation) -> List<Header> {
   found
 }
 
+// Returns the cells that would head some lane just before this step of the walk, but not just
+// after.
+fn replaced_at(path: [Met], step: Int) -> List<Int> {
+  var found = List<Int>()
+  for start, header in path[..step] {
+    if not path[step].replaces(header) { continue }
+    for lane in header.reach.first..=header.reach.last {
+      below = Met { ..path[step], lanes: Range { first: lane, last: lane } }
+      if heads(header, path[start + 1..step], below)
+          and not heads(header, path[start + 1..step + 1], below) {
+        found.push_unique(header.index)
+      }
+    }
+  }
+
+  found
+}
+
 fn Cell.names(self) -> List<drawn.Id> { Set.of(@written.names else return []).keys() }
 
 // Returns none if the reference is broken.
@@ -387,6 +406,39 @@ test "the first cell that hears only titles and unnamed images gets a warning" (
     })
 
     expect flagged(checked, found, :weak_context) == weak.first_items(1)
+  }
+}
+
+test "the first guessed header that takes data over from other words gets a warning" (seed: u64) {
+  var rng = random.new(seed)
+  for table in drawn.tables(seed, 20) {
+    // With so few words, a header often repeats the one that it replaces.
+    cells = lay_out(table)
+    words = cells.map(_ => drawn.pick(edit rng, ["Cost", "Cost", "cost", "Costs"]))
+    var html = table.html()
+    for index, cell in cells {
+      if not cell.written.is_blank { html = html.replace(cell.text, words[index]) }
+    }
+
+    down = walk(table, cells, is_down: true)
+    var guessed_for_data = Set<Int>()
+    for index, cell in cells {
+      if cell.is_header() or not cell.names().is_empty() { continue }
+      for header in by_position(down, index, :column) {
+        if header.basis == :guess { guessed_for_data.add(header.cell) }
+      }
+    }
+
+    var taking_over = List<Int>()
+    for step, met in down {
+      if guessed_for_data.has(met.index)
+          and replaced_at(down, step).any(older => words[older] != words[met.index]) {
+        taking_over.push(met.index)
+      }
+    }
+
+    (checked, found) = samples.check(html)
+    expect flagged(checked, found, :replaced_header) == taking_over.first_items(1)
   }
 }
 

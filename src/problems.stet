@@ -21,6 +21,7 @@ pub table Kind     | severity: Severity {
   unclosed_markup  | :error
   no_column_header | :warning
   weak_context     | :warning
+  replaced_header  | :warning
   blank_header     | :warning
   too_many_headers | :warning
   absurd_span      | :warning
