@@ -2,6 +2,7 @@
 
 ## Open questions about the spec
 1. Should a `<th>` that has an `abbr`, and holds only something hidden, be announced by its `abbr`? The ticket says that `abbr` still counts, but also that a cell with nothing left is blank. An empty `<th>` with an `abbr` has always been blank, and has to stay so. For now this one is too, and gets `blank-header` as that one does.
+2. Should two rows of equally wide headers, such as "Cost" over "Pounds", pass when both are repeated? The ticket says that a repeated row passes, but the second "Cost" replaces "Pounds" too. For now it gets `replaced-header`, as rule 14 asks.
 
 ## Rules that must always hold
 They cover ARIA tables as well as `<table>` elements.
@@ -18,6 +19,7 @@ They cover ARIA tables as well as `<table>` elements.
 11. An ARIA table that says the same as a `<table>` gets the same places and headers.
 12. What's hidden inside a cell is never announced as part of that cell.
 13. A page gets the same report whatever pages come before it in the run.
+14. No data cell gets a guessed column header that replaced one with other words, unless its table has a `replaced-header` warning.
 
 ## Other rules
 ### Reading a page
@@ -114,5 +116,7 @@ The first rule that fits applies.
 - A blank cell or a header is never an orphan. A table with no headers at all gets one error, and not one for each cell.
 - A cell that has some headers is reported for lacking a row or a column header only if another data cell of its table has one.
 - A data cell with text and headers has weak context if each of its headers, named or not, either is announced as just `[image]`, or spans all of the table's columns while the cell doesn't. The table gets one warning, at the first such cell in the report's order, and no cell's headers change.
+- A table gets one `replaced-header` warning, at the first `<th>` in the report's order that's guessed to be a column header, replaces a header that's announced by different words, and is a guessed header of some data cell, blank or not. Words are compared whole and exactly, and no cell's role or headers change.
+- For that warning, the older header doesn't count if it's blank, or if another had already replaced it.
 - A header that's only a nested table, such as `[table 2]`, counts as context like any other.
 - A blank column header in the first column is taken for a corner, and isn't reported.

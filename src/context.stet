@@ -60,7 +60,11 @@ pub fn check(table: Checked, table_at: Position) -> List<Problem> {
   // **Weak context isn't missed.**
   claim flags_first_weak_context(table, result)
 
-  orphans(table, table_at) + gaps(table) + weak_context(table) + idle_headers(table)
+  orphans(table, table_at)
+    + gaps(table)
+    + weak_context(table)
+    + replaced_header(table)
+    + idle_headers(table)
 }
 
 // A blank cell has nothing that needs explaining, and is often just a corner or a spacer.
@@ -153,6 +157,30 @@ fn weak_context(table: Checked) -> List<Problem> {
     if is_weak {
       fault = "is the first cell whose headers are only titles or images with no alt"
       return [about(table, index, :weak_context, fault)]
+    }
+  }
+
+  []
+}
+
+// A row of subtotals in <th> cells can't be told from a new row of headers, so the tester has to
+// look. One warning is enough, since the rest of its row is usually the same.
+fn replaced_header(table: Checked) -> List<Problem> {
+  var guessed_for_data = Set<Int>()
+  for index, assigned in table.assigned {
+    if table.roles[index] is not none { continue }
+    for header in assigned.headers {
+      if header.basis == :guess { guessed_for_data.add(header.cell) }
+    }
+  }
+
+  // This is worked out once for each header, since one may be long and be replaced in many columns.
+  words = table.grid.cells.map(cell => cell.announcement())
+  for index, assigned in table.assigned {
+    if assigned.replaced.any(older => words[older] != words[index])
+        and guessed_for_data.has(index) {
+      fault = "is guessed to be a column header, and replaces one above it; give it a scope, or make it a <td>"
+      return [about(table, index, :replaced_header, fault)]
     }
   }
 

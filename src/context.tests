@@ -89,3 +89,42 @@ test "context is weak by what's announced, and a nested table is context enough"
     expect (html, samples.problems_in("<table>{html}", [:weak_context]).size) == (html, count)
   }
 }
+
+// Returns the place of each cell that gets the warning.
+fn taking_over(html: Str) -> Text {
+  samples.problems_in("<table>{html}", [:replaced_header])
+    .map(problem => problem.trim_prefix("replaced_header: ").cut_text(" \"").0)
+    .join(", ")
+}
+
+test "a header and the one that it replaces are compared by all that's announced" {
+  long = "x".repeat(80)
+  for (older, newer, place) in [
+    ("<th>Cost", "<th> Cost <i hidden>up</i>", ""),
+    ("<th>Cost", "<th abbr=Cost>Price", ""),
+    ("<th>", "<th>Cost", ""),
+    ("<th>Cost", "<th>", ""),
+    ("<th>Cost", "<th>cost", "R3 C1"),
+    ("<th abbr=Price>Cost", "<th>Cost", "R3 C1"),
+    ("<th>{long}a", "<th>{long}b", "R3 C1"),
+  ] {
+    expect (older, newer, taking_over("{older}<tr><td>1<tr>{newer}<tr><td>2"))
+      == (older, newer, place)
+  }
+}
+
+test "a header that replaces another only gets a warning if it's guessed for data, blank or not" {
+  top = "<th>A<th>B<tr><td>1<td>2<tr><th>A<th id=sum>Sum<tr><td>3"
+  expect taking_over("{top}<td>") == "R3 C2"
+  expect taking_over(top) == ""
+  expect taking_over("{top}<td headers=sum>4") == ""
+  expect taking_over("{top}<th scope=row>r") == ""
+}
+
+test "a repeated header gets the warning if it replaces a second one too" {
+  stack = "<tr><th>Cost<tr><th>Pounds<tr><td>1"
+  expect taking_over(stack.repeat(2)) == "R4 C1"
+
+  levels = "<tr><th colspan=2>Cost<tr><th>Net<th>Gross<tr><td>1<td>2"
+  expect taking_over(levels.repeat(2)) == ""
+}

@@ -12,7 +12,9 @@ pub type Basis = named | scope | guess
 
 // `cell` is the header's index among the table's cells.
 pub data Header { cell: Int, relation: Relation, basis: Basis }
-pub data Assigned { headers: List<Header>, is_cut_short: Bool = false }
+
+// `replaced` has the indexes of the column headers that the cell takes over from. None is blank.
+pub data Assigned { headers: List<Header>, replaced: List<Int>, is_cut_short: Bool = false }
 
 pub spec fn is_first_with_id(cells: [Cell], index: Int, id: Str) -> Bool {
   0 <= index < cells.size
@@ -88,15 +90,17 @@ pub fn assign(table: Grid, cell_roles: [Role?]) -> List<Assigned> {
   columns = position.headers_on(:column, table, cell_roles)
   var assigned = List<Assigned>()
   for index, cell in table.cells {
+    replaced = columns[index].replaced
     assigned.push(
       if cell.named_ids().is_empty() {
         Assigned {
           headers: by_position(rows[index], :row, cell_roles)
             + by_position(columns[index], :column, cell_roles),
+          replaced,
           is_cut_short: rows[index].is_cut_short or columns[index].is_cut_short,
         }
       } else {
-        Assigned { headers: by_name(index, table.cells, cell_roles, ids) }
+        Assigned { headers: by_name(index, table.cells, cell_roles, ids), replaced }
       }
     )
   }

@@ -82,7 +82,11 @@ pub fn headers_on(axis: Axis, table: Grid, cell_roles: [Role?]) -> List<Found> {
 
   var by_cell = List.filled(order.size, Found { headers: [], is_cut_short: false })
   for stop, found in sweep.headers_of(stops) {
-    by_cell[order[stop]] = Found { ..found, headers: found.headers.map(header => order[header]) }
+    by_cell[order[stop]] = Found {
+      ..found,
+      headers: found.headers.map(header => order[header]),
+      replaced: found.replaced.map(header => order[header]),
+    }
   }
 
   by_cell

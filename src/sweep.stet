@@ -11,8 +11,9 @@ pub data Heading { reach: Extent, is_group: Bool, is_guess: Bool, is_blank: Bool
 // A cell, which has a `heading` if it's a header that faces the way of the sweep.
 pub data Stop { lanes: Extent, heading: Heading? }
 
-// `headers` are indexes of stops, with the farthest first.
-pub data Found { headers: List<Int>, is_cut_short: Bool }
+// `headers` are indexes of stops, with the farthest first. `replaced` are those that the cell takes
+// over from, if it's a header itself.
+pub data Found { headers: List<Int>, is_cut_short: Bool, replaced: List<Int> = [] }
 
 // `open` has the headers in force, with the nearest last.
 type Lane { at: Int, open: List<Opened> = [], last_plain_stop: Int = -1 }
@@ -56,14 +57,17 @@ pub fn headers_of(stops: [Stop]) -> List<Found> {
     invariant all_found.size == index
     invariant every lane in lanes { is_sound(lane, stops, index) }
 
-    all_found.push(gather(lanes, stop.lanes))
+    var replaced = List<Int>()
+    found = gather(lanes, stop.lanes)
     extent = if stop.heading is some(heading) { heading.reach } else { stop.lanes }
     (first, end) = lanes_in(lanes, extent)
     for at in first..end {
       invariant every lane in lanes { is_sound(lane, stops, index + 1) }
 
-      lanes[at].pass(index, stop.heading)
+      lanes[at].pass(index, stop.heading, edit replaced)
     }
+
+    all_found.push(Found { ..found, replaced })
   }
 
   all_found
@@ -110,7 +114,8 @@ fn gather(lanes: [Lane], extent: Extent) -> Found {
   Found { headers: headers.sorted(), is_cut_short: false }
 }
 
-fn Lane.pass(edit self, stop: Int, heading: Heading?) {
+// Adds the headers that this stop takes over from to `replaced`.
+fn Lane.pass(edit self, stop: Int, heading: Heading?, edit replaced: List<Int>) {
   claim @at == old @at
   claim every opened in @open {
     (old @open).has(opened)
@@ -124,8 +129,9 @@ fn Lane.pass(edit self, stop: Int, heading: Heading?) {
 
   // Headers that touch are announced together. Once another cell has come between them, a header
   // takes over from those of the same reach, as when a row of headers is repeated.
-  last_plain_stop = @last_plain_stop
-  @open.retain(older => older.stop > last_plain_stop or not new.replaces(older.heading))
+  ended = @open.filter(older => older.stop <= @last_plain_stop and new.replaces(older.heading))
+  for older in ended { replaced.push_unique(older.stop) }
+  @open.retain(older => not ended.has(older))
   if new.is_blank { return }
 
   // One more than the limit is kept, so that `gather` can tell that there were too many.
