@@ -920,3 +920,51 @@ test "a header may be repeated in the same words, or replaced by one that has a 
     """
   expect run_on(html) == reported(expected, exit_code: 0)
 }
+
+test "an ARIA table and its parts are found after words that aren't roles" with scenarios {
+  html = """
+    <div role="datagrid grid">
+    <div role="widget ROW"><div role="head columnheader">A</div><div role=columnheader>B</div></div>
+    <div role=row><div role="button cell">x</div><div role="datacell cell">1</div><div role="cell rowheader">2</div></div>
+    </div>
+
+    """
+  expected = """
+    Page -
+
+    Table 1 (ARIA grid) at line 1: 2 rows, 2 columns
+      R1 C1 "A" (column header)
+      R1 C2 "B" (column header)
+      R2 C1 "1" | column: "A" (scope)
+      R2 C2 "2" | column: "B" (scope)
+
+    Problems: none
+    """
+  expect run_on(html) == reported(expected, exit_code: 0)
+}
+
+test "a <table>'s layout, header and control roles are found after words that aren't roles"
+    with scenarios {
+  html = """
+    <table role="layout presentation"><tr><td>Menu</table>
+    <table>
+    <tr><th>Name<th>Paid
+    <tr><td role="name rowheader">Ann<td><span role="toggle switch"></span>
+    </table>
+
+    """
+  expected = """
+    Page -
+
+    Table 1 at line 1: marked as layout, so no headers are announced
+
+    Table 2 at line 2: 2 rows, 2 columns
+      R1 C1 "Name" (column header)
+      R1 C2 "Paid" (column header)
+      R2 C1 "Ann" (row header) | column: "Name" (guess)
+      R2 C2 "[switch]" | row: "Ann" (scope) | column: "Paid" (guess)
+
+    Problems: none
+    """
+  expect run_on(html) == reported(expected, exit_code: 0)
+}
