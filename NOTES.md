@@ -32,6 +32,7 @@ They cover ARIA tables as well as `<table>` elements.
 - A comment, a tag, a `<template>` or an element that holds no tags that's still open when the page ends hides the rest of it, as in a browser. The earliest gets an `unclosed-markup` error at its `<`, and the tables before it are reported. That includes a tag with an unclosed quote, a `<!` or `<?` with no `>`, and any `<plaintext>`, which has no end tag.
 - Each table, of either kind, in a `<template>` that has `shadowrootmode`, with any value, gets a `shadow-table` warning, unless a plain `<template>` is around it too. It isn't checked or numbered. It does count as found, so a NUL doesn't get its page refused.
 - A page with that error or that warning, and no other tables, says "No tables were checked." in place of "It has no tables."
+- Wherever a role counts, it's the first word of `role`, ignoring case, that's a role of WAI-ARIA 1.2 and isn't abstract, or that begins with `doc-` or `graphics-`. With no such word, there's no role.
 - A `<table>` with `role="presentation"` or `role="none"` is listed, but its cells aren't. The tables inside it are checked.
 - Either kind of table may hold either, 32 deep in all. Deeper ones get one warning, and aren't checked.
 - A cell's text is its `aria-label`, or else its text with images' `alt`, or else the `aria-label` or `title` of something inside it. Form fields, media, images with no `alt` and nested tables appear in brackets. Failing all those, so does a data cell's first button, link or other control. A cell with none of these is blank.
