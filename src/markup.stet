@@ -100,10 +100,7 @@ fn same_tag(written: Tag, tag: tokenizer.Tag) -> Bool {
   if written.attributes.size != tag.attributes.size { return false }
   for index, attribute in tag.attributes {
     (name, value) = written.attributes[index]
-
-    // Older versions of html.parser decode the "&copy" of "?a&copy=1", and newer ones don't.
-    is_same_value = same_text(html.unescape(value), attribute.value)
-      or same_text(html.unescape_attribute(value), attribute.value)
+    is_same_value = same_text(html.unescape_attribute(value), attribute.value)
     if not same_name(name, attribute.name) or not is_same_value { return false }
   }
 

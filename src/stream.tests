@@ -190,6 +190,19 @@ test "any tag soup is read as the HTML standard says" (seed: u64) {
   }
 }
 
+const reference_scraps =
+  "&|&amp|&AMP|&copy|&not|&notin|&sup|&euro|&#65|&#xe9z|amp|reg|in|Z|1|=|;|-|_|é|٣| "
+
+test "any reference is read as the standard says, in an attribute or outside one" (seed: u64) {
+  var rng = random.new(seed)
+  for _ in 0..20 {
+    few = rng.sample(reference_scraps.split('|').list(), 6)
+    value = List.filled_by(rng.below(8), _ => drawn.pick(edit rng, few)).join("")
+    page = "{value}<td a=\"{value}\" b c = '{value}' d={value}>{value}<br e='{value}'/>\n"
+    expect our_reading(page) == standard_reading(page)
+  }
+}
+
 test "whatever is in an element that holds no markup, it ends where the standard says" (seed: u64) {
   var rng = random.new(seed)
   for name in "{unheard} xmp plaintext noscript".words() {
