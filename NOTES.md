@@ -26,6 +26,7 @@ They cover ARIA tables as well as `<table>` elements.
 - A page that's valid UTF-8 is read as that, unless it's in ISO-2022-JP and says so. Any other goes by its byte-order mark, then its `<meta>`, and otherwise is Windows-1252. Bytes that don't decode become U+FFFD.
 - An MHTML archive is refused and not unpacked, since the report's lines and columns wouldn't be those of the file.
 - Python gets two minutes for a page. After that, or if it dies, that page alone is named on standard error and counts as not checked. Later pages don't wait for it.
+- In any attribute, a named reference with no `;` stays as written if an ASCII letter, a digit or `=` follows it, as in `Country&region` or `&copy=1`. Outside attributes it's decoded.
 - Scripts and style sheets aren't run. What's in a `<template>` is skipped.
 - There are no tags inside a `<script>`, `<style>`, `<textarea>`, `<iframe>`, `<noembed>`, `<noframes>`, `<xmp>` or `<plaintext>`, or inside a `<title>` that comes before the page's first `<svg>`.
 - `<script/>` is closed, as in XHTML, and so are `<iframe/>` and the others of that list, though a browser would skip all that follows, up to an end tag.

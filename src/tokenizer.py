@@ -1,6 +1,7 @@
 """The Python side of tokenizer.stet. It reports what html.parser sees, and decides nothing about tables."""
 import faulthandler
 import gc
+import html.entities
 import html.parser
 import os
 import re
@@ -29,6 +30,21 @@ html.parser.tagfind_tolerant = re.compile(NAME)
 html.parser.attrfind_tolerant = re.compile(ATTRIBUTE)
 
 SCRIPT_MARK = re.compile(r"<!(?=--)|-->|</?script(?=[\t\n\f />])", re.IGNORECASE | re.ASCII)
+NAMED_REFERENCE = re.compile(r"&([a-zA-Z0-9]+[;=]?)")
+
+
+def unescape_attribute(value):
+    # In an attribute, only a whole name counts, so "&region" and "&copy=1" stay as they're written.
+    def protect(reference):
+        return reference[0] if reference[1] in html.entities.html5 else f"&amp;{reference[1]}"
+
+    return html.unescape(NAMED_REFERENCE.sub(protect, value))
+
+
+def read_attributes(start_tag):
+    after_name = html.parser.tagfind_tolerant.match(start_tag, 1).end()
+    for name, _, value in html.parser.attrfind_tolerant.findall(start_tag, after_name):
+        yield name.lower(), unescape_attribute(value[1:-1] if value.startswith(("'", '"')) else value)
 
 
 def script_end(page, start):
@@ -63,6 +79,9 @@ class Recorder(html.parser.HTMLParser):
 
     def handle_starttag(self, name, attributes):
         self.has_seen_svg |= name == "svg"
+        if "&" in self.get_starttag_text():
+            # Older versions decode an attribute as if it were text.
+            attributes = read_attributes(self.get_starttag_text())
         self.record(Event.start(Tag(name, [Attribute(key, value or "") for key, value in attributes])))
 
     def handle_startendtag(self, name, attributes):
