@@ -1012,3 +1012,26 @@ test "an id with a bare & is found by a name that escapes it" with scenarios {
     """
   expect run_on(html) == reported(expected, exit_code: 0)
 }
+
+test "display:none counts after a url() that seems to begin a comment" with scenarios {
+  html = """
+    <table>
+    <tr><th>Name<th style="background:url(a.png);/* display:none */">Age
+    <tr><td style="background:url(a/*/b.png);display:none">id<td>Ann<td>1<span style="background:URL(a/*/b.png);display:/* off */none">x</span>7
+    </table>
+
+    """
+  expected = """
+    Page -
+
+    Table 1 at line 1: 2 rows, 2 columns
+      R1 C1 "Name" (column header)
+      R1 C2 "Age" (column header)
+      R2 C1 "Ann" | column: "Name" (guess)
+      R2 C2 "17" | column: "Age" (guess)
+
+    Problems: 0 errors, 0 warnings, 1 note
+      -:1:1: note: table 1: the report leaves out 1 hidden cell [hidden-cells]
+    """
+  expect run_on(html) == reported(expected, exit_code: 0)
+}
