@@ -68,6 +68,7 @@ They cover ARIA tables as well as `<table>` elements.
 
 ### Hidden cells
 - A cell, row or row group is hidden if it has a `hidden` attribute, if its `aria-hidden` is `true`, ignoring case and surrounding spaces, or if the last `display` in its `style` is `none`, ignoring those, comments and `!important`.
+- No comment begins inside a `url()`, quoted or not, in any style that's read.
 - In an ARIA table, a hidden wrapper hides the parts inside it.
 - Nothing else counts as hidden. A table that's itself hidden, or is inside something hidden, is checked, since tabs and dialogs get opened.
 - A table is laid out and checked as if its hidden parts weren't written. A rowspan counts only the rows that are shown. A `<tr>` whose cells are all hidden is still a row, but hidden cells with no `<tr>` make none.

@@ -35,3 +35,11 @@ test "no comment begins anywhere in a url(), but one may in any other function" 
   expect last_display("a:image-set(url(/*) /*)*/);display:none") == "none"
   expect last_display("a:{each("calc", "curl", "-url", "éurl", "url ")}(/*);display:none") is none
 }
+
+test "outside a url(), comments are just those that the library finds" (seed: u64) {
+  var rng = random.new(seed)
+  for _ in 0..100 {
+    css = soup(edit rng, "/*|/*|*/|/|*|(|)|'|\"|\\|\n|é|a|;| url(a)")
+    expect (css, strip_comments(css)) == (css, css_syntax.strip_comments(css))
+  }
+}
