@@ -1,8 +1,7 @@
 # Notes
 
 ## Open questions about the spec
-1. Should a `<th>` that has an `abbr`, and holds only something hidden, be announced by its `abbr`? The ticket says that `abbr` still counts, but also that a cell with nothing left is blank. An empty `<th>` with an `abbr` has always been blank, and has to stay so. For now this one is too, and gets `blank-header` as that one does.
-2. Should two rows of equally wide headers, such as "Cost" over "Pounds", pass when both are repeated? The ticket says that a repeated row passes, but the second "Cost" replaces "Pounds" too. For now it gets `replaced-header`, as rule 14 asks.
+1. Should two rows of equally wide headers, such as "Cost" over "Pounds", pass when both are repeated? The ticket says that a repeated row passes, but the second "Cost" replaces "Pounds" too. For now it gets `replaced-header`, as rule 14 asks.
 
 ## Rules that must always hold
 They cover ARIA tables as well as `<table>` elements.
@@ -72,6 +71,7 @@ They cover ARIA tables as well as `<table>` elements.
 - In an ARIA table, a hidden wrapper hides the parts inside it.
 - Nothing else counts as hidden. A table that's itself hidden, or is inside something hidden, is checked, since tabs and dialogs get opened.
 - A table is laid out and checked as if its hidden parts weren't written. A rowspan counts only the rows that are shown. A `<tr>` whose cells are all hidden is still a row, but hidden cells with no `<tr>` make none.
+- The exception is that in a `<table>`, a hidden row group still ends a run of rows that have no group, as in a browser. The cells in it still change nothing.
 - A checked table with hidden cells gets one note, at its start tag, that counts them.
 - A hidden cell's id still counts in the page. Naming one of the cell's own table is a broken reference, which says that it's hidden. If a shown cell of that table has the id too, that cell is the header, with an error if the hidden one comes first.
 
@@ -80,6 +80,7 @@ They cover ARIA tables as well as `<table>` elements.
 - A hidden element and all that it holds add nothing to the text: no words, label, title, brackets or space. `aria-hidden="false"` inside it brings nothing back.
 - It ends where any element does, by the rules under "Finding ARIA tables", and at the latest with its cell. If its start tag ends a `<p>` or an `<li>` that's shown, that one still keeps words apart, as its end tag would.
 - A cell with nothing left is blank. It keeps its place, and isn't counted as a hidden cell.
+- A `<th>` that has an `abbr`, and holds only something hidden, stays blank, as an empty one does.
 - Ids in hidden content count in the page. A table there is numbered and checked, and its own cells have their text.
 
 ### The grid

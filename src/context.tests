@@ -128,3 +128,10 @@ test "a repeated header gets the warning if it replaces a second one too" {
   levels = "<tr><th colspan=2>Cost<tr><th>Net<th>Gross<tr><td>1<td>2"
   expect taking_over(levels.repeat(2)) == ""
 }
+
+test "an abbr doesn't stop a header that's empty, or all hidden, from being blank" {
+  expect faults("<th>A<th abbr=Status>{each("", "<i aria-hidden=true>*</i>")}<tr><td>1<td>2") == [
+    `orphan: R2 C2 "2" has no headers`,
+    `blank_header: R1 C2 "" is a header with nothing to announce`,
+  ]
+}

@@ -280,3 +280,8 @@ test "a cell or a caption has the text that it would if what's hidden weren't wr
     }
   }
 }
+
+test "a hidden row group still ends a run of rows that have no group" {
+  expect outline("<table><tr><td>a<tbody hidden>{each("", "<tr><td>x")}</tbody><tr><td>b")
+    == "tbody(a) tbody(b)"
+}
