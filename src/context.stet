@@ -53,12 +53,45 @@ pub spec fn flags_first_weak_context(table: Checked, found: [Problem]) -> Bool {
   }
 }
 
+// Whether the cell at `index` is a data cell, blank or not, that gets this header by a guess.
+spec fn is_guessed_for(table: Checked, header: Int, index: Int) -> Bool {
+  0 <= index < table.grid.cells.size
+    and table.roles[index] is none
+    and any heard in table.assigned[index].headers {
+      heard.cell == header and heard.basis == :guess
+    }
+}
+
+// The header replaced one with other words, and is guessed to head some data.
+spec fn takes_over(table: Checked, header: Int) -> Bool {
+  opaque
+
+  cells = table.grid.cells
+  0 <= header < cells.size
+    and (any index in 0..cells.size { is_guessed_for(table, header, index) })
+    and any older in table.assigned[header].replaced {
+      cells.get(older) is some(lost) and lost.announcement() != cells[header].announcement()
+    }
+}
+
+pub spec fn flags_first_takeover(table: Checked, found: [Problem]) -> Bool {
+  every index, cell in table.grid.cells {
+    if takes_over(table, index) {
+      is_reported(found, :replaced_header, cell.at)
+        or any earlier in 0..index { takes_over(table, earlier) }
+    }
+  }
+}
+
 pub fn check(table: Checked, table_at: Position) -> List<Problem> {
   // **No orphan is missed.**
   claim flags_every_orphan(table, table_at, result)
 
   // **Weak context isn't missed.**
   claim flags_first_weak_context(table, result)
+
+  // **No guess replaces a header unnoticed.**
+  claim flags_first_takeover(table, result)
 
   orphans(table, table_at)
     + gaps(table)
@@ -166,25 +199,47 @@ fn weak_context(table: Checked) -> List<Problem> {
 // A row of subtotals in <th> cells can't be told from a new row of headers, so the tester has to
 // look. One warning is enough, since the rest of its row is usually the same.
 fn replaced_header(table: Checked) -> List<Problem> {
-  var guessed_for_data = Set<Int>()
-  for index, assigned in table.assigned {
-    if table.roles[index] is not none { continue }
-    for header in assigned.headers {
-      if header.basis == :guess { guessed_for_data.add(header.cell) }
-    }
-  }
+  claim flags_first_takeover(table, result)
+
+  guessed = guessed_for_data(table)
 
   // This is worked out once for each header, since one may be long and be replaced in many columns.
   words = table.grid.cells.map(cell => cell.announcement())
   for index, assigned in table.assigned {
-    if assigned.replaced.any(older => words[older] != words[index])
-        and guessed_for_data.has(index) {
+    invariant every earlier in 0..index { not takes_over(table, earlier) }
+
+    if assigned.replaced.any(older => words[older] != words[index]) and guessed.has(index) {
       fault = "is guessed to be a column header, and replaces one above it; give it a scope, or make it a <td>"
       return [about(table, index, :replaced_header, fault)]
     }
   }
 
   []
+}
+
+// Returns the headers that some data cell gets by a guess.
+fn guessed_for_data(table: Checked) -> Set<Int> {
+  claim every header: Int, index: Int {
+    if is_guessed_for(table, header, index) { result.has(header) }
+  }
+
+  claim every header in result {
+    any index in 0..table.grid.cells.size { is_guessed_for(table, header, index) }
+  }
+
+  var guessed = Set<Int>()
+  for index, assigned in table.assigned {
+    invariant every header: Int {
+      guessed.has(header) == any earlier in 0..index { is_guessed_for(table, header, earlier) }
+    }
+
+    if table.roles[index] is not none { continue }
+    guessed.extend(
+      assigned.headers.filter(header => header.basis == :guess).map(header => header.cell)
+    )
+  }
+
+  guessed
 }
 
 fn idle_headers(table: Checked) -> List<Problem> {

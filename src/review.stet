@@ -1,5 +1,5 @@
 // Checks each table of a page on its own, and gathers the problems.
-import ./context { flags_every_orphan, flags_first_weak_context }
+import ./context { flags_every_orphan, flags_first_takeover, flags_first_weak_context }
 import ./grid { Grid, flags_every_absurd_span }
 import ./headers { Assigned }
 import ./page { ColumnGroup, Page, RowGroup, Table, max_nesting }
@@ -42,6 +42,7 @@ spec fn flags_every_fault(outcome: Outcome, written: Table, found: [Problem]) ->
   flags_every_orphan(table, written.at, found)
     and flags_all_that_is_unlisted(written, table.grid, found)
     and flags_first_weak_context(table, found)
+    and flags_first_takeover(table, found)
     and flags_every_broken_reference(table.grid.cells, found)
     and flags_every_absurd_span(table.grid.cells, found)
 }
@@ -72,8 +73,8 @@ pub fn Review.of(html: Page) -> Review {
 
   claim every reviewed in result.tables { is_checked_alone(reviewed.table, reviewed.outcome) }
 
-  // **No orphan, weak context, broken reference, absurd span, misplaced cell or empty ARIA table is
-  // missed,** and the worst problems come first.
+  // **No orphan, weak context, replaced header, broken reference, absurd span, misplaced cell or
+  // empty ARIA table is missed,** and the worst problems come first.
   claim every reviewed in result.tables {
     flags_every_fault(reviewed.outcome, reviewed.table, result.problems)
   }
@@ -94,6 +95,7 @@ pub fn Review.of(html: Page) -> Review {
 
     (outcome, found) = check_table(table, html.ids)
     add_problems(edit all_found, found, table.number)
+    prove flags_every_fault(outcome, table, all_found)
     prove every reviewed in tables {
       flags_every_fault(reviewed.outcome, reviewed.table, all_found)
     }
