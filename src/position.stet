@@ -146,7 +146,6 @@ fn reaches_on(axis: Axis, table: Grid, cell_roles: [Role?]) -> List<Extent> {
       is_fair_reach(axis, table, table.cells[i], cell_roles[i], reach)
     }
 
-    prove group_headers.has(index) and cell_roles[index]?.scope == group_scope
     cell = table.cells[index]
     own = axis.lanes(cell.area)
     while later.last() is some(next) and axis.depth(next) > axis.depth(cell.area) {
