@@ -1,9 +1,5 @@
 # Notes
 
-## Open questions about the spec
-1. Should two rows of equally wide headers, such as "Cost" over "Pounds", pass when both are repeated? The ticket says that a repeated row passes, but the second "Cost" replaces "Pounds" too. For now it gets `replaced-header`, as rule 14 asks.
-2. Should a subtotal row get that warning after a spacer row of blank `<th>` cells? For now it doesn't, since it's the blank ones that replace the headers. They get `blank-header`, except in the first column.
-
 ## Rules that must always hold
 They cover ARIA tables as well as `<table>` elements.
 1. A merged cell never shifts its neighbors under the wrong heading.

@@ -129,6 +129,12 @@ test "a repeated header gets the warning if it replaces a second one too" {
   expect taking_over(levels.repeat(2)) == ""
 }
 
+test "a subtotal after a spacer row of blank headers gets no warning, since they did the replacing" {
+  (top, subtotal) = ("<th>Item<th>Cost<tr><td>Fig<td>2", "<tr><th>Sum<th>2<tr><td>Pea<td>3")
+  expect taking_over("{top}{subtotal}") == "R3 C1"
+  expect taking_over("{top}<tr><th><th>{subtotal}") == ""
+}
+
 test "an abbr doesn't stop a header that's empty, or all hidden, from being blank" {
   expect faults("<th>A<th abbr=Status>{each("", "<i aria-hidden=true>*</i>")}<tr><td>1<td>2") == [
     `orphan: R2 C2 "2" has no headers`,
