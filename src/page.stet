@@ -1,12 +1,11 @@
-// Finds a page's tables in its stream of tags. It closes the cells, rows and row groups whose end
-// tags were left out, and opens those whose start tags were, as a browser does. What's inside an
-// ARIA table is passed on to aria.stet.
-import ./aria
+// Finds a page's tables in its stream of tags. What's inside each one is passed on to its builder,
+// in html_table.stet or aria_table.stet.
+import ./aria_table
 import ./content { Content }
 import ./nesting
 import ./stream { Stream }
 import ./tokenizer { Position, Tag }
-import ./visibility { is_hidden }
+import ./html_table
 
 // Tables that are nested deeper than this aren't checked.
 pub const max_nesting = 32
@@ -78,63 +77,50 @@ pub fn Page.parse(tags: Stream) -> Page {
     }
   }
 
-  while not reader.open.is_empty() { reader.close_table(has_end_tag: false) }
+  while not reader.open_html.is_empty() { reader.end_html_table(has_end_tag: false) }
   reader.end_from(0)
   reader.page.tables.sort_by_int(table => table.number)
   reader.page.unclosed = templates.first()?.at else tags.unclosed
   take reader.page
 }
 
-fn begins_table(tag: Tag) -> Bool { tag.name == "table" or aria.table_role(tag) is not none }
+fn begins_table(tag: Tag) -> Bool {
+  tag.name == "table" or aria_table.table_role(tag) is not none
+}
 
 // A template is shown if it's a shadow root, and so are all those around it.
 data Template { at: Position, is_shown: Bool }
 
-// `open` has the <table> elements. They're among `elements` too, but their parts aren't.
+// Each kind of table has its own stack, so that a <td> finds its <table> with no search, however
+// many ARIA tables are open inside that. A <table> is among `elements` too, but its parts aren't.
 type Reader {
   page: Page = Page {},
-  open: List<OpenTable> = [],
-  open_aria: List<aria.OpenTable> = [],
+  open_html: List<html_table.OpenTable> = [],
+  open_aria: List<aria_table.OpenTable> = [],
   elements: nesting.Elements = nesting.Elements.new(),
 }
 
-// The innermost element of a table that's still open.
-type Inside = table | caption | column_group | row_group | row | cell(Element)
-
-// A row with no <tr> is only there for its cells, so it stays `implied` until one of them is shown.
-type RowState = shown | hidden | implied
-
-// `group_kind`, `is_group_hidden` and `row` are about the latest row group and row.
-type OpenTable {
-  table: Table,
-  level: Int,
-  inside: Inside = :table,
-  content: Content = Content.new(),
-  group_kind: GroupKind = :tbody,
-  is_group_hidden: Bool = false,
-  row: RowState = :implied,
-}
-
+// Whether the innermost open table is an ARIA one. A table's depth counts both kinds, so only the
+// innermost has a depth that's the number of open tables.
 fn Reader.is_in_aria_table(self) -> Bool { @open_aria.last()?.table.depth == @depth() }
 
-fn Reader.depth(self) -> Int { @open.size + @open_aria.size }
+fn Reader.depth(self) -> Int { @open_html.size + @open_aria.size }
 
 // Text goes to the innermost table alone. Outside its cells and caption, nothing keeps it.
 fn Reader.content(self) -> edit Content? {
   if @is_in_aria_table() { return @open_aria[@open_aria.size - 1].content() }
-  edit current = try @open.last()
-  if not current.holds_content() { return none }
-  current.content
+  edit current = try @open_html.last()
+  current.content()
 }
 
 fn Reader.start(edit self, at: Position, tag: Tag, is_self_closing: Bool) {
   if tag.get("id") is some(id) and not @page.ids.has(id) { @page.ids[id] = at }
   while @elements.ended_by_start_tag(tag.name) is some(level) { @end_from(level) }
   if tag.name == "table" {
-    @open_table(at, tag)
+    @start_html_table(at, tag)
   } else if not is_html_part(tag.name) {
     @start_element(at, tag, is_self_closing)
-  } else if edit @open.last() is some(current) {
+  } else if edit @open_html.last() is some(current) {
     current.start_part(Element { at, tag })
     @end_from(current.level + 1)
   } else if tag.name is "td" | "th" {
@@ -144,8 +130,8 @@ fn Reader.start(edit self, at: Position, tag: Tag, is_self_closing: Bool) {
 
 fn Reader.start_element(edit self, at: Position, tag: Tag, is_self_closing: Bool) {
   level = @elements.push(tag.name)
-  if aria.table_role(tag) is not none {
-    @open_aria.push(aria.OpenTable.new(@new_table(at, tag, level), level))
+  if aria_table.table_role(tag) is not none {
+    @open_aria.push(aria_table.OpenTable.new(@new_table(at, tag, level), level))
   } else if edit @content() is some(inside) {
     inside.add_start(tag, level)
   } else if @is_in_aria_table() {
@@ -158,15 +144,16 @@ fn Reader.start_element(edit self, at: Position, tag: Tag, is_self_closing: Bool
 
 fn Reader.end(edit self, name: Str) {
   if not is_html_part(name) { return @end_element(name) }
-  edit current = @open.last() else return
-  if name == "table" { return @close_table(has_end_tag: true) }
+  edit current = @open_html.last() else return
+  if name == "table" { return @end_html_table(has_end_tag: true) }
   if current.end_part(name) { @end_from(current.level + 1) }
 }
 
 fn Reader.end_element(edit self, name: Str) {
   if @elements.ended_by_end_tag(name) is some(level) { return @end_from(level, has_end_tag: true) }
 
-  // Any other stray end tag is nothing to a browser, but these two break the line.
+  // This end tag is stray. A browser breaks the line at </p> and </br>, and ignores any other. It's
+  // a known fault that only ARIA tables follow that: in a <table>, a stray </div> parts words too.
   if @is_in_aria_table() and name is not "p" | "br" { return }
   if edit @content() is some(inside) { inside.add_end(name) }
 }
@@ -199,113 +186,25 @@ fn Reader.new_table(edit self, at: Position, tag: Tag, level: Int) -> Table {
   parent = if @is_in_aria_table() {
     @open_aria.last()?.table.number
   } else {
-    @open.last()?.table.number
+    @open_html.last()?.table.number
   }
 
   Table { number, at, tag, parent, depth: @depth() + 1 }
 }
 
-fn Reader.open_table(edit self, at: Position, tag: Tag) {
+fn Reader.start_html_table(edit self, at: Position, tag: Tag) {
   // Only a cell or a caption can hold a <table>. Anywhere else, a new one ends the open one.
-  if @open.last()?.holds_content() == false { @close_table(has_end_tag: false) }
+  if @open_html.last()?.holds_content() == false { @end_html_table(has_end_tag: false) }
 
   level = @elements.push(tag.name)
   table = @new_table(at, tag, level)
-  @open.push(OpenTable { table, level })
+  @open_html.push(html_table.OpenTable.new(table, level))
 }
 
-fn Reader.close_table(edit self, has_end_tag: Bool) {
-  var current = @open.pop() else panic("a table is only closed while it's open")
-  @end_from(current.level)
-  current.close_content()
-  current.table.has_end_tag = has_end_tag
-  @page.tables.push(take current.table)
-}
-
-fn OpenTable.holds_content(self) -> Bool { @inside is :cell(_) | :caption }
-
-fn OpenTable.start_part(edit self, take element: Element) {
-  @close_content()
-  match element.tag.name {
-    "caption" => @inside = :caption
-    "colgroup" => @open_column_group(element)
-    "col" => {
-      if @inside is not :column_group { @open_column_group(none) }
-      @table.column_groups[@table.column_groups.size - 1].columns.push(element)
-    }
-    "tr" => @open_row(if is_hidden(element.tag) { :hidden } else { :shown })
-    "td" | "th" => {
-      if @inside is not :row { @open_row(:implied) }
-      @inside = :cell(element)
-    }
-    name => {
-      kind = GroupKind.from_name(name) else panic("the other parts are row groups")
-      @open_row_group(kind, is_hidden(element.tag))
-    }
-  }
-}
-
-// An end tag that matches nothing that's open is ignored, as is </td> after <th>. Returns false
-// for one of those.
-fn OpenTable.end_part(edit self, name: Str) -> Bool {
-  match @inside {
-    :cell(element) if name == element.tag.name => @close_content()
-    :cell(_) | :row if name == "tr" => @close_to(:row_group)
-    :cell(_) | :row | :row_group if name == @group_kind.name => @close_to(:table)
-    :caption if name == "caption" => @close_content()
-    :column_group if name == "colgroup" => @inside = :table
-    else => return false
-  }
-
-  true
-}
-
-fn OpenTable.open_column_group(edit self, take element: Element?) {
-  @table.column_groups.push(ColumnGroup { element })
-  @inside = :column_group
-}
-
-fn OpenTable.open_row_group(edit self, kind: GroupKind, is_group_hidden: Bool) {
-  if not is_group_hidden { @table.row_groups.push(RowGroup { kind }) }
-  @group_kind = kind
-  @is_group_hidden = is_group_hidden
-  @inside = :row_group
-}
-
-fn OpenTable.open_row(edit self, row: RowState) {
-  if @inside is not :row_group | :row { @open_row_group(:tbody, is_group_hidden: false) }
-  @row = if @is_group_hidden { :hidden } else { row }
-  if @row == :shown { @table.last_group().rows.push([]) }
-  @inside = :row
-}
-
-fn OpenTable.close_to(edit self, take outer: Inside) {
-  @close_content()
-  @inside = outer
-}
-
-// Closes the open cell or caption, if there is one.
-fn OpenTable.close_content(edit self) {
-  match @inside {
-    :cell(element) => {
-      @add_cell(element)
-      @inside = :row
-    }
-    :caption => {
-      if @table.caption.is_empty() { @table.caption = @content.words() }
-      @inside = :table
-    }
-    else => return
-  }
-
-  @content = Content.new()
-}
-
-fn OpenTable.add_cell(edit self, take element: Element) {
-  if @row == :hidden or is_hidden(element.tag) { return @table.hidden_cells.push(element) }
-  if @row == :implied { @table.last_group().rows.push([]) }
-  @row = :shown
-  @table.add_to_last_row(element, @content)
+fn Reader.end_html_table(edit self, has_end_tag: Bool) {
+  ended = @open_html.pop() else panic("a table only ends while it's open")
+  @end_from(ended.level)
+  @page.tables.push(ended.finish(has_end_tag))
 }
 
 fn text_of(cell: Tag, inside: Content) -> Text {
