@@ -1,9 +1,7 @@
 import random
 import ./drawn
-import ./page { Page }
 import ./problems { Kind }
 import ./samples { outline }
-import ./stream { Stream }
 
 fn row(text: Str) -> Text { "<div role=row><i role=cell>{text}</i></div>" }
 fn group(inside: Str) -> Text { "<div role=rowgroup>{inside}</div>" }
@@ -56,7 +54,7 @@ test "a stray end tag parts no words in a cell, unless it would in a browser" {
 test "either kind of table may hold either, and keeps its parts to itself" {
   html = grid("{row("a{grid(row("b"))}")}<table><td>{row("c")}{grid(row("d"))}</table>{row("e")}")
   expect outline(html) == "tbody(a [table 2]/e) | tbody(b) | tbody(c [table 4]) | tbody(d)"
-  expect Page.parse(Stream.read(html)).tables.map(table => (table.parent, table.depth))
+  expect samples.parse(html).tables.map(table => (table.parent, table.depth))
     == [(none, 1), (some(1), 2), (some(1), 2), (some(3), 3)]
 }
 
@@ -169,7 +167,7 @@ test "whatever the tags are, each table is numbered, and no cell is in two" (see
       }
     }
 
-    found = Page.parse(Stream.read(html)).tables
+    found = samples.parse(html).tables
     expect found.map(table => table.at.line) == tables
     var cells = List<Int>()
     for index, table in found {

@@ -3,8 +3,8 @@
 import random
 import ./drawn
 import ./headers { Basis, Header, Relation }
-import ./page { GroupKind, Page }
-import ./review { Checked, Review }
+import ./page { GroupKind }
+import ./review { Checked }
 import ./problems { Kind, Problem }
 import ./roles { Role, Scope }
 import ./samples

@@ -1,12 +1,10 @@
 import random
 import html/appearance
 import ./drawn
-import ./samples { outline }
-
-fn read_page(html: Str) -> Page { Page.parse(Stream.read(html)) }
+import ./samples { outline, parse }
 
 fn cell_text(html: Str) -> Text {
-  read_page("<table><td>{html}").tables[0].row_groups[0].rows[0][0].text
+  parse("<table><td>{html}").tables[0].row_groups[0].rows[0][0].text
 }
 
 test "end tags and the start tags of rows and bodies can be left out" {
@@ -23,7 +21,7 @@ test "an end tag that matches nothing is ignored" {
 test "a nested table keeps its cells and end tags to itself" {
   html = "<table><tr><td>a<table></td></tr><td>x<td>y</table>b<td>c</table><table><td>z"
   expect outline(html) == "tbody(a [table 2] b,c) | tbody(x,y) | tbody(z)"
-  expect read_page(html).tables.map(table => (table.parent, table.depth, table.has_end_tag))
+  expect parse(html).tables.map(table => (table.parent, table.depth, table.has_end_tag))
     == [(none, 1, true), (some(1), 2, true), (none, 1, false)]
 }
 
@@ -32,7 +30,7 @@ test "a table that isn't in a cell ends the one before" {
 }
 
 test "captions, column groups, ids and stray cells are recorded" {
-  page = read_page("<td id=a><table id=a><caption>One<caption>Two<col><col><colgroup><td>x")
+  page = parse("<td id=a><table id=a><caption>One<caption>Two<col><col><colgroup><td>x")
   expect page.tables[0].caption == "One"
   expect page.tables[0].column_groups.map(group => group.columns.size) == [2, 0]
   expect page.ids.get("a") == Position { line: 1, column: 1 }
@@ -84,7 +82,7 @@ fn sample_html(groups: [SampleGroup], all_end_tags: Bool) -> Text {
 test "leaving out optional end tags changes nothing" (groups: List<SampleGroup>) {
   short = sample_html(groups, all_end_tags: false)
   expect outline(short) == outline(sample_html(groups, all_end_tags: true))
-  expect read_page(short).tables[0].row_groups.map(group => group.rows.map(row => row.size))
+  expect parse(short).tables[0].row_groups.map(group => group.rows.map(row => row.size))
     == groups.map(group => group.rows.map(row => row.cells.size))
 }
 
@@ -116,8 +114,7 @@ test "a malformed tag neither widens a cell nor loses one" {
   expect outline("<table><td>1<td class='a>2<td>3</table>") == "tbody(1)"
   expect outline("<table><td>1</b title='><td>'><td>2</ table><td>3") == "tbody(1,2,3)"
   for (tag, colspan) in [("<td colspan==2>", some("=2")), ("<td class='a'\u{a0}colspan=2>", none)] {
-    expect read_page("<table>{tag}").tables[0].row_groups[0].rows[0][0].tag.get("colspan")
-      == colspan
+    expect parse("<table>{tag}").tables[0].row_groups[0].rows[0][0].tag.get("colspan") == colspan
   }
 }
 
@@ -157,7 +154,7 @@ test "words are kept apart just where a browser's own style parts them" {
 fn expect_heard(html: Str, text: Str) {
   in_aria = outline("<x-grid role=grid><x-row role=row><x-cell role=cell>{html}")
   expect (html, cell_text(html)) == (html, text)
-  expect (html, read_page("<table><caption>{html}").tables[0].caption) == (html, text)
+  expect (html, parse("<table><caption>{html}").tables[0].caption) == (html, text)
   expect (html, in_aria) == (html, "tbody({text})")
 }
 
@@ -191,7 +188,7 @@ test "a hidden element that's left open hides nothing after its cell or caption"
 }
 
 test "a caption that's itself hidden still gives its text" {
-  expect read_page("<table><caption hidden>a<b hidden>x</b>").tables[0].caption == "a"
+  expect parse("<table><caption hidden>a<b hidden>x</b>").tables[0].caption == "a"
 }
 
 test "a table that's hidden in a cell isn't mentioned there, but has its number and its text" {
@@ -259,7 +256,7 @@ fn draw_content(edit rng: random.Rng, depth: Int) -> (Text, Text) {
 
 // Hidden tables are numbered too, so the numbers of the others are left out.
 fn first_table_text(html: Str) -> Text {
-  table = read_page(html).tables[0]
+  table = parse(html).tables[0]
   cells = table.row_groups.flat_map(group => group.rows.flat_map(row => row))
   text = "{table.caption}|{cells.map(cell => cell.text).join("|")}"
   text.split_in(digits).list().join("")

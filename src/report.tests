@@ -1,18 +1,12 @@
 import random
 import ./drawn
-import ./page { Page }
 import ./samples { report_lines }
-import ./stream { Stream }
 
-// Returns the report's line for each cell that has this text.
+// Returns the headers that the report gives for each cell that has this text.
 fn lines_for(html: Str, text: Str) -> List<Text> {
-  var lines = List<Text>()
-  write("page", Review.of(Page.parse(Stream.read(html))), line => {
-    (address, some(rest)) = line.cut_text(" \"{text}\" | ") else return
-    if address.starts_with("  R") { lines.push(rest) }
-  })
-
-  lines
+  report_lines(html)
+    .filter(line => line.starts_with("  R"))
+    .filter_map(line => line.cut_text(" \"{text}\" | ").1.map(heard => "{heard}"))
 }
 
 const top = "<table><tr><th id=a>A<th id=b scope=col>B<th id=c>C<th id=blank><tr><th id=r>R"

@@ -1,12 +1,11 @@
 import random
 import ./drawn
 import ./samples
-import ./stream { Stream }
 
 test "nesting is bounded, and the page goes on after it" {
   depth = max_nesting + 5
   nest = "{"<table><th>x".repeat(depth)}{"</table>".repeat(depth)}"
-  html = Page.parse(Stream.read("{nest}<table><th>last</table>"))
+  html = samples.parse("{nest}<table><th>last</table>")
   checked = Review.of(html)
   expect checked.problems.count(problem => problem.kind == :too_deep) == 1
   expect checked.tables.count(table => table.outcome is :checked(_)) == max_nesting + 1
@@ -63,7 +62,7 @@ test "a layout table gets no note for its hidden cells" {
 }
 
 fn places_of(kind: problems.Kind, html: Str) -> List<Position> {
-  parsed = Page.parse(Stream.read(html))
+  parsed = samples.parse(html)
   Review.of(parsed).problems.filter(problem => problem.kind == kind).map(problem => problem.at)
 }
 
@@ -83,7 +82,7 @@ test "whatever comes before a table, it's either found, or one error says why no
     for _ in 0..3 {
       soup = List.filled_by(rng.below(12), _ => drawn.pick(edit rng, few)).join("")
       html = "{soup}><table></table>"
-      tables = Page.parse(Stream.read(html)).tables
+      tables = samples.parse(html).tables
       expect (html, tables.size + places_of(:unclosed_markup, html).size) == (html, 1)
     }
   }
@@ -142,7 +141,7 @@ test "a table that no plain template is around is either numbered or warned of" 
     }
 
     expect (html, places_of(:shadow_table, html)) == (html, warned)
-    expect Page.parse(Stream.read(html)).tables.map(table => (table.number, table.at))
+    expect samples.parse(html).tables.map(table => (table.number, table.at))
       == List.filled_by(numbered.size, index => (index + 1, numbered[index]))
 
     lines = samples.report_lines(html)

@@ -6,17 +6,19 @@ import ./report
 import ./review { Checked, Review }
 import ./stream { Stream }
 
+pub fn parse(html: Str) -> Page { Page.parse(Stream.read(html)) }
+
 // Lays out a table that has this inside it.
 pub fn lay_out(html: Str) -> (Grid, List<Problem>) {
   var found = List<Problem>()
-  parsed = Page.parse(Stream.read("<table>{html}</table>"))
+  parsed = parse("<table>{html}</table>")
   laid_out = Grid.of(parsed.tables[0].row_groups, parsed.tables[0].column_groups, edit found)
   (laid_out, found)
 }
 
 // Returns the page's first table, and all of the page's problems.
 pub fn check(html: Str) -> (Checked, List<Problem>) {
-  parsed = Page.parse(Stream.read(html))
+  parsed = parse(html)
   reviewed = Review.of(parsed)
   :checked(table) = reviewed.tables[0].outcome else panic("the first table is checked")
   (table, reviewed.problems)
@@ -24,7 +26,7 @@ pub fn check(html: Str) -> (Checked, List<Problem>) {
 
 // Returns the page's problems of these kinds, as "kind: message".
 pub fn problems_in(html: Str, kinds: [problems.Kind]) -> List<Text> {
-  parsed = Page.parse(Stream.read(html))
+  parsed = parse(html)
   Review.of(parsed).problems
     .filter(problem => kinds.has(problem.kind))
     .map(problem => "{problem.kind.name}: {problem.message}")
@@ -32,13 +34,13 @@ pub fn problems_in(html: Str, kinds: [problems.Kind]) -> List<Text> {
 
 pub fn report_lines(html: Str) -> List<Text> {
   var lines = List<Text>()
-  report.write("page", Review.of(Page.parse(Stream.read(html))), line => lines.push(line))
+  report.write("page", Review.of(parse(html)), line => lines.push(line))
   lines
 }
 
 // Writes each table as in "thead(a,b) tbody(c,d/e,f)", with " | " between tables.
 pub fn outline(html: Str) -> Text {
-  Page.parse(Stream.read(html)).tables
+  parse(html).tables
     .map(
       table => table.row_groups
         .map(group => {
