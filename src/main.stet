@@ -7,6 +7,7 @@ import cli
 import io
 import system
 import ./page { Page }
+import ./reader
 import ./report
 import ./review { Review }
 import ./stream { Stream }
@@ -30,7 +31,7 @@ table Verdict | exit_code: u8 {
 fn read_page(file: cli.FileOrDash) -> Page {
   source = io.reader_or_stdin(file.path()).read_all()
   tags = Stream.read(source)
-  html = Page.parse(tags)
+  html = reader.find_tables(tags)
   has_no_tables = html.tables.is_empty() and html.shadow_tables.is_empty()
   if has_no_tables and not tags.looks_like_text { fail stream.StreamError.not_html }
   html

@@ -2,11 +2,12 @@
 import ./grid { Grid }
 import ./page { Page }
 import ./problems { Problem }
+import ./reader
 import ./report
 import ./review { Checked, Review }
 import ./stream { Stream }
 
-pub fn parse(html: Str) -> Page { Page.parse(Stream.read(html)) }
+pub fn parse(html: Str) -> Page { reader.find_tables(Stream.read(html)) }
 
 // Lays out a table that has this inside it.
 pub fn lay_out(html: Str) -> (Grid, List<Problem>) {

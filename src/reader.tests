@@ -1,6 +1,7 @@
 import random
 import html/appearance
 import ./drawn
+import ./page { GroupKind }
 import ./samples { outline, parse }
 
 fn cell_text(html: Str) -> Text {
