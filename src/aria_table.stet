@@ -1,18 +1,8 @@
 // Builds a table from the ARIA roles of the elements inside it.
+import ./aria
 import ./content { Content }
 import ./page { Element, RowGroup, Table }
-import ./tokenizer { Tag }
 import ./visibility { is_hidden }
-
-// Returns none if the tag doesn't begin an ARIA table.
-pub fn table_role(tag: Tag) -> Text? {
-  role = try tag.role()
-  if role is "table" | "grid" | "treegrid" and not page.is_html_part(tag.name) {
-    role
-  } else {
-    none
-  }
-}
 
 // `level` is that of the table's own element, as nesting.stet counts. `group`, `row` and `hidden`
 // are those of its open row group, its open row and the outermost open element that hides its
@@ -42,7 +32,7 @@ pub fn OpenTable.content(self) -> edit Content? {
 // Takes any element that begins in this table, but outside its cells.
 pub fn OpenTable.start(edit self, take element: Element, level: Int) {
   if @hidden is none and is_hidden(element.tag) { @hidden = level }
-  match element.tag.role() else "" {
+  match aria.role_of(element.tag) else "" {
     "rowgroup" if @group is none and @row is none => {
       @group = level
       if @hidden is none { @add_group(is_run: false) }

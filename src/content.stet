@@ -1,5 +1,6 @@
 // Works out the words that a cell or a caption holds, from the tags and text inside it.
 import unicode
+import ./aria
 import ./tokenizer { Tag }
 import ./visibility { is_hidden }
 
@@ -106,14 +107,9 @@ pub fn Content.words_or_control(self) -> Text {
   if words.is_empty() and @first_control is some(name) { "[{name}]" } else { words }
 }
 
-const control_roles: Set<Text> = Set.of([
-  "button", "checkbox", "combobox", "img", "link", "listbox", "menuitem", "meter", "progressbar",
-  "radio", "searchbox", "slider", "spinbutton", "switch", "tab", "textbox",
-])
-
 // These are the controls that are usually named by the words inside them, and so have no stand-in.
 fn control_name(tag: Tag) -> Text? {
-  if tag.role() is some(role) and control_roles.has(role) { return role }
+  if aria.control_role(tag) is some(role) { return role }
   match tag.name {
     "a" if tag.get("href") is not none => "link"
     "button" | "canvas" | "details" | "embed" | "object" => tag.name

@@ -2,6 +2,7 @@
 import ./content
 import ./grid { Cell }
 import ./headers { Relation }
+import ./page { Table }
 import ./problems { Kind, Problem, is_reported }
 import ./review { Checked }
 import ./sweep { max_headers }
@@ -83,9 +84,9 @@ pub spec fn flags_first_takeover(table: Checked, found: [Problem]) -> Bool {
   }
 }
 
-pub fn check(table: Checked, table_at: Position) -> List<Problem> {
+pub fn check(table: Checked, written: Table) -> List<Problem> {
   // **No orphan is missed.**
-  claim flags_every_orphan(table, table_at, result)
+  claim flags_every_orphan(table, written.at, result)
 
   // **Weak context isn't missed.**
   claim flags_first_weak_context(table, result)
@@ -93,7 +94,7 @@ pub fn check(table: Checked, table_at: Position) -> List<Problem> {
   // **No guess replaces a header unnoticed.**
   claim flags_first_takeover(table, result)
 
-  orphans(table, table_at)
+  orphans(table, written)
     + gaps(table)
     + weak_context(table)
     + replaced_header(table)
@@ -117,8 +118,8 @@ fn about(table: Checked, index: Int, kind: Kind, fault: Str) -> Problem {
   Problem { kind, at: cell.at, message: "{cell.name()} {fault}" }
 }
 
-fn orphans(table: Checked, table_at: Position) -> List<Problem> {
-  claim flags_every_orphan(table, table_at, result)
+fn orphans(table: Checked, written: Table) -> List<Problem> {
+  claim flags_every_orphan(table, written.at, result)
 
   var found = List<Problem>()
   for index, assigned in table.assigned {
@@ -131,14 +132,14 @@ fn orphans(table: Checked, table_at: Position) -> List<Problem> {
     or table.assigned.any(assigned => not assigned.headers.is_empty())
   if has_headers or found.is_empty() { return found }
 
-  advice = if table.grid.cells.any(cell => cell.is_aria()) {
+  advice = if written.is_aria() {
     `add cells with role="columnheader" or role="rowheader"`
   } else {
     `add <th> cells, or role="presentation" if the table is only for layout`
   }
 
   message = "there are no headers, which orphans {found.size.with_noun("cell", "cells")}; {advice}"
-  [Problem { kind: :no_headers, at: table_at, message }]
+  [Problem { kind: :no_headers, at: written.at, message }]
 }
 
 // A list with column headers alone is fine, so a missing header counts only if other cells have

@@ -1,7 +1,7 @@
 // Lays out one table: puts its row groups in order, bounds its spans and gives each cell its area.
 import ./content
 import ./layout { Area, Extent, Shape, is_unshifted }
-import ./page { ColumnGroup, Element, GroupKind, RowGroup }
+import ./page { ColumnGroup, Element, GroupKind, RowGroup, is_aria_cell }
 import ./problems { Kind, Problem, is_reported, quote }
 import ./spans { Span }
 import ./tokenizer { Position, Tag }
@@ -313,8 +313,6 @@ pub fn Grid.column_group(self, column: Int) -> Extent? {
 }
 
 pub fn Cell.is_aria(self) -> Bool { is_aria_cell(@tag) }
-
-fn is_aria_cell(tag: Tag) -> Bool { tag.name is not "td" | "th" }
 
 pub fn Cell.id(self) -> Str? { @tag.get("id") }
 

@@ -4,6 +4,12 @@ import ./content { Content }
 import ./page { ColumnGroup, Element, GroupKind, RowGroup, Table }
 import ./visibility { is_hidden }
 
+// This counts the <table> itself.
+pub fn is_part(name: Str) -> Bool {
+  name is "td" | "th" | "tr" | "table" | "caption" | "colgroup" | "col" | "thead" | "tbody"
+    | "tfoot"
+}
+
 // The innermost element of a table that's still open.
 type Inside = table | caption | column_group | row_group | row | cell(Element)
 

@@ -1,4 +1,5 @@
 // A page's tables as they're written, before they're laid out. reader.stet fills these in.
+import ./aria
 import ./content { Content }
 import ./tokenizer { Position, Tag }
 
@@ -28,6 +29,8 @@ pub data Table {
   has_end_tag: Bool = false,             // This is also true if its element needs none.
 }
 
+pub fn Table.is_aria(self) -> Bool { @tag.name != "table" }
+
 pub fn Table.last_group(self) -> edit RowGroup {
   @row_groups.last() else panic("a row is always in a row group")
 }
@@ -38,12 +41,6 @@ pub fn Table.add_to_last_row(edit self, take element: Element, inside: Content) 
   row.push(Cell { at: element.at, tag: element.tag, text })
 }
 
-// These never make an ARIA table or a part of one, whatever their roles are.
-pub fn is_html_part(name: Str) -> Bool {
-  name is "td" | "th" | "tr" | "table" | "caption" | "colgroup" | "col" | "thead" | "tbody"
-    | "tfoot"
-}
-
 pub data Page {
   tables: List<Table> = [],
   ids: Map<Text, Position> = Map(),  // This has the first element with each id.
@@ -52,11 +49,14 @@ pub data Page {
   unclosed: Position? = none,  // This is the earliest markup that hides the rest of the page.
 }
 
+pub fn is_aria_cell(cell: Tag) -> Bool { cell.name is not "td" | "th" }
+
+pub fn is_header(cell: Tag) -> Bool { cell.name == "th" or aria.has_header_role(cell) }
+
 fn text_of(cell: Tag, inside: Content) -> Text {
   label = content.tidy(cell.get("aria-label") else "")
   if not label.is_empty() { return label }
 
   // A control with no words gives other cells no context, so it leaves a header blank.
-  is_header = cell.name == "th" or cell.role() is some("columnheader" | "rowheader")
-  if is_header { inside.words() } else { inside.words_or_control() }
+  if is_header(cell) { inside.words() } else { inside.words_or_control() }
 }

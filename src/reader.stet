@@ -1,10 +1,11 @@
 // Finds a page's tables in its stream of tags. What's inside each one is passed on to its builder,
 // in html_table.stet or aria_table.stet.
+import ./aria
 import ./aria_table
 import ./content { Content }
 import ./html_table
 import ./nesting
-import ./page { Element, Page, Table, is_html_part }
+import ./page { Element, Page, Table }
 import ./stream { Stream }
 import ./templates { Templates }
 import ./tokenizer { Position, Tag }
@@ -28,8 +29,9 @@ pub fn find_tables(tags: Stream) -> Page {
   reader.finish(unclosed: templates.outermost() else tags.unclosed)
 }
 
+// A part of a <table> never makes an ARIA table, whatever its role is.
 fn begins_table(tag: Tag) -> Bool {
-  tag.name == "table" or aria_table.table_role(tag) is not none
+  tag.name == "table" or (aria.has_table_role(tag) and not html_table.is_part(tag.name))
 }
 
 // Each kind of table has its own stack, so that a <td> finds its <table> with no search, however
@@ -59,7 +61,7 @@ fn Reader.start(edit self, at: Position, tag: Tag, is_self_closing: Bool) {
   while @elements.ended_by_start_tag(tag.name) is some(level) { @end_from(level) }
   if tag.name == "table" {
     @start_html_table(at, tag)
-  } else if not is_html_part(tag.name) {
+  } else if not html_table.is_part(tag.name) {
     @start_element(at, tag, is_self_closing)
   } else if edit @open_html.last() is some(current) {
     current.start_part(Element { at, tag })
@@ -71,7 +73,7 @@ fn Reader.start(edit self, at: Position, tag: Tag, is_self_closing: Bool) {
 
 fn Reader.start_element(edit self, at: Position, tag: Tag, is_self_closing: Bool) {
   level = @elements.push(tag.name)
-  if aria_table.table_role(tag) is not none {
+  if aria.has_table_role(tag) {
     @open_aria.push(aria_table.OpenTable.new(@new_table(at, tag, level), level))
   } else if edit @content() is some(inside) {
     inside.add_start(tag, level)
@@ -84,7 +86,7 @@ fn Reader.start_element(edit self, at: Position, tag: Tag, is_self_closing: Bool
 }
 
 fn Reader.end(edit self, name: Str) {
-  if not is_html_part(name) { return @end_element(name) }
+  if not html_table.is_part(name) { return @end_element(name) }
   edit current = @open_html.last() else return
   if name == "table" { return @end_html_table(has_end_tag: true) }
   if current.end_part(name) { @end_from(current.level + 1) }

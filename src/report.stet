@@ -1,6 +1,6 @@
 // Writes a review as plain lines, which read as well through a screen reader as on a screen.
 import printf
-import ./aria_table
+import ./aria
 import ./headers { Relation }
 import ./problems { Problem, Severity, quote }
 import ./review { Checked, Review, TableReview }
@@ -40,7 +40,7 @@ pub fn write<E>(file_name: Str, page: Review, print: fn(Str) fails E) fails E {
 fn title(reviewed: TableReview) -> Text {
   table = reviewed.table
   var line = "Table {table.number}"
-  if aria_table.table_role(table.tag) is some(role) { line.add(" (ARIA {role})") }
+  if table.is_aria() and aria.role_of(table.tag) is some(role) { line.add(" (ARIA {role})") }
   if not table.caption.is_empty() { line.add(" {quote(table.caption)}") }
   line.add(" at line {table.at.line}")
   if table.parent is some(parent) { line.add(", inside table {parent}") }

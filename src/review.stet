@@ -1,4 +1,5 @@
 // Checks each table of a page on its own, and gathers the problems.
+import ./aria
 import ./context { flags_every_orphan, flags_first_takeover, flags_first_weak_context }
 import ./grid { Grid, flags_every_absurd_span }
 import ./headers { Assigned }
@@ -53,7 +54,7 @@ spec fn are_all_reported(part: [Problem], whole: [Problem]) -> Bool {
 
 spec fn is_checked_alone(table: Table, outcome: Outcome) -> Bool {
   if table.depth > 32 { return outcome is :too_deep }
-  if table.tag.role() is some("presentation" | "none") { return outcome is :for_layout }
+  if aria.role_of(table.tag) is some("presentation" | "none") { return outcome is :for_layout }
   outcome is :checked(checked) and checked == Checked.of(table.row_groups, table.column_groups).0
 }
 
@@ -163,7 +164,7 @@ fn check_table(table: Table, page_ids: Map<Text, Position>) -> (Outcome, List<Pr
     found.push(Problem { kind: :unclosed_table, at: table.at, message })
   }
 
-  if table.tag.role() is some("presentation" | "none") { return (:for_layout, found) }
+  if aria.has_layout_role(table.tag) { return (:for_layout, found) }
   if not table.hidden_cells.is_empty() {
     count = table.hidden_cells.size.with_noun("hidden cell", "hidden cells")
     message = "the report leaves out {count}"
@@ -174,7 +175,7 @@ fn check_table(table: Table, page_ids: Map<Text, Position>) -> (Outcome, List<Pr
   found.append(unlisted(table, checked.grid))
   found.append(in_markup)
   found.append(references.check(checked.grid.cells, checked.roles, table.hidden_cells, page_ids))
-  found.append(context.check(checked, table.at))
+  found.append(context.check(checked, table))
   (:checked(checked), found)
 }
 
@@ -186,7 +187,7 @@ fn unlisted(table: Table, laid_out: Grid) -> List<Problem> {
     Problem { kind: :misplaced_cell, at, message: "this cell isn't in a row, so it's left out" }
   })
 
-  if table.tag.name != "table" and laid_out.cells.is_empty() {
+  if table.is_aria() and laid_out.cells.is_empty() {
     message = "the table has no cells that can be checked"
     found.push(Problem { kind: :empty_table, at: table.at, message })
   }

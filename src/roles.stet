@@ -1,5 +1,7 @@
 // Decides which cells are headers, and which way each one faces. All of the guessing is here.
+import ./aria
 import ./grid { Cell, Grid }
+import ./page { is_header }
 import ./problems { Problem, quote }
 
 pub table Scope | label: Str {
@@ -13,7 +15,8 @@ pub data Role { scope: Scope, is_guess: Bool }
 
 pub spec fn follows_markup(cells: [Cell], cell_roles: [Role?]) -> Bool {
   cell_roles.size == cells.size and every i, cell in cells {
-    is_marked = cell.tag.name == "th" or cell.tag.role() is some("columnheader" | "rowheader")
+    is_marked =
+      cell.tag.name == "th" or aria.role_of(cell.tag) is some("columnheader" | "rowheader")
     (cell_roles[i] is not none) == is_marked
       and if stated_scope(cell) is some(scope) { cell_roles[i] == Role { scope, is_guess: false } }
       and if cell.tag.name is not "td" | "th" { follows_aria_role(cell, cell_roles[i]) }
@@ -21,7 +24,7 @@ pub spec fn follows_markup(cells: [Cell], cell_roles: [Role?]) -> Bool {
 }
 
 spec fn follows_aria_role(cell: Cell, role: Role?) -> Bool {
-  match cell.tag.role() else "" {
+  match aria.role_of(cell.tag) else "" {
     "columnheader" => role == Role { scope: :col, is_guess: false }
     "rowheader" => role == Role { scope: :row, is_guess: false }
     else => role is none
@@ -42,12 +45,10 @@ pub fn assign(table: Grid, edit found: List<Problem>) -> List<Role?> {
 }
 
 fn role_of(cell: Cell, survey: Survey) -> Role? {
+  if not is_header(cell.tag) { return none }
   if stated_scope(cell) is some(scope) { return Role { scope, is_guess: false } }
-  if not is_header(cell) { return none }
   Role { scope: survey.guess(cell), is_guess: true }
 }
-
-fn is_header(cell: Cell) -> Bool { cell.tag.name == "th" or stated_scope(cell) is not none }
 
 fn scope_attribute(cell: Cell) -> Str? {
   if cell.is_aria() { none } else { cell.tag.get("scope") }
@@ -55,7 +56,7 @@ fn scope_attribute(cell: Cell) -> Str? {
 
 fn stated_scope(cell: Cell) -> Scope? {
   written = Scope.from_name((scope_attribute(cell) else "").lower_ascii())
-  match cell.tag.role() else "" {
+  match aria.role_of(cell.tag) else "" {
     "columnheader" => if written == :colgroup { :colgroup } else { :col }
     "rowheader" => if written == :rowgroup { :rowgroup } else { :row }
     else => if cell.tag.name == "th" { written } else { none }
@@ -64,7 +65,7 @@ fn stated_scope(cell: Cell) -> Scope? {
 
 fn check_scope(cell: Cell, edit found: List<Problem>) {
   scope = scope_attribute(cell) else return
-  if not is_header(cell) {
+  if not is_header(cell.tag) {
     message = "{cell.name()} is a <td>, so its scope is ignored; make it a <th>"
     found.push(Problem { kind: :data_cell_scope, at: cell.at, message })
   } else if Scope.from_name(scope.lower_ascii()) is none {
@@ -85,13 +86,13 @@ type Survey {
 fn Survey.of(table: Grid) -> Survey {
   var last_headers = List.filled(table.row_count, 0)
   for index, cell in table.cells {
-    if is_header(cell) { last_headers[cell.area.rows.start] = index }
+    if is_header(cell.tag) { last_headers[cell.area.rows.start] = index }
   }
 
   var has_data = List.filled(table.row_count, false), cell_counts = List.filled(table.row_count, 0)
   for index, cell in table.cells {
     rows = cell.area.rows
-    is_data = not is_header(cell) and not is_padding(cell, index < last_headers[rows.start])
+    is_data = not is_header(cell.tag) and not is_padding(cell, index < last_headers[rows.start])
     for row in rows.start..rows.end {
       cell_counts[row] += 1
       if is_data { has_data[row] = true }
@@ -134,7 +135,7 @@ fn Survey.is_alone(self, cell: Cell) -> Bool { @cell_counts[cell.area.rows.start
 
 // A banner is a wide header that has a row to itself.
 fn Survey.is_banner(self, cell: Cell) -> Bool {
-  is_header(cell)
+  is_header(cell.tag)
     and cell.group.kind != :thead
     and @is_alone(cell)
     and cell.area.rows.size() == 1

@@ -27,31 +27,3 @@ pub port Tokenizer {
 pub fn Tag.get(self, name: Str) -> Str? {
   (try @attributes.first_where(attribute => attribute.name == name)).value[..]
 }
-
-// As in a browser, the first word that's a real role counts. Those after it are fallbacks.
-pub fn Tag.role(self) -> Text? {
-  for written in (try @get("role")).words() {
-    word = written.lower_ascii()
-    if is_role(word) { return word }
-  }
-
-  none
-}
-
-fn is_role(word: Str) -> Bool {
-  aria_roles.has(word) or word.starts_with("doc-") or word.starts_with("graphics-")
-}
-
-// These are the roles of WAI-ARIA 1.2 that aren't abstract.
-const aria_roles: Set<Text> = Set.of([
-  "alert", "alertdialog", "application", "article", "banner", "blockquote", "button", "caption",
-  "cell", "checkbox", "code", "columnheader", "combobox", "complementary", "contentinfo",
-  "definition", "deletion", "dialog", "directory", "document", "emphasis", "feed", "figure", "form",
-  "generic", "grid", "gridcell", "group", "heading", "img", "insertion", "link", "list", "listbox",
-  "listitem", "log", "main", "marquee", "math", "menu", "menubar", "menuitem", "menuitemcheckbox",
-  "menuitemradio", "meter", "navigation", "none", "note", "option", "paragraph", "presentation",
-  "progressbar", "radio", "radiogroup", "region", "row", "rowgroup", "rowheader", "scrollbar",
-  "search", "searchbox", "separator", "slider", "spinbutton", "status", "strong", "subscript",
-  "superscript", "switch", "tab", "table", "tablist", "tabpanel", "term", "textbox", "time",
-  "timer", "toolbar", "tooltip", "tree", "treegrid", "treeitem",
-])
