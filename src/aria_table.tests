@@ -98,7 +98,7 @@ test "a table is unclosed only if it needs an end tag, and lacks its own" {
 test "scope means nothing on an ARIA cell, and no message calls one a <td>" {
   cells = "<b role=columnheader scope=colgroup>A</b><b role=rowheader scope=x>B</b><i role=cell scope=col id=c>C</i><i role=cell headers=c>D</i>"
   html = grid("<div role=row>{cells}</div>")
-  expect samples.check(html).0.roles.map(role => role?.scope)
+  expect samples.check(html).0.facings.map(facing => facing?.scope)
     == [some(:col), some(:row), none, none]
   expect samples.problems_in(html, [:invalid_scope, :data_cell_scope, :weak_reference]) == [
     `weak_reference: R1 C3 "C" is named as the header "c", but it's a data cell, which some screen readers skip`,

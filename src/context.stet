@@ -10,7 +10,7 @@ import ./tokenizer { Position }
 
 spec fn is_orphan(table: Checked, index: Int) -> Bool {
   0 <= index < table.grid.cells.size
-    and table.roles[index] is none
+    and table.facings[index] is none
     and table.grid.cells[index].text.size > 0
     and table.assigned[index].headers.size == 0
 }
@@ -22,7 +22,7 @@ spec fn is_flagged(table: Checked, table_at: Position, index: Int, found: [Probl
     (problem.kind == :orphan and problem.at == table.grid.cells[index].at)
       or (problem.kind == :no_headers
         and problem.at == table_at
-        and every role in table.roles { role is none })
+        and every facing in table.facings { facing is none })
   }
 }
 
@@ -36,7 +36,7 @@ pub spec fn flags_every_orphan(table: Checked, table_at: Position, found: [Probl
 spec fn is_unexplained(table: Checked, index: Int) -> Bool {
   cells = table.grid.cells
   0 <= index < cells.size
-    and table.roles[index] is none
+    and table.facings[index] is none
     and cells[index].text.size > 0
     and table.assigned[index].headers.size > 0
     and every header in table.assigned[index].headers {
@@ -57,7 +57,7 @@ pub spec fn flags_first_weak_context(table: Checked, found: [Problem]) -> Bool {
 // Whether the cell at `index` is a data cell, blank or not, that gets this header by a guess.
 spec fn is_guessed_for(table: Checked, header: Int, index: Int) -> Bool {
   0 <= index < table.grid.cells.size
-    and table.roles[index] is none
+    and table.facings[index] is none
     and any heard in table.assigned[index].headers {
       heard.cell == header and heard.basis == :guess
     }
@@ -103,7 +103,7 @@ pub fn check(table: Checked, written: Table) -> List<Problem> {
 
 // A blank cell has nothing that needs explaining, and is often just a corner or a spacer.
 fn holds_data(table: Checked, index: Int) -> Bool {
-  table.roles[index] is none and not table.grid.cells[index].is_blank()
+  table.facings[index] is none and not table.grid.cells[index].is_blank()
 }
 
 fn is_unnamed_image(header: Cell) -> Bool { header.announcement() == content.unnamed_image }
@@ -128,7 +128,7 @@ fn orphans(table: Checked, written: Table) -> List<Problem> {
     }
   }
 
-  has_headers = table.roles.any(role => role is not none)
+  has_headers = table.facings.any(facing => facing is not none)
     or table.assigned.any(assigned => not assigned.headers.is_empty())
   if has_headers or found.is_empty() { return found }
 
@@ -234,7 +234,7 @@ fn guessed_for_data(table: Checked) -> Set<Int> {
       guessed.has(header) == any earlier in 0..index { is_guessed_for(table, header, earlier) }
     }
 
-    if table.roles[index] is not none { continue }
+    if table.facings[index] is not none { continue }
     guessed.extend(
       assigned.headers.filter(header => header.basis == :guess).map(header => header.cell)
     )
@@ -250,10 +250,10 @@ fn idle_headers(table: Checked) -> List<Problem> {
   }
 
   for index, cell in table.grid.cells {
-    role = table.roles[index] else continue
+    facing = table.facings[index] else continue
     first_column = cell.area.columns.start
     if cell.is_blank() {
-      is_corner = first_column == 0 and role.scope == :col
+      is_corner = first_column == 0 and facing.scope == :col
       if not is_corner {
         found.push(about(table, index, :blank_header, "is a header with nothing to announce"))
       }
@@ -261,7 +261,7 @@ fn idle_headers(table: Checked) -> List<Problem> {
       found.push(about(table, index, :unused_header, "is a header, but heads no cell"))
     }
 
-    if role.scope == :colgroup and table.grid.column_group(first_column) is none {
+    if facing.scope == :colgroup and table.grid.column_group(first_column) is none {
       fault = "has scope=\"colgroup\" but is in no <colgroup>, so it heads just its own columns"
       found.push(about(table, index, :no_column_group, fault))
     }

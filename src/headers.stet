@@ -1,7 +1,7 @@
 // Gives each cell of one table its headers. It sees no other table, so it can't borrow from one.
 import ./grid { Cell, Grid }
 import ./position { Axis, is_fit_header }
-import ./roles { Role }
+import ./scopes { Facing }
 import ./sweep { Found }
 
 // `other` is a named header that's in line with neither the cell's row nor its column.
@@ -42,13 +42,13 @@ spec fn are_as_named(cells: [Cell], index: Int, headers: [Header]) -> Bool {
     }
 }
 
-spec fn are_in_line(table: Grid, cell_roles: [Role?], index: Int, headers: [Header]) -> Bool {
+spec fn are_in_line(table: Grid, facings: [Facing?], index: Int, headers: [Header]) -> Bool {
   every header in headers {
     axis = if header.relation == :row { Axis.row } else { Axis.column }
     header.relation != :other
-      and is_fit_header(axis, table, cell_roles, header.cell, index)
+      and is_fit_header(axis, table, facings, header.cell, index)
       and header.basis
-        == if cell_roles[header.cell]?.is_guess == true { Basis.guess } else { Basis.scope }
+        == if facings[header.cell]?.is_guess == true { Basis.guess } else { Basis.scope }
   }
 }
 
@@ -71,8 +71,8 @@ pub fn index_ids(cells: [Cell]) -> Map<Text, Int> {
   ids
 }
 
-pub fn assign(table: Grid, cell_roles: [Role?]) -> List<Assigned> {
-  require cell_roles.size == table.cells.size
+pub fn assign(table: Grid, facings: [Facing?]) -> List<Assigned> {
+  require facings.size == table.cells.size
   claim result.size == table.cells.size
 
   // **Named headers win.** A cell that names its headers gets just those.
@@ -82,25 +82,25 @@ pub fn assign(table: Grid, cell_roles: [Role?]) -> List<Assigned> {
 
   // **No wrong heading.** Any other cell only gets headers of its own rows, columns or groups.
   claim every index, cell in table.cells {
-    if cell.named_ids().is_empty() { are_in_line(table, cell_roles, index, result[index].headers) }
+    if cell.named_ids().is_empty() { are_in_line(table, facings, index, result[index].headers) }
   }
 
   ids = index_ids(table.cells)
-  rows = position.headers_on(:row, table, cell_roles)
-  columns = position.headers_on(:column, table, cell_roles)
+  rows = position.headers_on(:row, table, facings)
+  columns = position.headers_on(:column, table, facings)
   var assigned = List<Assigned>()
   for index, cell in table.cells {
     replaced = columns[index].replaced
     assigned.push(
       if cell.named_ids().is_empty() {
         Assigned {
-          headers: by_position(rows[index], :row, cell_roles)
-            + by_position(columns[index], :column, cell_roles),
+          headers: by_position(rows[index], :row, facings)
+            + by_position(columns[index], :column, facings),
           replaced,
           is_cut_short: rows[index].is_cut_short or columns[index].is_cut_short,
         }
       } else {
-        Assigned { headers: by_name(index, table.cells, cell_roles, ids), replaced }
+        Assigned { headers: by_name(index, table.cells, facings, ids), replaced }
       }
     )
   }
@@ -108,15 +108,15 @@ pub fn assign(table: Grid, cell_roles: [Role?]) -> List<Assigned> {
   assigned
 }
 
-fn by_position(found: Found, relation: Relation, cell_roles: [Role?]) -> List<Header> {
+fn by_position(found: Found, relation: Relation, facings: [Facing?]) -> List<Header> {
   found.headers.map(cell => {
-    role = cell_roles[cell] else panic("only headers are carried to other cells")
-    Header { cell, relation, basis: if role.is_guess { :guess } else { :scope } }
+    facing = facings[cell] else panic("only headers are carried to other cells")
+    Header { cell, relation, basis: if facing.is_guess { :guess } else { :scope } }
   })
 }
 
 // The headers come once each, in the author's order. They don't bring their own headers with them.
-fn by_name(index: Int, cells: [Cell], cell_roles: [Role?], ids: Map<Text, Int>) -> List<Header> {
+fn by_name(index: Int, cells: [Cell], facings: [Facing?], ids: Map<Text, Int>) -> List<Header> {
   require 0 <= index < cells.size
   proved require every id, first in ids { is_first_with_id(cells, first, id) }
   proved require every cell in cells {
@@ -139,18 +139,14 @@ fn by_name(index: Int, cells: [Cell], cell_roles: [Role?], ids: Map<Text, Int>) 
   }
 
   targets.keys().map(cell => {
-    Header {
-      cell,
-      relation: relation_of(cells[cell], cell_roles[cell], cells[index]),
-      basis: :named,
-    }
+    Header { cell, relation: relation_of(cells[cell], facings[cell], cells[index]), basis: :named }
   })
 }
 
-fn relation_of(header: Cell, role: Role?, cell: Cell) -> Relation {
+fn relation_of(header: Cell, facing: Facing?, cell: Cell) -> Relation {
   // A group header may be out of line with its cells, or above them and still head their rows.
-  if role?.scope == :rowgroup { return :row }
-  if role?.scope == :colgroup { return :column }
+  if facing?.scope == :rowgroup { return :row }
+  if facing?.scope == :colgroup { return :column }
   if header.area.rows.meets(cell.area.rows) { return :row }
   if header.area.columns.meets(cell.area.columns) { :column } else { :other }
 }

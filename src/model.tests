@@ -6,7 +6,7 @@ import ./headers { Basis, Header, Relation }
 import ./page { GroupKind }
 import ./review { Checked }
 import ./problems { Kind, Problem }
-import ./roles { Role, Scope }
+import ./scopes { Facing, Scope }
 import ./samples
 
 // The rows or the columns from `first` to `last`, which is included.
@@ -150,16 +150,16 @@ fn Cell.guess(self, cells: [Cell]) -> Scope {
   if data_cells.any(other => other.rows.first > @rows.last) { :col } else { :row }
 }
 
-fn Cell.role(self, cells: [Cell]) -> Role? {
-  if stated_scope(@written.kind) is some(scope) { return Role { scope, is_guess: false } }
-  if @is_header() { Role { scope: @guess(cells), is_guess: true } } else { none }
+fn Cell.facing(self, cells: [Cell]) -> Facing? {
+  if stated_scope(@written.kind) is some(scope) { return Facing { scope, is_guess: false } }
+  if @is_header() { Facing { scope: @guess(cells), is_guess: true } } else { none }
 }
 
-// A cell as it's met on the way down the columns, or along the rows. It has a `role` only if it's a
-// header that faces that way.
-data Met { index: Int, depth: Int, lanes: Range, reach: Range, role: Role?, is_blank: Bool }
+// A cell as it's met on the way down the columns, or along the rows. It has a `facing` only if it's
+// a header that faces that way.
+data Met { index: Int, depth: Int, lanes: Range, reach: Range, facing: Facing?, is_blank: Bool }
 
-fn Met.heads_group(self) -> Bool { @role?.scope is some(:colgroup | :rowgroup) }
+fn Met.heads_group(self) -> Bool { @facing?.scope is some(:colgroup | :rowgroup) }
 
 fn last_in_column_group(table: drawn.Table, column: Int) -> Int {
   var last = -1
@@ -175,10 +175,10 @@ fn walk(table: drawn.Table, cells: [Cell], is_down: Bool) -> List<Met> {
   var path = List<Met>()
   for index, cell in cells {
     (lanes, along) = if is_down { (cell.columns, cell.rows) } else { (cell.rows, cell.columns) }
-    var role = cell.role(cells)
-    if (role?.scope is some(:col | :colgroup)) != is_down { role = none }
+    var facing = cell.facing(cells)
+    if (facing?.scope is some(:col | :colgroup)) != is_down { facing = none }
     is_blank = cell.written.is_blank
-    path.push(Met { index, depth: along.first, lanes, reach: lanes, role, is_blank })
+    path.push(Met { index, depth: along.first, lanes, reach: lanes, facing, is_blank })
   }
 
   group_headers = path.filter(met => met.heads_group())
@@ -202,15 +202,17 @@ fn walk(table: drawn.Table, cells: [Cell], is_down: Bool) -> List<Met> {
 }
 
 fn Met.replaces(self, earlier: Met) -> Bool {
-  is_weaker = @role?.is_guess == true and earlier.role?.is_guess == false
-  @role?.scope == earlier.role?.scope and @reach == earlier.reach and not is_weaker
+  is_weaker = @facing?.is_guess == true and earlier.facing?.is_guess == false
+  @facing?.scope == earlier.facing?.scope and @reach == earlier.reach and not is_weaker
 }
 
 fn heads(header: Met, between: [Met], cell: Met) -> Bool {
-  if header.role is none or header.is_blank or not header.reach.meets(cell.lanes) { return false }
+  if header.facing is none or header.is_blank or not header.reach.meets(cell.lanes) { return false }
   successor = between.find_last_where(met => met.replaces(header)) else return true
   for lane in max(header.reach.first, cell.lanes.first)..=min(header.reach.last, cell.lanes.last) {
-    if not between[..successor].any(met => met.role is none and met.lanes.has(lane)) { return true }
+    if not between[..successor].any(met => met.facing is none and met.lanes.has(lane)) {
+      return true
+    }
   }
 
   false
@@ -221,7 +223,7 @@ fn by_position(path: [Met], index: Int, relation: Relation) -> List<Header> {
   end = path.find_where(met => met.index == index) else panic("a walk meets every cell")
   for step, header in path[..end] {
     if not heads(header, path[step + 1..end], path[end]) { continue }
-    basis: Basis = if header.role?.is_guess == true { :guess } else { :scope }
+    basis: Basis = if header.facing?.is_guess == true { :guess } else { :scope }
     found.push(Header { cell: header.index, relation, basis })
   }
 
@@ -293,11 +295,11 @@ test "each cell is where the model puts it, with a problem if it's absurd or ove
   }
 }
 
-test "each cell has the model's role and headers, with a problem if it's an orphan" (seed: u64) {
+test "each cell has the model's facing and headers, with a problem if it's an orphan" (seed: u64) {
   for table in drawn.both_kinds(seed, 10) {
     (checked, found) = samples.check(table.html())
     cells = lay_out(table)
-    expect checked.roles == cells.map(cell => cell.role(cells))
+    expect checked.facings == cells.map(cell => cell.facing(cells))
 
     var orphans = List<Int>()
     (along, down) = (walk(table, cells, is_down: false), walk(table, cells, is_down: true))

@@ -1,7 +1,7 @@
 // Finds the headers that each cell gets from its position and from their scopes.
 import ./grid { Cell, Grid }
 import ./layout { Area, Extent }
-import ./roles { Role, Scope }
+import ./scopes { Facing, Scope }
 import ./sweep { Found, Heading, Stop }
 
 // Column headers are carried down the table, and row headers from left to right.
@@ -44,41 +44,47 @@ spec fn begin_in(group: Extent, first: Extent, second: Extent) -> Bool {
 pub spec fn is_fit_header(
   axis: Axis,
   table: Grid,
-  cell_roles: [Role?],
+  facings: [Facing?],
   header: Int,
   cell: Int,
 ) -> Bool {
-  0 <= header < min(table.cells.size, cell_roles.size)
+  0 <= header < min(table.cells.size, facings.size)
     and 0 <= cell < table.cells.size
     and header != cell
     and table.cells[header].text.size > 0
-    and cell_roles[header] is some(role)
-    and (axis == :column) == (role.scope is :col | :colgroup)
-    and may_head(table, table.cells[header], role.scope, table.cells[cell])
+    and facings[header] is some(facing)
+    and (axis == :column) == (facing.scope is :col | :colgroup)
+    and may_head(table, table.cells[header], facing.scope, table.cells[cell])
 }
 
 // Whether `reach` begins with the header, and stops by its end or the end of its group.
-spec fn is_fair_reach(axis: Axis, table: Grid, header: Cell, role: Role?, reach: Extent) -> Bool {
+spec fn is_fair_reach(
+  axis: Axis,
+  table: Grid,
+  header: Cell,
+  facing: Facing?,
+  reach: Extent,
+) -> Bool {
   own = axis.lanes(header.area)
   reach.start == own.start
     and (reach.end <= own.end or match axis {
-      :row => role?.scope == :rowgroup and reach.end <= header.group.rows.end
-      :column => role?.scope == :colgroup
+      :row => facing?.scope == :rowgroup and reach.end <= header.group.rows.end
+      :column => facing?.scope == :colgroup
         and any group in table.column_groups { group.start <= own.start and reach.end <= group.end }
     })
 }
 
 // Returns the headers of each cell on one axis, as indexes of the table's cells.
-pub fn headers_on(axis: Axis, table: Grid, cell_roles: [Role?]) -> List<Found> {
-  require cell_roles.size == table.cells.size
+pub fn headers_on(axis: Axis, table: Grid, facings: [Facing?]) -> List<Found> {
+  require facings.size == table.cells.size
   claim result.size == table.cells.size
   claim every cell, found in result {
-    every header in found.headers { is_fit_header(axis, table, cell_roles, header, cell) }
+    every header in found.headers { is_fit_header(axis, table, facings, header, cell) }
   }
 
-  reaches = reaches_on(axis, table, cell_roles)
+  reaches = reaches_on(axis, table, facings)
   order = sweep_order(axis, table.cells)
-  stops = order.map(index => stop_at(axis, table.cells[index], cell_roles[index], reaches[index]))
+  stops = order.map(index => stop_at(axis, table.cells[index], facings[index], reaches[index]))
 
   var by_cell = List.filled(order.size, Found { headers: [], is_cut_short: false })
   for stop, found in sweep.headers_of(stops) {
@@ -108,11 +114,11 @@ fn sweep_order(axis: Axis, cells: [Cell]) -> List<Int> {
   order
 }
 
-fn stop_at(axis: Axis, cell: Cell, maybe_role: Role?, reach: Extent) -> Stop {
+fn stop_at(axis: Axis, cell: Cell, maybe_facing: Facing?, reach: Extent) -> Stop {
   var stop = Stop { lanes: axis.lanes(cell.area), heading: none }
-  if maybe_role is some(role) and axis_of(role.scope) == axis {
-    is_group = role.scope is :colgroup | :rowgroup
-    stop.heading = Heading { reach, is_group, is_guess: role.is_guess, is_blank: cell.is_blank() }
+  if maybe_facing is some(facing) and axis_of(facing.scope) == axis {
+    is_group = facing.scope is :colgroup | :rowgroup
+    stop.heading = Heading { reach, is_group, is_guess: facing.is_guess, is_blank: cell.is_blank() }
   }
 
   stop
@@ -120,21 +126,21 @@ fn stop_at(axis: Axis, cell: Cell, maybe_role: Role?, reach: Extent) -> Stop {
 
 // A plain header reaches its own lanes. A group header goes on to the end of its group, or to the
 // next group header that's as far out as it is, since authors often put several in one group.
-fn reaches_on(axis: Axis, table: Grid, cell_roles: [Role?]) -> List<Extent> {
-  require cell_roles.size == table.cells.size
+fn reaches_on(axis: Axis, table: Grid, facings: [Facing?]) -> List<Extent> {
+  require facings.size == table.cells.size
   claim result.size == table.cells.size
   claim every i, reach in result {
-    is_fair_reach(axis, table, table.cells[i], cell_roles[i], reach)
+    is_fair_reach(axis, table, table.cells[i], facings[i], reach)
   }
 
   var reaches = table.cells.map(cell => axis.lanes(cell.area)), group_headers = List<Int>()
   group_scope = if axis == :column { Scope.colgroup } else { Scope.rowgroup }
-  for index, role in cell_roles {
+  for index, facing in facings {
     invariant every header in group_headers {
-      0 <= header < index and cell_roles[header]?.scope == group_scope
+      0 <= header < index and facings[header]?.scope == group_scope
     }
 
-    if role?.scope == group_scope { group_headers.push(index) }
+    if facing?.scope == group_scope { group_headers.push(index) }
   }
 
   // `later` has the later headers that could end an earlier one's reach, with the nearest last.
@@ -143,7 +149,7 @@ fn reaches_on(axis: Axis, table: Grid, cell_roles: [Role?]) -> List<Extent> {
   for index in reverse group_headers {
     // Each reach begins as its cell's own lanes, and only grows within its group.
     invariant every i, reach in reaches {
-      is_fair_reach(axis, table, table.cells[i], cell_roles[i], reach)
+      is_fair_reach(axis, table, table.cells[i], facings[i], reach)
     }
 
     cell = table.cells[index]
@@ -160,7 +166,7 @@ fn reaches_on(axis: Axis, table: Grid, cell_roles: [Role?]) -> List<Extent> {
     }
 
     reaches[index] = Extent { start: own.start, end: max(own.end, end) }
-    prove is_fair_reach(axis, table, cell, cell_roles[index], reaches[index])
+    prove is_fair_reach(axis, table, cell, facings[index], reaches[index])
     later.push(cell.area)
   }
 

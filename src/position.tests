@@ -5,11 +5,11 @@ import ./samples { lay_out }
 fn heard(html: Str) -> Text {
   var problems = List<Problem>(), words = List<Text>()
   (table, _) = lay_out(html)
-  cell_roles = roles.assign(table, edit problems)
-  columns = headers_on(:column, table, cell_roles)
-  rows = headers_on(:row, table, cell_roles)
+  facings = scopes.assign(table, edit problems)
+  columns = headers_on(:column, table, facings)
+  rows = headers_on(:row, table, facings)
   for index, cell in table.cells {
-    if cell_roles[index] is not none { continue }
+    if facings[index] is not none { continue }
     words.push("{cell.text}={texts(table, columns[index])}/{texts(table, rows[index])}")
   }
 
@@ -100,9 +100,9 @@ test "agrees with a walk through every slot" (rows: List<List<Sample>>) {
 
   (table, _) = lay_out(html)
   areas = table.cells.map(cell => cell.area)
-  cell_roles = roles.assign(table, edit problems)
+  facings = scopes.assign(table, edit problems)
   for (axis, kind) in [(Axis.column, SampleKind.col), (Axis.row, SampleKind.row)] {
-    for index, found in headers_on(axis, table, cell_roles) {
+    for index, found in headers_on(axis, table, facings) {
       expect found.headers.sorted()
         == model(areas, kinds.map(each => each == kind), index, axis == :column)
     }

@@ -3,7 +3,7 @@ import ./grid { Cell }
 import ./headers { is_first_with_id }
 import ./page { Element }
 import ./problems { Kind, Problem, is_reported, quote }
-import ./roles { Role }
+import ./scopes { Facing }
 import ./tokenizer { Position }
 
 // A reference is sound if the table's first cell with that id isn't the one that names it.
@@ -25,7 +25,7 @@ pub spec fn flags_every_broken_reference(cells: [Cell], found: [Problem]) -> Boo
 // to explain a problem, and never supply a header.
 pub fn check(
   cells: [Cell],
-  cell_roles: [Role?],
+  facings: [Facing?],
   hidden_cells: [Element],
   page_ids: Map<Text, Position>,
 ) -> List<Problem> {
@@ -69,7 +69,7 @@ pub fn check(
     if not all_named.has(id) { continue }
     first_in_page = page_ids.get(id) else panic("the page has the ids of its cells")
     (kind, fault) =
-      header_fault(cell, cell_roles[index], ids.get(id) == index, first_in_page) else continue
+      header_fault(cell, facings[index], ids.get(id) == index, first_in_page) else continue
     message = "{cell.name()} is named as the header {quote(id)}, but {fault}"
     found.push(Problem { kind, at: cell.at, message })
   }
@@ -100,7 +100,7 @@ fn why_broken(index: Int, in_table: Int?, hidden: Position?, in_page: Position?)
 
 fn header_fault(
   cell: Cell,
-  role: Role?,
+  facing: Facing?,
   is_chosen: Bool,
   first_in_page: Position,
 ) -> (Kind, Text)? {
@@ -113,7 +113,7 @@ fn header_fault(
   }
 
   if cell.is_blank() { return (:weak_reference, "it has nothing to announce") }
-  if role is none {
+  if facing is none {
     what = if cell.is_aria() { "a data cell" } else { "a <td>" }
     return (:weak_reference, "it's {what}, which some screen readers skip")
   }

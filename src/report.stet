@@ -60,7 +60,7 @@ fn summary(outcome: review.Outcome) -> Text {
 
 fn cell_line(table: Checked, index: Int, announcements: [Text]) -> Text {
   var line = table.grid.cells[index].name()
-  if table.roles[index] is some(role) { line.add(" ({role.scope.label})") }
+  if table.facings[index] is some(facing) { line.add(" ({facing.scope.label})") }
   for relation in Relation.all {
     heard = table.assigned[index].headers.filter(header => header.relation == relation)
     if heard.is_empty() { continue }
@@ -68,7 +68,7 @@ fn cell_line(table: Checked, index: Int, announcements: [Text]) -> Text {
     line.add(" | {relation.name}: {texts.join(", ")}")
   }
 
-  if table.assigned[index].headers.is_empty() and table.roles[index] is none {
+  if table.assigned[index].headers.is_empty() and table.facings[index] is none {
     line.add(" | no headers")
   }
 

@@ -6,11 +6,11 @@ import ./headers { Assigned }
 import ./page { ColumnGroup, Page, RowGroup, Table, max_nesting }
 import ./problems { Problem, is_reported }
 import ./references { flags_every_broken_reference }
-import ./roles { Role }
+import ./scopes { Facing }
 import ./tokenizer { Position }
 
-pub data Checked { grid: Grid, roles: List<Role?>, assigned: List<Assigned> }
-  where roles.size == grid.cells.size and assigned.size == grid.cells.size
+pub data Checked { grid: Grid, facings: List<Facing?>, assigned: List<Assigned> }
+  where facings.size == grid.cells.size and assigned.size == grid.cells.size
 
 pub type Outcome = checked(Checked) | for_layout | too_deep
 pub data TableReview { table: read Table, outcome: Outcome }
@@ -20,15 +20,15 @@ pub data Review { tables: List<TableReview>, problems: List<Problem> }
 fn Checked.of(row_groups: [RowGroup], column_groups: [ColumnGroup]) -> (Checked, List<Problem>) {
   claim grid.has_just_the_cells_of(row_groups, result.0.grid.cells)
   claim grid.are_in_place(result.0.grid.cells)
-  claim roles.follows_markup(result.0.grid.cells, result.0.roles)
-  claim result.0.assigned == headers.assign(result.0.grid, result.0.roles)
+  claim scopes.follows_markup(result.0.grid.cells, result.0.facings)
+  claim result.0.assigned == headers.assign(result.0.grid, result.0.facings)
   claim flags_every_absurd_span(result.0.grid.cells, result.1)
 
   var found = List<Problem>()
   laid_out = Grid.of(row_groups, column_groups, edit found)
-  cell_roles = roles.assign(laid_out, edit found)
-  assigned = headers.assign(laid_out, cell_roles)
-  (Checked { grid: laid_out, roles: cell_roles, assigned }, found)
+  facings = scopes.assign(laid_out, edit found)
+  assigned = headers.assign(laid_out, facings)
+  (Checked { grid: laid_out, facings: facings, assigned }, found)
 }
 
 spec fn flags_all_that_is_unlisted(table: Table, laid_out: Grid, found: [Problem]) -> Bool {
@@ -174,7 +174,7 @@ fn check_table(table: Table, page_ids: Map<Text, Position>) -> (Outcome, List<Pr
   (checked, in_markup) = Checked.of(table.row_groups, table.column_groups)
   found.append(unlisted(table, checked.grid))
   found.append(in_markup)
-  found.append(references.check(checked.grid.cells, checked.roles, table.hidden_cells, page_ids))
+  found.append(references.check(checked.grid.cells, checked.facings, table.hidden_cells, page_ids))
   found.append(context.check(checked, table))
   (:checked(checked), found)
 }

@@ -4,9 +4,11 @@ import ./samples { lay_out }
 fn scopes(html: Str) -> Text {
   var found = List<Problem>(), words = List<Text>()
   (table, _) = lay_out(html)
-  for index, maybe_role in assign(table, edit found) {
-    role = maybe_role else continue
-    words.push("{table.cells[index].text}:{role.scope.name}{if role.is_guess { "?" } else { "" }}")
+  for index, maybe_facing in assign(table, edit found) {
+    facing = maybe_facing else continue
+    words.push(
+      "{table.cells[index].text}:{facing.scope.name}{if facing.is_guess { "?" } else { "" }}"
+    )
   }
 
   (words + found.map(problem => "[{problem.kind.name}]")).join(" ")

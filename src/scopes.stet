@@ -11,28 +11,29 @@ pub table Scope | label: Str {
   rowgroup      | "row group header"
 }
 
-pub data Role { scope: Scope, is_guess: Bool }
+// Which way a header faces, as its author stated or as it was guessed.
+pub data Facing { scope: Scope, is_guess: Bool }
 
-pub spec fn follows_markup(cells: [Cell], cell_roles: [Role?]) -> Bool {
-  cell_roles.size == cells.size and every i, cell in cells {
+pub spec fn follows_markup(cells: [Cell], facings: [Facing?]) -> Bool {
+  facings.size == cells.size and every i, cell in cells {
     is_marked =
       cell.tag.name == "th" or aria.role_of(cell.tag) is some("columnheader" | "rowheader")
-    (cell_roles[i] is not none) == is_marked
-      and if stated_scope(cell) is some(scope) { cell_roles[i] == Role { scope, is_guess: false } }
-      and if cell.tag.name is not "td" | "th" { follows_aria_role(cell, cell_roles[i]) }
+    (facings[i] is not none) == is_marked
+      and if stated_scope(cell) is some(scope) { facings[i] == Facing { scope, is_guess: false } }
+      and if cell.tag.name is not "td" | "th" { follows_aria_role(cell, facings[i]) }
   }
 }
 
-spec fn follows_aria_role(cell: Cell, role: Role?) -> Bool {
+spec fn follows_aria_role(cell: Cell, facing: Facing?) -> Bool {
   match aria.role_of(cell.tag) else "" {
-    "columnheader" => role == Role { scope: :col, is_guess: false }
-    "rowheader" => role == Role { scope: :row, is_guess: false }
-    else => role is none
+    "columnheader" => facing == Facing { scope: :col, is_guess: false }
+    "rowheader" => facing == Facing { scope: :row, is_guess: false }
+    else => facing is none
   }
 }
 
-// Returns a role for each cell, which is none for a data cell.
-pub fn assign(table: Grid, edit found: List<Problem>) -> List<Role?> {
+// Returns a facing for each cell, which is none for a data cell.
+pub fn assign(table: Grid, edit found: List<Problem>) -> List<Facing?> {
   claim result.size == table.cells.size
 
   // Only the author makes a cell a header, and a scope that they gave is never overruled by a
@@ -41,13 +42,13 @@ pub fn assign(table: Grid, edit found: List<Problem>) -> List<Role?> {
 
   for cell in table.cells { check_scope(cell, edit found) }
   survey = Survey.of(table)
-  table.cells.map(cell => role_of(cell, survey))
+  table.cells.map(cell => facing_of(cell, survey))
 }
 
-fn role_of(cell: Cell, survey: Survey) -> Role? {
+fn facing_of(cell: Cell, survey: Survey) -> Facing? {
   if not is_header(cell.tag) { return none }
-  if stated_scope(cell) is some(scope) { return Role { scope, is_guess: false } }
-  Role { scope: survey.guess(cell), is_guess: true }
+  if stated_scope(cell) is some(scope) { return Facing { scope, is_guess: false } }
+  Facing { scope: survey.guess(cell), is_guess: true }
 }
 
 fn scope_attribute(cell: Cell) -> Str? {
