@@ -2,6 +2,7 @@ import random
 import ./drawn
 import ./problems { Kind }
 import ./samples { outline }
+import ./wording
 
 fn row(text: Str) -> Text { "<div role=row><i role=cell>{text}</i></div>" }
 fn group(inside: Str) -> Text { "<div role=rowgroup>{inside}</div>" }
@@ -139,7 +140,7 @@ test "an index is read as a span's number is, and has to be from 1 to 100,000" {
     ("99999999999999999999", none),
   ] {
     html = grid("<div role=row><i role=cell>a</i><i role=cell aria-colindex='{index}'>b</i></div>")
-    expect samples.check(html).0.grid.cells[1].address() == "R1 C{column else 2}"
+    expect wording.address_of(samples.check(html).0.grid.cells[1]) == "R1 C{column else 2}"
     expect samples.problems_in(html, [:invalid_index]).is_empty() == (column is not none)
   }
 

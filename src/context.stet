@@ -3,7 +3,7 @@ import ./content
 import ./grid { Cell }
 import ./headers { Relation }
 import ./page { Table }
-import ./problems { Kind, Problem, is_reported }
+import ./problems { Kind, Problem, about, is_reported }
 import ./review { Checked }
 import ./sweep { max_headers }
 import ./tokenizer { Position }
@@ -113,18 +113,13 @@ fn is_title(header: Cell, cell: Cell, column_count: Int) -> Bool {
   header.area.columns.size() == column_count and cell.area.columns.size() < column_count
 }
 
-fn about(table: Checked, index: Int, kind: Kind, fault: Str) -> Problem {
-  cell = table.grid.cells[index]
-  Problem { kind, at: cell.at, message: "{cell.name()} {fault}" }
-}
-
 fn orphans(table: Checked, written: Table) -> List<Problem> {
   claim flags_every_orphan(table, written.at, result)
 
   var found = List<Problem>()
   for index, assigned in table.assigned {
     if holds_data(table, index) and assigned.headers.is_empty() {
-      found.push(about(table, index, :orphan, "has no headers"))
+      found.push(about(table.grid.cells[index], :orphan, "has no headers"))
     }
   }
 
@@ -162,14 +157,14 @@ fn gaps(table: Checked) -> List<Problem> {
 
     fault = "has no {relation.name} header, though other cells do"
     if is_expected {
-      found.append(lacking.map(index => about(table, index, kind, fault)))
+      found.append(lacking.map(index => about(table.grid.cells[index], kind, fault)))
     }
   }
 
   // One warning is enough, since the cells after such a cell usually have as many.
   if table.assigned.find_where(assigned => assigned.is_cut_short) is some(index) {
     fault = "is the first cell with over {max_headers} row or column headers; only {max_headers} are shown"
-    found.push(about(table, index, :too_many_headers, fault))
+    found.push(about(table.grid.cells[index], :too_many_headers, fault))
   }
 
   found
@@ -190,7 +185,7 @@ fn weak_context(table: Checked) -> List<Problem> {
 
     if is_weak {
       fault = "is the first cell whose headers are only titles or images with no alt"
-      return [about(table, index, :weak_context, fault)]
+      return [about(table.grid.cells[index], :weak_context, fault)]
     }
   }
 
@@ -211,7 +206,7 @@ fn replaced_header(table: Checked) -> List<Problem> {
 
     if assigned.replaced.any(older => words[older] != words[index]) and guessed.has(index) {
       fault = "is guessed to be a column header, and replaces one above it; give it a scope, or make it a <td>"
-      return [about(table, index, :replaced_header, fault)]
+      return [about(table.grid.cells[index], :replaced_header, fault)]
     }
   }
 
@@ -255,15 +250,17 @@ fn idle_headers(table: Checked) -> List<Problem> {
     if cell.is_blank() {
       is_corner = first_column == 0 and facing.scope == :col
       if not is_corner {
-        found.push(about(table, index, :blank_header, "is a header with nothing to announce"))
+        found.push(
+          about(table.grid.cells[index], :blank_header, "is a header with nothing to announce")
+        )
       }
     } else if not is_used[index] {
-      found.push(about(table, index, :unused_header, "is a header, but heads no cell"))
+      found.push(about(table.grid.cells[index], :unused_header, "is a header, but heads no cell"))
     }
 
     if facing.scope == :colgroup and table.grid.column_group(first_column) is none {
       fault = "has scope=\"colgroup\" but is in no <colgroup>, so it heads just its own columns"
-      found.push(about(table, index, :no_column_group, fault))
+      found.push(about(table.grid.cells[index], :no_column_group, fault))
     }
   }
 

@@ -2,9 +2,10 @@
 import ./content
 import ./layout { Area, Extent, Shape, is_unshifted }
 import ./page { ColumnGroup, Element, GroupKind, RowGroup, is_aria_cell }
-import ./problems { Kind, Problem, is_reported, quote }
+import ./problems { Kind, Problem, about, is_reported }
 import ./spans { Span }
 import ./tokenizer { Position, Tag }
+import ./wording { quote }
 
 pub data Group { kind: GroupKind, rows: Extent }
 pub data Cell { at: Position, tag: Tag, text: Text, area: Area, group: Group }
@@ -275,9 +276,8 @@ fn find_overlaps(cells: [Cell], starts: [Int], edit found: List<Problem>) {
     }
 
     other = cells[overlapped else continue]
-    message =
-      "{cell.name()} overlaps {other.name()}, so screen readers may disagree on their headers"
-    found.push(Problem { kind: :overlap, at: cell.at, message })
+    fault = "overlaps {wording.name_of(other)}, so screen readers may disagree on their headers"
+    found.push(about(cell, :overlap, fault))
   }
 }
 
@@ -286,8 +286,8 @@ fn find_wide_cells(cells: [Cell], used: Int, edit found: List<Problem>) {
   for cell in cells {
     span = width_of(cell.tag)
     if span.size <= used or span.flaw is not none { continue }
-    message = "{cell.name()} spans {span.size} columns, but the table's cells begin in only {used}"
-    found.push(Problem { kind: :long_span, at: cell.at, message })
+    fault = "spans {span.size} columns, but the table's cells begin in only {used}"
+    found.push(about(cell, :long_span, fault))
   }
 }
 
@@ -296,8 +296,7 @@ fn find_ignored_attributes(cells: [Cell], edit found: List<Problem>) {
     if not cell.is_aria() { continue }
     for attribute in ["colspan", "rowspan", "headers"] {
       if cell.tag.get(attribute) is none { continue }
-      message = "{cell.name()} has {attribute}, which browsers only heed in a <table>"
-      found.push(Problem { kind: :html_only, at: cell.at, message })
+      found.push(about(cell, :html_only, "has {attribute}, which browsers only heed in a <table>"))
     }
 
     if cell.tag.get("aria-colindex") is some(value) and stated_column(cell.tag) is none {
@@ -325,13 +324,4 @@ pub fn Cell.is_blank(self) -> Bool { @text.is_empty() }
 pub fn Cell.announcement(self) -> Text {
   abbreviation = content.tidy(if @tag.name == "th" { @tag.get("abbr") else "" } else { "" })
   if abbreviation.is_empty() { @text } else { abbreviation }
-}
-
-// Writes where a cell is, as in "R2 C3-4".
-pub fn Cell.address(self) -> Text { "R{numbers(@area.rows)} C{numbers(@area.columns)}" }
-
-pub fn Cell.name(self) -> Text { "{@address()} {quote(@text)}" }
-
-fn numbers(extent: Extent) -> Text {
-  if extent.size() == 1 { "{extent.end}" } else { "{extent.start + 1}-{extent.end}" }
 }

@@ -1,7 +1,7 @@
 import ./samples { lay_out }
 
 fn addresses(html: Str) -> Text {
-  lay_out(html).0.cells.map(cell => "{cell.text} {cell.address()}").join(", ")
+  lay_out(html).0.cells.map(cell => "{cell.text} {wording.address_of(cell)}").join(", ")
 }
 
 fn messages(html: Str) -> List<Text> { lay_out(html).1.map(problem => problem.message) }

@@ -1,6 +1,7 @@
 // The kinds of problem that the report can point out, and how much each one matters.
-import unicode
+import ./grid { Cell }
 import ./tokenizer { Position }
+import ./wording
 
 // An error leaves a listener with no header or a wrong one, or hides the rest of the page. A
 // warning is markup that screen readers may take in different ways. A note is worth a look, and may
@@ -48,6 +49,11 @@ pub table Kind     | severity: Severity {
 // `table` is the table's number, if the problem is in one.
 pub data Problem { kind: Kind, at: Position, message: Text, table: Int? = none }
 
+// The message is the cell's address and text, followed by `fault`.
+pub fn about(cell: Cell, kind: Kind, fault: Str) -> Problem {
+  Problem { kind, at: cell.at, message: "{wording.name_of(cell)} {fault}" }
+}
+
 pub spec fn is_reported(found: [Problem], kind: Kind, at: Position) -> Bool {
   any problem in found { problem.kind == kind and problem.at == at }
 }
@@ -65,28 +71,3 @@ pub fn worst_first(problems: [Problem]) -> List<Problem> {
 
   problems.sorted_by(problem => (problem.kind.severity.rank, problem.at.line, problem.at.column))
 }
-
-const max_quoted_chars = 80
-
-pub fn quote(text: Str) -> Text { "\"{excerpt(text)}\"" }
-
-// Makes text from the page safe to print. Long text is cut, since a header is repeated for each of
-// its cells.
-pub fn excerpt(text: Str) -> Text {
-  var quoted = "", length = 0
-  for char in text.chars {
-    if length == max_quoted_chars { return quoted + "…" }
-    if char is '"' | '\\' { quoted.push('\\') }
-    if not unicode.is_default_ignorable(char) or not char.is_unsafe_to_print() {
-      quoted.push_char(if char.is_unsafe_to_print() { '\u{fffd}' } else { char })
-    }
-
-    length += 1
-  }
-
-  quoted
-}
-
-expect quote("5\" \u{1b}[2J\u{200f}") == "\"5\\\" \u{fffd}[2J\""
-expect quote("é".repeat(80)) == "\"{"é".repeat(80)}\""
-expect quote("é".repeat(81)) == "\"{"é".repeat(80)}…\""

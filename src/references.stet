@@ -2,9 +2,10 @@
 import ./grid { Cell }
 import ./headers { is_first_with_id }
 import ./page { Element }
-import ./problems { Kind, Problem, is_reported, quote }
+import ./problems { Kind, Problem, about, is_reported }
 import ./scopes { Facing }
 import ./tokenizer { Position }
+import ./wording { quote }
 
 // A reference is sound if the table's first cell with that id isn't the one that names it.
 spec fn is_broken(cells: [Cell], index: Int, id: Str) -> Bool {
@@ -44,8 +45,8 @@ pub fn check(
 
     names = cell.named_ids()
     if names.is_empty() and cell.tag.get("headers") is not none {
-      message = "{cell.name()} has an empty headers attribute, so its position is used"
-      found.push(Problem { kind: :empty_reference, at: cell.at, message })
+      fault = "has an empty headers attribute, so its position is used"
+      found.push(about(cell, :empty_reference, fault))
     }
 
     distinct = Set.of(names).keys()
@@ -55,8 +56,7 @@ pub fn check(
       }
 
       if why_broken(index, ids.get(id), hidden_ids.get(id), page_ids.get(id)) is some(reason) {
-        message = "{cell.name()} names the header {quote(id)}, but {reason}"
-        found.push(Problem { kind: :broken_reference, at: cell.at, message })
+        found.push(about(cell, :broken_reference, "names the header {quote(id)}, but {reason}"))
       } else {
         all_named.add(id)
       }
@@ -70,8 +70,7 @@ pub fn check(
     first_in_page = page_ids.get(id) else panic("the page has the ids of its cells")
     (kind, fault) =
       header_fault(cell, facings[index], ids.get(id) == index, first_in_page) else continue
-    message = "{cell.name()} is named as the header {quote(id)}, but {fault}"
-    found.push(Problem { kind, at: cell.at, message })
+    found.push(about(cell, kind, "is named as the header {quote(id)}, but {fault}"))
   }
 
   found

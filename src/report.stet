@@ -2,8 +2,9 @@
 import printf
 import ./aria
 import ./headers { Relation }
-import ./problems { Problem, Severity, quote }
+import ./problems { Problem, Severity }
 import ./review { Checked, Review, TableReview }
+import ./wording { quote }
 
 pub const caveat = "Actual screen readers vary. These are the headers that should be announced, so confirm what matters with a real one."
 
@@ -59,7 +60,7 @@ fn summary(outcome: review.Outcome) -> Text {
 }
 
 fn cell_line(table: Checked, index: Int, announcements: [Text]) -> Text {
-  var line = table.grid.cells[index].name()
+  var line = wording.name_of(table.grid.cells[index])
   if table.facings[index] is some(facing) { line.add(" ({facing.scope.label})") }
   for relation in Relation.all {
     heard = table.assigned[index].headers.filter(header => header.relation == relation)

@@ -8,6 +8,7 @@ import ./problems { Problem, is_reported }
 import ./references { flags_every_broken_reference }
 import ./scopes { Facing }
 import ./tokenizer { Position }
+import ./wording
 
 pub data Checked { grid: Grid, facings: List<Facing?>, assigned: List<Assigned> }
   where facings.size == grid.cells.size and assigned.size == grid.cells.size
@@ -159,7 +160,7 @@ fn check_table(table: Table, page_ids: Map<Text, Position>) -> (Outcome, List<Pr
 
   var found = List<Problem>()
   if not table.has_end_tag {
-    name = problems.excerpt(table.tag.name)
+    name = wording.excerpt(table.tag.name)
     message = "the table has no </{name}>, so it may not end where its author meant it to"
     found.push(Problem { kind: :unclosed_table, at: table.at, message })
   }

@@ -2,7 +2,8 @@
 import ./aria
 import ./grid { Cell, Grid }
 import ./page { is_header }
-import ./problems { Problem, quote }
+import ./problems { Problem, about }
+import ./wording { quote }
 
 pub table Scope | label: Str {
   col           | "column header"
@@ -67,11 +68,10 @@ fn stated_scope(cell: Cell) -> Scope? {
 fn check_scope(cell: Cell, edit found: List<Problem>) {
   scope = scope_attribute(cell) else return
   if not is_header(cell.tag) {
-    message = "{cell.name()} is a <td>, so its scope is ignored; make it a <th>"
-    found.push(Problem { kind: :data_cell_scope, at: cell.at, message })
+    found.push(about(cell, :data_cell_scope, "is a <td>, so its scope is ignored; make it a <th>"))
   } else if Scope.from_name(scope.lower_ascii()) is none {
-    message = "{cell.name()} has scope={quote(scope)}, which isn't col, row, colgroup or rowgroup"
-    found.push(Problem { kind: :invalid_scope, at: cell.at, message })
+    fault = "has scope={quote(scope)}, which isn't col, row, colgroup or rowgroup"
+    found.push(about(cell, :invalid_scope, fault))
   }
 }
 
