@@ -1,11 +1,9 @@
 // Lays out one table: puts its row groups in order, bounds its spans and gives each cell its area.
 import ./content
 import ./layout { Area, Extent, Shape, is_unshifted }
-import ./page { ColumnGroup, Element, GroupKind, RowGroup, is_aria_cell }
-import ./problems { Kind, Problem, about, is_reported }
+import ./page { ColumnGroup, GroupKind, RowGroup, is_aria_cell }
 import ./spans { Span }
 import ./tokenizer { Position, Tag }
-import ./wording { quote }
 
 pub data Group { kind: GroupKind, rows: Extent }
 pub data Cell { at: Position, tag: Tag, text: Text, area: Area, group: Group }
@@ -36,11 +34,11 @@ spec fn Cell.is_from(self, written: page.Cell) -> Bool {
   @at == written.at and @tag == written.tag and @text == written.text
 }
 
-spec fn written_colspan(tag: Tag) -> spans.Written {
+pub spec fn written_colspan(tag: Tag) -> spans.Written {
   spans.parse(if tag.name is "td" | "th" { tag.get("colspan") } else { tag.get("aria-colspan") })
 }
 
-spec fn written_rowspan(tag: Tag) -> spans.Written {
+pub spec fn written_rowspan(tag: Tag) -> spans.Written {
   spans.parse(if tag.name is "td" | "th" { tag.get("rowspan") } else { tag.get("aria-rowspan") })
 }
 
@@ -49,17 +47,6 @@ spec fn Cell.has_its_spans(self) -> Bool {
   @group.rows.has(@area.rows.start)
     and @area.columns.size() == spans.across(written_colspan(@tag)).size
     and @area.rows.size() == spans.down(written_rowspan(@tag), rows_left).size
-}
-
-pub spec fn has_absurd_span(tag: Tag) -> Bool {
-  (written_colspan(tag) is :number(width) and width > 1000)
-    or (written_rowspan(tag) is :number(height) and height > 65534)
-}
-
-pub spec fn flags_every_absurd_span(cells: [Cell], found: [Problem]) -> Bool {
-  every cell in cells {
-    if has_absurd_span(cell.tag) { is_reported(found, :absurd_span, cell.at) }
-  }
 }
 
 // The grid has all of the table's cells, and no others, whatever their spans are.
@@ -97,23 +84,15 @@ pub spec fn are_in_place(cells: [Cell]) -> Bool {
       or is_unshifted(cells.map(cell => cell.area)))
 }
 
-pub fn Grid.of(row_groups: [RowGroup], columns: [ColumnGroup], edit found: List<Problem>) -> Grid {
+pub fn Grid.of(row_groups: [RowGroup], columns: [ColumnGroup]) -> Grid {
   // **No shifting.**
   claim has_just_the_cells_of(row_groups, result.cells)
   claim are_in_place(result.cells)
 
-  // **An absurd span earns a warning.**
-  claim flags_every_absurd_span(result.cells, found)
-
   (sources, row_count) = top_to_bottom(row_groups)
   cells = in_reading_order(place(sources))
-  find_flawed_spans(cells, edit found)
-  starts = Set.of(cells.map(cell => cell.area.columns.start)).keys().sorted()
-  find_overlaps(cells, starts, edit found)
-  find_wide_cells(cells, used: starts.size, edit found)
-  find_ignored_attributes(cells, edit found)
   Grid {
-    column_groups: column_groups(columns, edit found),
+    column_groups: column_groups(columns),
     row_count,
     column_count: cells.map(cell => cell.area.columns.end).max() else 0,
     cells,
@@ -188,22 +167,22 @@ fn display_order(groups: [RowGroup]) -> List<Int> {
     .sorted_by(index => (head != index, groups[index].kind == :tfoot))
 }
 
-fn colspan_name(tag: Tag) -> Str {
+pub fn colspan_name(tag: Tag) -> Str {
   if is_aria_cell(tag) { "aria-colspan" } else { "colspan" }
 }
 
-fn rowspan_name(tag: Tag) -> Str {
+pub fn rowspan_name(tag: Tag) -> Str {
   if is_aria_cell(tag) { "aria-rowspan" } else { "rowspan" }
 }
 
-fn width_of(tag: Tag) -> Span { spans.across(spans.parse(tag.get(colspan_name(tag)))) }
+pub fn width_of(tag: Tag) -> Span { spans.across(spans.parse(tag.get(colspan_name(tag)))) }
 
-fn height_of(tag: Tag, row: Int, group: Group) -> Span {
+pub fn height_of(tag: Tag, row: Int, group: Group) -> Span {
   spans.down(spans.parse(tag.get(rowspan_name(tag))), group.rows.end - row)
 }
 
 // Returns the column that an ARIA cell's index gives it, counting from 0.
-fn stated_column(tag: Tag) -> Int? {
+pub fn stated_column(tag: Tag) -> Int? {
   if not is_aria_cell(tag) { return none }
   :number(index) = spans.parse(tag.get("aria-colindex")) else return none
   if 1 <= index <= max_column_index { index - 1 } else { none }
@@ -215,96 +194,20 @@ fn shape_of(source: Source) -> Shape {
   Shape { rows, width: width_of(cell.tag).size, column: stated_column(cell.tag) }
 }
 
-fn find_flawed_spans(cells: [Cell], edit found: List<Problem>) {
-  claim flags_every_absurd_span(cells, found)
-
-  for cell in cells {
-    height = height_of(cell.tag, cell.area.rows.start, cell.group)
-    report_flaw(cell.at, cell.tag, colspan_name(cell.tag), width_of(cell.tag), edit found)
-    report_flaw(cell.at, cell.tag, rowspan_name(cell.tag), height, edit found)
-  }
-}
-
-table explain(flaw: spans.Flaw) -> (Kind, Str) {
-  :invalid    => (:invalid_span, "isn't a valid span")
-  :absurd     => (:absurd_span, "is absurdly large")
-  :past_group => (:long_span, "runs past the end of its row group")
-}
-
-fn report_flaw(at: Position, tag: Tag, attribute: Str, span: Span, edit found: List<Problem>) {
-  (kind, reason) = explain(span.flaw else return)
-  value = tag.get(attribute) else panic("a span that's absent has no flaw")
-  message = "{attribute}={quote(value)} {reason}, so it counts as {span.size}"
-  found.push(Problem { kind, at, message })
-}
-
 // Returns the columns of each <colgroup>. A bare <col> takes up columns, but makes no group.
-fn column_groups(groups: [ColumnGroup], edit found: List<Problem>) -> List<Extent> {
+fn column_groups(groups: [ColumnGroup]) -> List<Extent> {
   var extents = List<Extent>(), end = 0
   for group in groups {
     start = end
-    for column in group.columns { end += columns_of(column, edit found) }
-    element = group.element else continue
-    if group.columns.is_empty() { end += columns_of(element, edit found) }
-    extents.push(Extent { start, end })
+    for element in group.sized_by() { end += columns_of(element.tag).size }
+    if group.element is not none { extents.push(Extent { start, end }) }
   }
 
   extents
 }
 
-fn columns_of(element: Element, edit found: List<Problem>) -> Int {
-  span = spans.across(spans.parse(element.tag.get("span")))
-  report_flaw(element.at, element.tag, "span", span, edit found)
-  span.size
-}
-
-// If two cells share any column, they share one in which a cell begins, so only `starts` are tried.
-fn find_overlaps(cells: [Cell], starts: [Int], edit found: List<Problem>) {
-  // For each of those columns, this has the cell that reaches furthest down it so far.
-  var lowest = List<Int?>.filled(starts.size, none)
-  for index, cell in cells {
-    Area { rows, columns } = cell.area
-    var overlapped: Int? = none
-    for at in starts.partition_point(start => start < columns.start)..starts.size {
-      if starts[at] >= columns.end { break }
-      if lowest[at] is some(other) and cells[other].area.rows.meets(rows) {
-        if overlapped is none { overlapped = other }
-        if cells[other].area.rows.end >= rows.end { continue }
-      }
-
-      lowest[at] = index
-    }
-
-    other = cells[overlapped else continue]
-    fault = "overlaps {wording.name_of(other)}, so screen readers may disagree on their headers"
-    found.push(about(cell, :overlap, fault))
-  }
-}
-
-// A colspan can be within the limit, and still be more than the table has a use for.
-fn find_wide_cells(cells: [Cell], used: Int, edit found: List<Problem>) {
-  for cell in cells {
-    span = width_of(cell.tag)
-    if span.size <= used or span.flaw is not none { continue }
-    fault = "spans {span.size} columns, but the table's cells begin in only {used}"
-    found.push(about(cell, :long_span, fault))
-  }
-}
-
-fn find_ignored_attributes(cells: [Cell], edit found: List<Problem>) {
-  for cell in cells {
-    if not cell.is_aria() { continue }
-    for attribute in ["colspan", "rowspan", "headers"] {
-      if cell.tag.get(attribute) is none { continue }
-      found.push(about(cell, :html_only, "has {attribute}, which browsers only heed in a <table>"))
-    }
-
-    if cell.tag.get("aria-colindex") is some(value) and stated_column(cell.tag) is none {
-      message = "aria-colindex={quote(value)} isn't a valid column, so it's ignored"
-      found.push(Problem { kind: :invalid_index, at: cell.at, message })
-    }
-  }
-}
+// Returns the span of a <col> or a <colgroup>.
+pub fn columns_of(tag: Tag) -> Span { spans.across(spans.parse(tag.get("span"))) }
 
 pub fn Grid.column_group(self, column: Int) -> Extent? {
   group = try @column_groups.get(@column_groups.partition_point(each => each.end <= column))

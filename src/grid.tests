@@ -1,10 +1,20 @@
+import ./checks/attributes
+import ./checks/placement
+import ./problems { Problem }
 import ./samples { lay_out }
+import ./wording
 
 fn addresses(html: Str) -> Text {
-  lay_out(html).0.cells.map(cell => "{cell.text} {wording.address_of(cell)}").join(", ")
+  lay_out(html).cells.map(cell => "{cell.text} {wording.address_of(cell)}").join(", ")
 }
 
-fn messages(html: Str) -> List<Text> { lay_out(html).1.map(problem => problem.message) }
+fn flaws(html: Str) -> List<Problem> {
+  cells = lay_out(html).cells
+  placement.check(cells, samples.parse("<table>{html}").tables[0].column_groups)
+    + attributes.check(cells)
+}
+
+fn messages(html: Str) -> List<Text> { flaws(html).map(problem => problem.message) }
 
 test "the head is first and the foot is last, wherever they're written" {
   expect addresses("<tfoot><td>f<tbody><tbody><td>b<thead><td>h<thead><td>i")
@@ -39,9 +49,9 @@ test "cells that overlap are reported" {
 }
 
 test "column groups take their width from their columns, or else from their span" {
-  (laid_out, _) = lay_out("<col><colgroup span=2><colgroup span=9><col span=2><col><tr><td>")
+  laid_out = lay_out("<col><colgroup span=2><colgroup span=9><col span=2><col><tr><td>")
   expect laid_out.column_groups == [Extent { start: 1, end: 3 }, Extent { start: 3, end: 6 }]
-  expect lay_out("<colgroup span=5000>").1.map(problem => problem.kind) == [:absurd_span]
+  expect flaws("<colgroup span=5000>").map(problem => problem.kind) == [:absurd_span]
 }
 
 test "a cell that overlaps several gets one error, which names the leftmost" {

@@ -14,6 +14,14 @@ pub data RowGroup { kind: GroupKind, rows: List<List<Cell>> = [] }
 // `element` is none if the columns had no <colgroup> around them.
 pub data ColumnGroup { element: Element?, columns: List<Element> = [] }
 
+// Returns the elements whose spans add up to the group's width. Its own only counts with no <col>.
+pub fn ColumnGroup.sized_by(self) -> List<read Element> {
+  var elements = List<read Element>()
+  for column in @columns { elements.push(column) }
+  if elements.is_empty() and @element is some(own) { elements.push(own) }
+  elements
+}
+
 // A table holds only its own cells, and nothing of the tables inside it or around it.
 pub data Table {
   number: Int,  // This counts from 1, in the order of the start tags.

@@ -1,11 +1,10 @@
-import ./problems { Problem }
 import ./samples { lay_out }
 
 // Lists each data cell as "text=column headers/row headers".
 fn heard(html: Str) -> Text {
-  var problems = List<Problem>(), words = List<Text>()
-  (table, _) = lay_out(html)
-  facings = scopes.assign(table, edit problems)
+  var words = List<Text>()
+  table = lay_out(html)
+  facings = scopes.assign(table)
   columns = headers_on(:column, table, facings)
   rows = headers_on(:row, table, facings)
   for index, cell in table.cells {
@@ -88,7 +87,7 @@ fn model(areas: [Area], is_header: [Bool], cell: Int, is_down: Bool) -> List<Int
 }
 
 test "agrees with a walk through every slot" (rows: List<List<Sample>>) {
-  var html = "", kinds = List<SampleKind>(), problems = List<Problem>()
+  var html = "", kinds = List<SampleKind>()
   for row in rows.first_items(6) {
     html.add("<tr>")
     for cell in row.first_items(6) {
@@ -98,9 +97,9 @@ test "agrees with a walk through every slot" (rows: List<List<Sample>>) {
     }
   }
 
-  (table, _) = lay_out(html)
+  table = lay_out(html)
   areas = table.cells.map(cell => cell.area)
-  facings = scopes.assign(table, edit problems)
+  facings = scopes.assign(table)
   for (axis, kind) in [(Axis.column, SampleKind.col), (Axis.row, SampleKind.row)] {
     for index, found in headers_on(axis, table, facings) {
       expect found.headers.sorted()

@@ -1,11 +1,13 @@
 // Checks each table of a page on its own, and gathers the problems.
 import ./aria
-import ./context { flags_every_orphan, flags_first_takeover, flags_first_weak_context }
-import ./grid { Grid, flags_every_absurd_span }
+import ./checks/attributes
+import ./checks/context { flags_every_orphan, flags_first_takeover, flags_first_weak_context }
+import ./checks/placement { flags_every_absurd_span }
+import ./checks/references { flags_every_broken_reference }
+import ./grid { Grid }
 import ./headers { Assigned }
 import ./page { ColumnGroup, Page, RowGroup, Table, max_nesting }
 import ./problems { Problem, is_reported }
-import ./references { flags_every_broken_reference }
 import ./scopes { Facing }
 import ./tokenizer { Position }
 import ./wording
@@ -18,18 +20,16 @@ pub data TableReview { table: read Table, outcome: Outcome }
 pub data Review { tables: List<TableReview>, problems: List<Problem> }
 
 // The cells get their headers here, where nothing is known of any other table or of the page.
-fn Checked.of(row_groups: [RowGroup], column_groups: [ColumnGroup]) -> (Checked, List<Problem>) {
-  claim grid.has_just_the_cells_of(row_groups, result.0.grid.cells)
-  claim grid.are_in_place(result.0.grid.cells)
-  claim scopes.follows_markup(result.0.grid.cells, result.0.facings)
-  claim result.0.assigned == headers.assign(result.0.grid, result.0.facings)
-  claim flags_every_absurd_span(result.0.grid.cells, result.1)
+fn Checked.of(row_groups: [RowGroup], column_groups: [ColumnGroup]) -> Checked {
+  claim grid.has_just_the_cells_of(row_groups, result.grid.cells)
+  claim grid.are_in_place(result.grid.cells)
+  claim scopes.follows_markup(result.grid.cells, result.facings)
+  claim result.assigned == headers.assign(result.grid, result.facings)
 
-  var found = List<Problem>()
-  laid_out = Grid.of(row_groups, column_groups, edit found)
-  facings = scopes.assign(laid_out, edit found)
+  laid_out = Grid.of(row_groups, column_groups)
+  facings = scopes.assign(laid_out)
   assigned = headers.assign(laid_out, facings)
-  (Checked { grid: laid_out, facings: facings, assigned }, found)
+  Checked { grid: laid_out, facings, assigned }
 }
 
 spec fn flags_all_that_is_unlisted(table: Table, laid_out: Grid, found: [Problem]) -> Bool {
@@ -56,7 +56,7 @@ spec fn are_all_reported(part: [Problem], whole: [Problem]) -> Bool {
 spec fn is_checked_alone(table: Table, outcome: Outcome) -> Bool {
   if table.depth > 32 { return outcome is :too_deep }
   if aria.role_of(table.tag) is some("presentation" | "none") { return outcome is :for_layout }
-  outcome is :checked(checked) and checked == Checked.of(table.row_groups, table.column_groups).0
+  outcome is :checked(checked) and checked == Checked.of(table.row_groups, table.column_groups)
 }
 
 spec fn flags_all_that_is_lost(html: Page, found: [Problem]) -> Bool {
@@ -172,9 +172,10 @@ fn check_table(table: Table, page_ids: Map<Text, Position>) -> (Outcome, List<Pr
     found.push(Problem { kind: :hidden_cells, at: table.at, message })
   }
 
-  (checked, in_markup) = Checked.of(table.row_groups, table.column_groups)
+  checked = Checked.of(table.row_groups, table.column_groups)
   found.append(unlisted(table, checked.grid))
-  found.append(in_markup)
+  found.append(placement.check(checked.grid.cells, table.column_groups))
+  found.append(attributes.check(checked.grid.cells))
   found.append(references.check(checked.grid.cells, checked.facings, table.hidden_cells, page_ids))
   found.append(context.check(checked, table))
   (:checked(checked), found)

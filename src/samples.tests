@@ -10,11 +10,9 @@ import ./stream { Stream }
 pub fn parse(html: Str) -> Page { reader.find_tables(Stream.read(html)) }
 
 // Lays out a table that has this inside it.
-pub fn lay_out(html: Str) -> (Grid, List<Problem>) {
-  var found = List<Problem>()
+pub fn lay_out(html: Str) -> Grid {
   parsed = parse("<table>{html}</table>")
-  laid_out = Grid.of(parsed.tables[0].row_groups, parsed.tables[0].column_groups, edit found)
-  (laid_out, found)
+  Grid.of(parsed.tables[0].row_groups, parsed.tables[0].column_groups)
 }
 
 // Returns the page's first table, and all of the page's problems.

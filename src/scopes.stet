@@ -2,8 +2,6 @@
 import ./aria
 import ./grid { Cell, Grid }
 import ./page { is_header }
-import ./problems { Problem, about }
-import ./wording { quote }
 
 pub table Scope | label: Str {
   col           | "column header"
@@ -34,14 +32,13 @@ spec fn follows_aria_role(cell: Cell, facing: Facing?) -> Bool {
 }
 
 // Returns a facing for each cell, which is none for a data cell.
-pub fn assign(table: Grid, edit found: List<Problem>) -> List<Facing?> {
+pub fn assign(table: Grid) -> List<Facing?> {
   claim result.size == table.cells.size
 
   // Only the author makes a cell a header, and a scope that they gave is never overruled by a
   // guess.
   claim follows_markup(table.cells, result)
 
-  for cell in table.cells { check_scope(cell, edit found) }
   survey = Survey.of(table)
   table.cells.map(cell => facing_of(cell, survey))
 }
@@ -62,16 +59,6 @@ fn stated_scope(cell: Cell) -> Scope? {
     "columnheader" => if written == :colgroup { :colgroup } else { :col }
     "rowheader" => if written == :rowgroup { :rowgroup } else { :row }
     else => if cell.tag.name == "th" { written } else { none }
-  }
-}
-
-fn check_scope(cell: Cell, edit found: List<Problem>) {
-  scope = scope_attribute(cell) else return
-  if not is_header(cell.tag) {
-    found.push(about(cell, :data_cell_scope, "is a <td>, so its scope is ignored; make it a <th>"))
-  } else if Scope.from_name(scope.lower_ascii()) is none {
-    fault = "has scope={quote(scope)}, which isn't col, row, colgroup or rowgroup"
-    found.push(about(cell, :invalid_scope, fault))
   }
 }
 

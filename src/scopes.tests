@@ -1,17 +1,18 @@
+import ./checks/attributes
 import ./samples { lay_out }
 
 // Lists the headers, with a question mark after each guess.
 fn scopes(html: Str) -> Text {
-  var found = List<Problem>(), words = List<Text>()
-  (table, _) = lay_out(html)
-  for index, maybe_facing in assign(table, edit found) {
+  var words = List<Text>()
+  table = lay_out(html)
+  for index, maybe_facing in assign(table) {
     facing = maybe_facing else continue
     words.push(
       "{table.cells[index].text}:{facing.scope.name}{if facing.is_guess { "?" } else { "" }}"
     )
   }
 
-  (words + found.map(problem => "[{problem.kind.name}]")).join(" ")
+  (words + attributes.check(table.cells).map(problem => "[{problem.kind.name}]")).join(" ")
 }
 
 test "scope and ARIA roles are taken at their word" {

@@ -1,4 +1,4 @@
-import ./samples
+import ../samples
 
 fn faults(html: Str) -> List<Text> {
   samples.problems_in(html, [

@@ -1,12 +1,12 @@
 // Points out the cells that are left without context, and the headers that give none.
-import ./content
-import ./grid { Cell }
-import ./headers { Relation }
-import ./page { Table }
-import ./problems { Kind, Problem, about, is_reported }
-import ./review { Checked }
-import ./sweep { max_headers }
-import ./tokenizer { Position }
+import ../content
+import ../grid { Cell }
+import ../headers { Relation }
+import ../page { Table }
+import ../problems { Kind, Problem, about, is_reported }
+import ../review { Checked }
+import ../sweep { max_headers }
+import ../tokenizer { Position }
 
 spec fn is_orphan(table: Checked, index: Int) -> Bool {
   0 <= index < table.grid.cells.size

@@ -1,11 +1,11 @@
 // Points out what's wrong with the headers attributes of one table.
-import ./grid { Cell }
-import ./headers { is_first_with_id }
-import ./page { Element }
-import ./problems { Kind, Problem, about, is_reported }
-import ./scopes { Facing }
-import ./tokenizer { Position }
-import ./wording { quote }
+import ../grid { Cell }
+import ../headers { is_first_with_id }
+import ../page { Element }
+import ../problems { Kind, Problem, about, is_reported }
+import ../scopes { Facing }
+import ../tokenizer { Position }
+import ../wording { quote }
 
 // A reference is sound if the table's first cell with that id isn't the one that names it.
 spec fn is_broken(cells: [Cell], index: Int, id: Str) -> Bool {
