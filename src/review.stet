@@ -4,13 +4,13 @@ import ./checks/attributes
 import ./checks/context { flags_every_orphan, flags_first_takeover, flags_first_weak_context }
 import ./checks/placement { flags_every_absurd_span }
 import ./checks/references { flags_every_broken_reference }
+import ./checks/structure { flags_all_that_is_lost, flags_all_that_is_unlisted }
 import ./grid { Grid }
 import ./headers { Assigned }
 import ./page { ColumnGroup, Page, RowGroup, Table, max_nesting }
 import ./problems { Problem, is_reported }
 import ./scopes { Facing }
 import ./tokenizer { Position }
-import ./wording
 
 pub data Checked { grid: Grid, facings: List<Facing?>, assigned: List<Assigned> }
   where facings.size == grid.cells.size and assigned.size == grid.cells.size
@@ -32,13 +32,6 @@ fn Checked.of(row_groups: [RowGroup], column_groups: [ColumnGroup]) -> Checked {
   Checked { grid: laid_out, facings, assigned }
 }
 
-spec fn flags_all_that_is_unlisted(table: Table, laid_out: Grid, found: [Problem]) -> Bool {
-  (every at in table.misplaced_cells { is_reported(found, :misplaced_cell, at) })
-    and if table.tag.name != "table" and laid_out.cells.size == 0 {
-      is_reported(found, :empty_table, table.at)
-    }
-}
-
 spec fn flags_every_fault(outcome: Outcome, written: Table, found: [Problem]) -> Bool {
   :checked(table) = outcome else return true
   flags_every_orphan(table, written.at, found)
@@ -57,11 +50,6 @@ spec fn is_checked_alone(table: Table, outcome: Outcome) -> Bool {
   if table.depth > 32 { return outcome is :too_deep }
   if aria.role_of(table.tag) is some("presentation" | "none") { return outcome is :for_layout }
   outcome is :checked(checked) and checked == Checked.of(table.row_groups, table.column_groups)
-}
-
-spec fn flags_all_that_is_lost(html: Page, found: [Problem]) -> Bool {
-  (every at in html.shadow_tables { is_reported(found, :shadow_table, at) })
-    and if html.unclosed is some(at) { is_reported(found, :unclosed_markup, at) }
 }
 
 pub fn Review.of(html: Page) -> Review {
@@ -105,30 +93,8 @@ pub fn Review.of(html: Page) -> Review {
     tables.push(TableReview { table, outcome })
   }
 
-  all_found.append(outside_tables(html))
+  all_found.append(structure.outside_tables(html))
   Review { tables, problems: problems.worst_first(all_found) }
-}
-
-// Returns the problems that belong to none of the page's tables.
-fn outside_tables(html: Page) -> List<Problem> {
-  claim flags_all_that_is_lost(html, result)
-
-  var found = html.stray_cells.map(at => {
-    message = "this cell isn't in a table, so it's read as plain text"
-    Problem { kind: :stray_cell, at, message }
-  })
-
-  for at in html.shadow_tables {
-    message = "this table is in a shadow root, so it isn't checked"
-    found.push(Problem { kind: :shadow_table, at, message })
-  }
-
-  if html.unclosed is some(at) {
-    message = "this is never closed, so the rest of the page isn't checked"
-    found.push(Problem { kind: :unclosed_markup, at, message })
-  }
-
-  found
 }
 
 fn add_problems(edit all_found: List<Problem>, found: [Problem], table: Int) {
@@ -152,47 +118,16 @@ fn check_table(table: Table, page_ids: Map<Text, Position>) -> (Outcome, List<Pr
   claim is_checked_alone(table, result.0)
   claim flags_every_fault(result.0, table, result.1)
 
-  if table.depth > max_nesting {
-    message =
-      "tables are nested more than {max_nesting} deep, so this one and any inside it aren't checked"
-    return (:too_deep, [Problem { kind: :too_deep, at: table.at, message }])
-  }
-
-  var found = List<Problem>()
-  if not table.has_end_tag {
-    name = wording.excerpt(table.tag.name)
-    message = "the table has no </{name}>, so it may not end where its author meant it to"
-    found.push(Problem { kind: :unclosed_table, at: table.at, message })
-  }
-
+  if table.depth > max_nesting { return (:too_deep, [structure.too_deep(table)]) }
+  var found = structure.unclosed_table(table)
   if aria.has_layout_role(table.tag) { return (:for_layout, found) }
-  if not table.hidden_cells.is_empty() {
-    count = table.hidden_cells.size.with_noun("hidden cell", "hidden cells")
-    message = "the report leaves out {count}"
-    found.push(Problem { kind: :hidden_cells, at: table.at, message })
-  }
 
+  // Problems that have the same place and severity are printed in this order.
   checked = Checked.of(table.row_groups, table.column_groups)
-  found.append(unlisted(table, checked.grid))
+  found.append(structure.unlisted(table, checked.grid))
   found.append(placement.check(checked.grid.cells, table.column_groups))
   found.append(attributes.check(checked.grid.cells))
   found.append(references.check(checked.grid.cells, checked.facings, table.hidden_cells, page_ids))
   found.append(context.check(checked, table))
   (:checked(checked), found)
-}
-
-// Unlike a <table>, which a browser mends, an ARIA table loses the cells that aren't in its rows.
-fn unlisted(table: Table, laid_out: Grid) -> List<Problem> {
-  claim flags_all_that_is_unlisted(table, laid_out, result)
-
-  var found = table.misplaced_cells.map(at => {
-    Problem { kind: :misplaced_cell, at, message: "this cell isn't in a row, so it's left out" }
-  })
-
-  if table.is_aria() and laid_out.cells.is_empty() {
-    message = "the table has no cells that can be checked"
-    found.push(Problem { kind: :empty_table, at: table.at, message })
-  }
-
-  found
 }

@@ -91,14 +91,18 @@ pub fn check(table: Checked, written: Table) -> List<Problem> {
   // **Weak context isn't missed.**
   claim flags_first_weak_context(table, result)
 
-  // **No guess replaces a header unnoticed.**
+  // **The first guess that's known to replace a header is reported.**
   claim flags_first_takeover(table, result)
 
   orphans(table, written)
-    + gaps(table)
+    + lacking_header(table, :column, :no_column_header)
+    + lacking_header(table, :row, :no_row_header)
+    + too_many_headers(table)
     + weak_context(table)
     + replaced_header(table)
-    + idle_headers(table)
+    + blank_header(table)
+    + unused_header(table)
+    + no_column_group(table)
 }
 
 // A blank cell has nothing that needs explaining, and is often just a corner or a spacer.
@@ -113,6 +117,7 @@ fn is_title(header: Cell, cell: Cell, column_count: Int) -> Bool {
   header.area.columns.size() == column_count and cell.area.columns.size() < column_count
 }
 
+// A table with no headers at all gets one no-headers error, in place of one for each orphan.
 fn orphans(table: Checked, written: Table) -> List<Problem> {
   claim flags_every_orphan(table, written.at, result)
 
@@ -139,35 +144,28 @@ fn orphans(table: Checked, written: Table) -> List<Problem> {
 
 // A list with column headers alone is fine, so a missing header counts only if other cells have
 // one.
-fn gaps(table: Checked) -> List<Problem> {
-  var found = List<Problem>()
-  for (relation, kind) in [
-    (Relation.column, Kind.no_column_header),
-    (Relation.row, Kind.no_row_header),
-  ] {
-    var lacking = List<Int>(), is_expected = false
-    for index, assigned in table.assigned {
-      if not holds_data(table, index) or assigned.headers.is_empty() { continue }
-      if assigned.headers.any(header => header.relation == relation) {
-        is_expected = true
-      } else if assigned.headers.all(header => header.relation != :other) {
-        lacking.push(index)
-      }
-    }
-
-    fault = "has no {relation.name} header, though other cells do"
-    if is_expected {
-      found.append(lacking.map(index => about(table.grid.cells[index], kind, fault)))
+fn lacking_header(table: Checked, relation: Relation, kind: Kind) -> List<Problem> {
+  var lacking = List<Int>(), is_expected = false
+  for index, assigned in table.assigned {
+    if not holds_data(table, index) or assigned.headers.is_empty() { continue }
+    if assigned.headers.any(header => header.relation == relation) {
+      is_expected = true
+    } else if assigned.headers.all(header => header.relation != :other) {
+      lacking.push(index)
     }
   }
 
-  // One warning is enough, since the cells after such a cell usually have as many.
-  if table.assigned.find_where(assigned => assigned.is_cut_short) is some(index) {
-    fault = "is the first cell with over {max_headers} row or column headers; only {max_headers} are shown"
-    found.push(about(table.grid.cells[index], :too_many_headers, fault))
-  }
+  if not is_expected { return [] }
+  fault = "has no {relation.name} header, though other cells do"
+  lacking.map(index => about(table.grid.cells[index], kind, fault))
+}
 
-  found
+// One warning is enough, since the cells after such a cell usually have as many.
+fn too_many_headers(table: Checked) -> List<Problem> {
+  index = table.assigned.find_where(assigned => assigned.is_cut_short) else return []
+  fault =
+    "is the first cell with over {max_headers} row or column headers; only {max_headers} are shown"
+  [about(table.grid.cells[index], :too_many_headers, fault)]
 }
 
 // One warning is enough, since the same missing headers usually affect the cells after it.
@@ -238,29 +236,40 @@ fn guessed_for_data(table: Checked) -> Set<Int> {
   guessed
 }
 
-fn idle_headers(table: Checked) -> List<Problem> {
+fn blank_header(table: Checked) -> List<Problem> {
+  var found = List<Problem>()
+  for index, cell in table.grid.cells {
+    facing = table.facings[index] else continue
+    is_corner = cell.area.columns.start == 0 and facing.scope == :col
+    if cell.is_blank() and not is_corner {
+      found.push(about(cell, :blank_header, "is a header with nothing to announce"))
+    }
+  }
+
+  found
+}
+
+fn unused_header(table: Checked) -> List<Problem> {
   var found = List<Problem>(), is_used = List.filled(table.grid.cells.size, false)
   for assigned in table.assigned {
     for header in assigned.headers { is_used[header.cell] = true }
   }
 
   for index, cell in table.grid.cells {
-    facing = table.facings[index] else continue
-    first_column = cell.area.columns.start
-    if cell.is_blank() {
-      is_corner = first_column == 0 and facing.scope == :col
-      if not is_corner {
-        found.push(
-          about(table.grid.cells[index], :blank_header, "is a header with nothing to announce")
-        )
-      }
-    } else if not is_used[index] {
-      found.push(about(table.grid.cells[index], :unused_header, "is a header, but heads no cell"))
-    }
+    if table.facings[index] is none or cell.is_blank() or is_used[index] { continue }
+    found.push(about(cell, :unused_header, "is a header, but heads no cell"))
+  }
 
-    if facing.scope == :colgroup and table.grid.column_group(first_column) is none {
+  found
+}
+
+fn no_column_group(table: Checked) -> List<Problem> {
+  var found = List<Problem>()
+  for index, cell in table.grid.cells {
+    if table.facings[index]?.scope != :colgroup { continue }
+    if table.grid.column_group(cell.area.columns.start) is none {
       fault = "has scope=\"colgroup\" but is in no <colgroup>, so it heads just its own columns"
-      found.push(about(table.grid.cells[index], :no_column_group, fault))
+      found.push(about(cell, :no_column_group, fault))
     }
   }
 
