@@ -6,7 +6,9 @@ import ./spans { Span }
 import ./tokenizer { Position, Tag }
 
 pub data Group { kind: GroupKind, rows: Extent }
-pub data Cell { at: Position, tag: Tag, text: Text, area: Area, group: Group }
+
+// `abbreviation` is empty unless the cell is a <th> with words in its abbr attribute.
+pub data Cell { at: Position, tag: Tag, text: Text, abbreviation: Text, area: Area, group: Group }
 
 const max_column_index = 100_000
 
@@ -31,7 +33,10 @@ spec fn are_listed(rows: [List<page.Cell>], sources: [Source]) -> Bool {
 }
 
 spec fn Cell.is_from(self, written: page.Cell) -> Bool {
-  @at == written.at and @tag == written.tag and @text == written.text
+  @at == written.at
+    and @tag == written.tag
+    and @text == written.text
+    and @abbreviation == abbreviation_of(written.tag)
 }
 
 pub spec fn written_colspan(tag: Tag) -> spans.Written {
@@ -140,7 +145,8 @@ fn place(sources: [Source]) -> List<Cell> {
   areas = layout.place(sources.map(source => shape_of(source)))
   List.filled_by(sources.size, index => {
     Source { cell, group, .. } = sources[index]
-    Cell { at: cell.at, tag: cell.tag, text: cell.text, area: areas[index], group }
+    abbreviation = abbreviation_of(cell.tag)
+    Cell { at: cell.at, tag: cell.tag, text: cell.text, abbreviation, area: areas[index], group }
   })
 }
 
@@ -223,8 +229,11 @@ pub fn Cell.named_ids(self) -> List<Str> { (@tag.get("headers") else "").words()
 
 pub fn Cell.is_blank(self) -> Bool { @text.is_empty() }
 
-// A <th> with an abbr attribute is announced by that.
-pub fn Cell.announcement(self) -> Text {
-  abbreviation = content.tidy(if @tag.name == "th" { @tag.get("abbr") else "" } else { "" })
-  if abbreviation.is_empty() { @text } else { abbreviation }
+// Returns what a listener hears when this cell is announced as a header.
+pub fn Cell.announcement(self) -> Str {
+  if @abbreviation.is_empty() { @text } else { @abbreviation }
+}
+
+fn abbreviation_of(tag: Tag) -> Text {
+  if tag.name == "th" and tag.get("abbr") is some(words) { content.tidy(words) } else { "" }
 }

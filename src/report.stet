@@ -26,10 +26,7 @@ pub fn write<E>(file_name: Str, page: Review, print: fn(Str) fails E) fails E {
     print("")
     print(title(table))
     :checked(checked) = table.outcome else continue
-    announcements = checked.grid.cells.map(cell => cell.announcement())
-    for index in 0..checked.grid.cells.size {
-      print("  {cell_line(checked, index, announcements)}")
-    }
+    for index in 0..checked.grid.cells.size { print("  {cell_line(checked, index)}") }
   }
 
   print("")
@@ -59,13 +56,14 @@ fn summary(outcome: review.Outcome) -> Text {
   }
 }
 
-fn cell_line(table: Checked, index: Int, announcements: [Text]) -> Text {
-  var line = wording.name_of(table.grid.cells[index])
+fn cell_line(table: Checked, index: Int) -> Text {
+  cells = table.grid.cells
+  var line = wording.name_of(cells[index])
   if table.facings[index] is some(facing) { line.add(" ({facing.scope.label})") }
   for relation in Relation.all {
     heard = table.assigned[index].headers.filter(header => header.relation == relation)
     if heard.is_empty() { continue }
-    texts = heard.map(header => "{quote(announcements[header.cell])} ({header.basis.name})")
+    texts = heard.map(header => "{quote(cells[header.cell].announcement())} ({header.basis.name})")
     line.add(" | {relation.name}: {texts.join(", ")}")
   }
 

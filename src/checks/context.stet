@@ -172,18 +172,17 @@ fn too_many_headers(table: Checked) -> List<Problem> {
 fn weak_context(table: Checked) -> List<Problem> {
   claim flags_first_weak_context(table, result)
 
-  // This is worked out once for each header, since one may be long and head many cells.
   cells = table.grid.cells
-  is_image = cells.map(cell => is_unnamed_image(cell))
   for index, assigned in table.assigned {
     if not holds_data(table, index) or assigned.headers.is_empty() { continue }
     is_weak = assigned.headers.all(header => {
-      is_image[header.cell] or is_title(cells[header.cell], cells[index], table.grid.column_count)
+      heard = cells[header.cell]
+      is_unnamed_image(heard) or is_title(heard, cells[index], table.grid.column_count)
     })
 
     if is_weak {
       fault = "is the first cell whose headers are only titles or images with no alt"
-      return [about(table.grid.cells[index], :weak_context, fault)]
+      return [about(cells[index], :weak_context, fault)]
     }
   }
 
@@ -196,15 +195,14 @@ fn replaced_header(table: Checked) -> List<Problem> {
   claim flags_first_takeover(table, result)
 
   guessed = guessed_for_data(table)
-
-  // This is worked out once for each header, since one may be long and be replaced in many columns.
-  words = table.grid.cells.map(cell => cell.announcement())
+  cells = table.grid.cells
   for index, assigned in table.assigned {
     invariant every earlier in 0..index { not takes_over(table, earlier) }
 
-    if assigned.replaced.any(older => words[older] != words[index]) and guessed.has(index) {
+    words = cells[index].announcement()
+    if assigned.replaced.any(older => cells[older].announcement() != words) and guessed.has(index) {
       fault = "is guessed to be a column header, and replaces one above it; give it a scope, or make it a <td>"
-      return [about(table.grid.cells[index], :replaced_header, fault)]
+      return [about(cells[index], :replaced_header, fault)]
     }
   }
 
