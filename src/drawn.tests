@@ -174,6 +174,18 @@ pub fn pick<T: Copy>(edit rng: Rng, choices: [T]) -> T {
   rng.choice(choices) else panic("there's something to choose")
 }
 
+// Picks from scraps that are written with "|" between them. With only a few, they often meet.
+pub fn few_of(edit rng: Rng, scraps: Str, count: Int = 6) -> List<Str> {
+  from scraps
+
+  rng.sample(scraps.split('|').list(), count)
+}
+
+// Joins at most this many scraps, each picked at random.
+pub fn soup(edit rng: Rng, scraps: [Str], max_scraps: Int) -> Text {
+  List.filled_by(rng.below(max_scraps + 1), _ => pick(edit rng, scraps)).join("")
+}
+
 pub fn Table.cell_count(self) -> Int { @groups.sum(group => group.rows.sum(row => row.cells.size)) }
 
 // A cell's text says where it's written, so no two are the same. Its icon adds nothing to that.

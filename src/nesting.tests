@@ -1,3 +1,5 @@
+import ./samples
+
 // Returns the elements that are open after these tags, such as "ul li /li".
 fn open_after(tags: Str) -> Text {
   var elements = Elements.new()
@@ -32,10 +34,8 @@ test "a start tag ends the element whose end tag may be left out before it" {
   expect open_after("select optgroup option hr") == "select hr"
 }
 
-// The names are from the HTML standard's rule for when </p> is optional.
 test "a block ends a paragraph, and an inline element doesn't" {
-  names = "address article aside blockquote details dialog div dl fieldset figcaption figure footer form h1 h2 h3 h4 h5 h6 header hgroup hr main menu nav ol p pre search section table ul"
-  for name in names.words() { expect open_after("p {name}") == name }
+  for name in samples.paragraph_enders.words() { expect open_after("p {name}") == name }
   expect open_after("p span a x-cell") == "p span a x-cell"
 }
 

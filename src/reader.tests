@@ -89,8 +89,7 @@ test "leaving out optional end tags changes nothing" (groups: List<SampleGroup>)
 
 // The names are from the HTML standard's rules for when each end tag is optional.
 test "words don't run together where an end tag inside a cell is left out" {
-  ends_paragraph = "address article aside blockquote details dialog div dl fieldset figcaption figure footer form h1 h2 h3 h4 h5 h6 header hgroup hr main menu nav ol p pre search section table ul"
-  for name in ends_paragraph.words() {
+  for name in samples.paragraph_enders.words() {
     expect cell_text("<p>a<{name}>b") == cell_text("<p>a</p><{name}>b")
   }
 

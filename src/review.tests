@@ -77,10 +77,10 @@ const scraps =
 test "whatever comes before a table, it's either found, or one error says why not" (seed: u64) {
   var rng = random.new(seed)
   for name in containers.words() {
-    few = rng.sample(scraps.split('|').map(scrap => "{scrap}"), 5)
-      + ["<{name}>", "<{name} ", "</{name}>", "</{name} "]
+    own_tags = "<{name}>|<{name} |</{name}>|</{name} "
+    few = drawn.few_of(edit rng, scraps, 5) + own_tags.split('|').list()
     for _ in 0..3 {
-      soup = List.filled_by(rng.below(12), _ => drawn.pick(edit rng, few)).join("")
+      soup = drawn.soup(edit rng, few, 11)
       html = "{soup}><table></table>"
       tables = samples.parse(html).tables
       expect (html, tables.size + places_of(:unclosed_markup, html).size) == (html, 1)

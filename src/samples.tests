@@ -7,6 +7,9 @@ import ./report
 import ./review { Checked, Review }
 import ./stream { Stream }
 
+// These are from the HTML standard's rule for when </p> is optional, and not from nesting.stet.
+pub const paragraph_enders = "address article aside blockquote details dialog div dl fieldset figcaption figure footer form h1 h2 h3 h4 h5 h6 header hgroup hr main menu nav ol p pre search section table ul"
+
 pub fn parse(html: Str) -> Page { reader.find_tables(Stream.read(html)) }
 
 // Lays out a table that has this inside it.

@@ -128,8 +128,8 @@ test "the check accepts the real parser's answer for any tag soup" (picks: List<
 test "the check accepts the real parser's answer for longer tag soup" (seed: u64) {
   var rng = random.new(seed)
   for _ in 0..20 {
-    few = rng.sample(scraps, 6) + ["<td", ">", " "]
-    _ = Stream.read(List.filled_by(rng.below(30), _ => drawn.pick(edit rng, few)).join(""))
+    few = rng.sample(scraps.map(scrap => scrap[..]), 6) + ["<td", ">", " "]
+    _ = Stream.read(drawn.soup(edit rng, few, 29))
   }
 }
 
@@ -184,8 +184,8 @@ const tag_scraps = "<|</|>|/|td|<td|</TD| a|=|\"|'| |\n|\u{b}|\u{c}|\u{1c}|\u{a0
 test "any tag soup is read as the HTML standard says" (seed: u64) {
   var rng = random.new(seed)
   for _ in 0..20 {
-    few = rng.sample(tag_scraps.split('|').list(), 6) + ["<td", ">", " "]
-    page = List.filled_by(rng.below(30), _ => drawn.pick(edit rng, few)).join("") + "\n"
+    few = drawn.few_of(edit rng, tag_scraps) + ["<td", ">", " "]
+    page = drawn.soup(edit rng, few, 29) + "\n"
     expect our_reading(page) == standard_reading(page)
   }
 }
@@ -196,8 +196,8 @@ const reference_scraps =
 test "any reference is read as the standard says, in an attribute or outside one" (seed: u64) {
   var rng = random.new(seed)
   for _ in 0..20 {
-    few = rng.sample(reference_scraps.split('|').list(), 6)
-    value = List.filled_by(rng.below(8), _ => drawn.pick(edit rng, few)).join("")
+    few = drawn.few_of(edit rng, reference_scraps)
+    value = drawn.soup(edit rng, few, 7)
     page = "{value}<td a=\"{value}\" b c = '{value}' d={value}>{value}<br e='{value}'/>\n"
     expect our_reading(page) == standard_reading(page)
   }
@@ -206,11 +206,10 @@ test "any reference is read as the standard says, in an attribute or outside one
 test "whatever is in an element that holds no markup, it ends where the standard says" (seed: u64) {
   var rng = random.new(seed)
   for name in "{unheard} xmp plaintext noscript".words() {
-    few = "<{name}>|</{name}>|</{name} |</{name}|<script>|</SCRIPT>|<!--|-->|-|>|<td>|&lt;".split(
-      '|'
-    ).list()
+    inside = "<{name}>|</{name}>|</{name} |</{name}|<script>|</SCRIPT>|<!--|-->|-|>|<td>|&lt;"
+    few = inside.split('|').list()
     for _ in 0..5 {
-      page = "<{name}>{List.filled_by(rng.below(12), _ => drawn.pick(edit rng, few)).join("")}\n"
+      page = "<{name}>{drawn.soup(edit rng, few, 11)}\n"
       expect our_reading(page) == standard_reading(page)
     }
   }

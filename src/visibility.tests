@@ -1,17 +1,12 @@
 import random { Rng }
-import ./drawn { pick }
-
-fn soup(edit rng: Rng, scraps: Str) -> Text {
-  few = rng.sample(scraps.split('|').list(), 6)
-  List.filled_by(rng.below(10), _ => pick(edit rng, few)).join("")
-}
+import ./drawn { pick, few_of, soup }
 
 // Returns a url(), a string or a comment, whose insides are made to look like something else.
 fn decoy(edit rng: Rng) -> Text {
   url = pick(edit rng, ["url", "URL", "Url"])
-  plain = soup(edit rng, `/*|/*|*/|/|*|é|;|display:none|;display:block;|\)|\'`)
-  quoted = soup(edit rng, `/*|*/|(|)|url(|"|\'|;display:none;`)
-  comment = soup(edit rng, `/* |(|)|url(|"|'|;display:none;|;display:block;`)
+  plain = soup(edit rng, few_of(edit rng, `/*|/*|*/|/|*|é|;|display:none|;display:block;|\)|\'`), 9)
+  quoted = soup(edit rng, few_of(edit rng, `/*|*/|(|)|url(|"|\'|;display:none;`), 9)
+  comment = soup(edit rng, few_of(edit rng, `/* |(|)|url(|"|'|;display:none;|;display:block;`), 9)
   pick(edit rng, ["{url}({plain})", "{url}( '{quoted}' )", "'{quoted}'", "/*{comment}*/"])
 }
 
@@ -39,7 +34,7 @@ test "no comment begins anywhere in a url(), but one may in any other function" 
 test "outside a url(), comments are just those that the library finds" (seed: u64) {
   var rng = random.new(seed)
   for _ in 0..100 {
-    css = soup(edit rng, "/*|/*|*/|/|*|(|)|'|\"|\\|\n|é|a|;| url(a)")
+    css = soup(edit rng, few_of(edit rng, "/*|/*|*/|/|*|(|)|'|\"|\\|\n|é|a|;| url(a)"), 9)
     expect (css, strip_comments(css)) == (css, css_syntax.strip_comments(css))
   }
 }
