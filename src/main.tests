@@ -1,4 +1,6 @@
-// These tests run the real main, and the real Python, on a simulated machine.
+// These tests run the real main, and the real Python, on a simulated machine. They cover the
+// command itself. A test of any other subject goes with that subject, and imports `run_on` from
+// here.
 import glue
 import sim
 import server/scenarios { CommandResult, run_command }
@@ -11,6 +13,26 @@ const overlapping = "<table><td>a<td rowspan=2>b<tr><td colspan=2>c</table>"
 
 fn with_tool(scene: fn()) {
   scenarios.run(main, autostart: false, files: [("sound", sound), ("bad", overlapping)], scene)
+}
+
+pub fn run_on(html: Str) -> CommandResult {
+  var run = CommandResult {}
+  with_tool(() => { run = run_command("-", input: html) })
+  run
+}
+
+pub fn run_on_files(files: [(Str, [u8])]) -> CommandResult {
+  var run = CommandResult {}
+  scenarios.run(main, autostart: false, files: files, () => {
+    run = run_command(files.map(file => file.0).join(" "))
+  })
+
+  run
+}
+
+// Returns the result of a run that prints these reports.
+pub fn reported(pages: Str, exit_code: u8) -> CommandResult {
+  CommandResult { exit_code, stdout: "{pages}\n\n{report.caveat}\n" }
 }
 
 test "the report has the cells, then the problems, and says that screen readers vary"
@@ -122,25 +144,6 @@ test "the problems that each table has alone are all printed, worst first, and s
   })
 }
 
-fn run_on(html: Str) -> CommandResult {
-  var run = CommandResult {}
-  with_tool(() => { run = run_command("-", input: html) })
-  run
-}
-
-fn run_on_files(files: [(Str, [u8])]) -> CommandResult {
-  var run = CommandResult {}
-  scenarios.run(main, autostart: false, files: files, () => {
-    run = run_command(files.map(file => file.0).join(" "))
-  })
-
-  run
-}
-
-fn reported(pages: Str, exit_code: u8) -> CommandResult {
-  CommandResult { exit_code, stdout: "{pages}\n\n{report.caveat}\n" }
-}
-
 // Pages that go wrong in each way, or that could leave something behind in the parser.
 table Trouble | html: Str {
   sound       | "<title><table></title><table><tr><th id=a>A<tr><td headers=a>1</table>"
@@ -187,83 +190,6 @@ test "a page gets the same report whatever pages come before it" (troubles: [Tro
     if not expected.stdout.is_empty() { expected.stdout.add("{report.caveat}\n") }
     expect run_command(troubles.map(trouble => trouble.name).join(" ")) == expected
   })
-}
-
-test "a hidden cell puts no data under the wrong header" with scenarios {
-  html = """
-    <table>
-    <tr><th>Item<th hidden>Id<th>Price
-    <tr><td style="color:red; DISPLAY : None !important">17<td>Pen<td style="display:none;display:table-cell">3
-    </table>
-
-    """
-  expected = """
-    Page -
-
-    Table 1 at line 1: 2 rows, 2 columns
-      R1 C1 "Item" (column header)
-      R1 C2 "Price" (column header)
-      R2 C1 "Pen" | column: "Item" (guess)
-      R2 C2 "3" | column: "Price" (guess)
-
-    Problems: 0 errors, 0 warnings, 1 note
-      -:1:1: note: table 1: the report leaves out 2 hidden cells [hidden-cells]
-    """
-  expect run_on(html) == reported(expected, exit_code: 0)
-}
-
-test "a rowspan skips a hidden row, and a table that's hidden is still checked" with scenarios {
-  html = """
-    <table hidden>
-    <tr><th scope=col>Order<th scope=col>Item
-    <tr><th scope=row rowspan=2>A1<td>Pen
-    <tr style="display:none"><td><table><tr><th>Color<tr><td>Blue</table>
-    <tr><td>Ink
-    </table>
-
-    """
-  expected = """
-    Page -
-
-    Table 1 at line 1: 3 rows, 2 columns
-      R1 C1 "Order" (column header)
-      R1 C2 "Item" (column header)
-      R2-3 C1 "A1" (row header) | column: "Order" (scope)
-      R2 C2 "Pen" | row: "A1" (scope) | column: "Item" (scope)
-      R3 C2 "Ink" | row: "A1" (scope) | column: "Item" (scope)
-
-    Table 2 at line 4, inside table 1: 2 rows, 1 column
-      R1 C1 "Color" (column header)
-      R2 C1 "Blue" | column: "Color" (guess)
-
-    Problems: 0 errors, 0 warnings, 1 note
-      -:1:1: note: table 1: the report leaves out 1 hidden cell [hidden-cells]
-    """
-  expect run_on(html) == reported(expected, exit_code: 0)
-}
-
-test "naming a hidden header is a broken reference" with scenarios {
-  html = """
-    <table>
-    <thead hidden><tr><th>Item<th id=p>Price
-    <tbody><tr><th scope=row>Pen<td headers=p>3
-    </table>
-
-    """
-  expected = """
-    Page -
-
-    Table 1 at line 1: 1 row, 2 columns
-      R1 C1 "Pen" (row header)
-      R1 C2 "3" | no headers
-
-    Problems: 2 errors, 0 warnings, 2 notes
-      -:3:29: error: table 1: R1 C2 "3" names the header "p", but the element with that id, at 2:27, is hidden [broken-reference]
-      -:3:29: error: table 1: R1 C2 "3" has no headers [orphan]
-      -:1:1: note: table 1: the report leaves out 2 hidden cells [hidden-cells]
-      -:3:12: note: table 1: R1 C1 "Pen" is a header, but heads no cell [unused-header]
-    """
-  expect run_on(html) == reported(expected, exit_code: 1)
 }
 
 fn refusal_of(name: Str) -> Text { "table-headers: {name}: it's empty, or isn't HTML text\n" }
@@ -445,37 +371,6 @@ test "an image with no alt is weak context, unless its header has an abbreviatio
 
     Problems: 0 errors, 1 warning, 0 notes
       -:4:15: warning: table 1: R3 C3 "6" is the first cell whose headers are only titles or images with no alt [weak-context]
-    """
-  expect run_on(html) == reported(expected, exit_code: 0)
-}
-
-test "aria-hidden hides a part of either kind of table, and a hidden wrapper hides those in it"
-    with scenarios {
-  html = """
-    <div role=grid aria-hidden=true>
-    <div role=row><b role=columnheader>Item</b><b role=columnheader aria-hidden=" TRUE ">Id</b><b role=columnheader aria-hidden=false>Price</b></div>
-    <div style="display:none"><div role=row><i role=gridcell>Ink</i><i role=gridcell>5</i></div></div>
-    <div role=row><i role=gridcell>Pen</i><span hidden><i role=gridcell>17</i></span><i role=gridcell>3</i></div>
-    </div>
-    <table><tr><th>Item<tr aria-hidden=true><td>Spacer<tr><td>Pen</table>
-
-    """
-  expected = """
-    Page -
-
-    Table 1 (ARIA grid) at line 1: 2 rows, 2 columns
-      R1 C1 "Item" (column header)
-      R1 C2 "Price" (column header)
-      R2 C1 "Pen" | column: "Item" (scope)
-      R2 C2 "3" | column: "Price" (scope)
-
-    Table 2 at line 6: 2 rows, 1 column
-      R1 C1 "Item" (column header)
-      R2 C1 "Pen" | column: "Item" (guess)
-
-    Problems: 0 errors, 0 warnings, 2 notes
-      -:1:1: note: table 1: the report leaves out 4 hidden cells [hidden-cells]
-      -:6:1: note: table 2: the report leaves out 1 hidden cell [hidden-cells]
     """
   expect run_on(html) == reported(expected, exit_code: 0)
 }
@@ -705,147 +600,6 @@ test "aria-colindex gives a cell its column, even out of order" with scenarios {
   expect run_on(html) == reported(expected, exit_code: 1)
 }
 
-test "sort icons and sort keys that are hidden aren't read out" with scenarios {
-  html = """
-    <table>
-    <caption>Towns<span hidden> (draft)</span></caption>
-    <tr><th scope=col>Name<span aria-hidden=" TRUE ">arrow_upward</span></th><th scope=col>People<span aria-hidden=false> (2026)</span></th></tr>
-    <tr><th scope=row>York<span class=sr-only>, England</span></th><td><span style="display:none">0000142</span>142,000</td></tr>
-    </table>
-
-    """
-  expected = """
-    Page -
-
-    Table 1 "Towns" at line 1: 2 rows, 2 columns
-      R1 C1 "Name" (column header)
-      R1 C2 "People (2026)" (column header)
-      R2 C1 "York, England" (row header) | column: "Name" (scope)
-      R2 C2 "142,000" | row: "York, England" (scope) | column: "People (2026)" (scope)
-
-    Problems: none
-    """
-  expect run_on(html) == reported(expected, exit_code: 0)
-}
-
-test "a header that holds only a hidden icon is blank" with scenarios {
-  html = """
-    <table>
-    <tr><th scope=col>Subject</th>
-    <th scope=col><i aria-hidden=true title=Files>attach_file</i></th>
-    <th scope=col aria-label=Starred><i aria-hidden=true>star</i></th></tr>
-    <tr><td>Hello</td>
-    <td>2</td>
-    <td><i aria-hidden=true>check</i></td></tr>
-    </table>
-
-    """
-  expected = """
-    Page -
-
-    Table 1 at line 1: 2 rows, 3 columns
-      R1 C1 "Subject" (column header)
-      R1 C2 "" (column header)
-      R1 C3 "Starred" (column header)
-      R2 C1 "Hello" | column: "Subject" (scope)
-      R2 C2 "2" | no headers
-      R2 C3 "" | column: "Starred" (scope)
-
-    Problems: 1 error, 1 warning, 0 notes
-      -:6:1: error: table 1: R2 C2 "2" has no headers [orphan]
-      -:3:1: warning: table 1: R1 C2 "" is a header with nothing to announce [blank-header]
-    """
-  expect run_on(html) == reported(expected, exit_code: 1)
-}
-
-test "what's hidden in an ARIA cell is left out, but not a button around it" with scenarios {
-  html = """
-    <div role=grid>
-    <div role=row><div role=columnheader><div aria-hidden=true><div><input type=checkbox aria-label="Pick all"></div><b aria-hidden=false>1</b></div>Athlete</div><div role=columnheader><button aria-label=Sort><span aria-hidden=true>swap_vert</span></button></div></div>
-    <div role=row><div role=gridcell>Ann</div><div role=gridcell><a href=x hidden></a><button><svg aria-hidden=true><title>Pencil</title><path d=""/></svg></button></div></div>
-    </div>
-
-    """
-  expected = """
-    Page -
-
-    Table 1 (ARIA grid) at line 1: 2 rows, 2 columns
-      R1 C1 "Athlete" (column header)
-      R1 C2 "Sort" (column header)
-      R2 C1 "Ann" | column: "Athlete" (scope)
-      R2 C2 "[button]" | column: "Sort" (scope)
-
-    Problems: none
-    """
-  expect run_on(html) == reported(expected, exit_code: 0)
-}
-
-test "a hidden element adds no brackets and no space" with scenarios {
-  html = """
-    <table>
-    <tr><th scope=col><img src=a.png aria-hidden=true>Price</th><th scope=col><img src=b.png alt=Flag hidden>Code</th></tr>
-    <tr><td>12<div hidden>x</div>50<input style="display:none"> each</td><td>A<br hidden>B<br>C</td></tr>
-    </table>
-
-    """
-  expected = """
-    Page -
-
-    Table 1 at line 1: 2 rows, 2 columns
-      R1 C1 "Price" (column header)
-      R1 C2 "Code" (column header)
-      R2 C1 "1250 each" | column: "Price" (scope)
-      R2 C2 "AB C" | column: "Code" (scope)
-
-    Problems: none
-    """
-  expect run_on(html) == reported(expected, exit_code: 0)
-}
-
-test "an id in hidden content still counts in the page" with scenarios {
-  html = """
-    <table>
-    <tr><th scope=col id=h>Plan</th></tr>
-    <tr><td headers="h tip">Basic<span id=tip hidden>Our cheapest</span></td></tr>
-    </table>
-
-    """
-  expected = """
-    Page -
-
-    Table 1 at line 1: 2 rows, 1 column
-      R1 C1 "Plan" (column header)
-      R2 C1 "Basic" | column: "Plan" (named)
-
-    Problems: 1 error, 0 warnings, 0 notes
-      -:3:5: error: table 1: R2 C1 "Basic" names the header "tip", but the element with that id, at 3:30, isn't a cell of this table [broken-reference]
-    """
-  expect run_on(html) == reported(expected, exit_code: 1)
-}
-
-test "a table in hidden content is still numbered and checked" with scenarios {
-  html = """
-    <table><tr><th>Plan<tr><td>Basic<div hidden>Details
-    <table><tr><td>5 GB</table>
-    </div></table>
-
-    """
-  expected = """
-    Page -
-
-    Table 1 at line 1: 2 rows, 1 column
-      R1 C1 "Plan" (column header)
-      R2 C1 "Basic" | column: "Plan" (guess)
-
-    Table 2 at line 2, inside table 1: 1 row, 1 column
-      R1 C1 "5 GB" | no headers
-
-    Problems: 1 error, 0 warnings, 0 notes
-      -:2:1: error: table 2: there are no headers, which orphans 1 cell; add <th> cells, or role="presentation" if the table is only for layout [no-headers]
-    """
-  expect run_on(html) == reported(expected, exit_code: 1)
-}
-
 test "a subtotal row that takes over the column headers gets a warning" with scenarios {
   html = """
     <table>
@@ -1009,29 +763,6 @@ test "an id with a bare & is found by a name that escapes it" with scenarios {
       R2 C1 "York" | column: "Place" (named)
 
     Problems: none
-    """
-  expect run_on(html) == reported(expected, exit_code: 0)
-}
-
-test "display:none counts after a url() that seems to begin a comment" with scenarios {
-  html = """
-    <table>
-    <tr><th>Name<th style="background:url(a.png);/* display:none */">Age
-    <tr><td style="background:url(a/*/b.png);display:none">id<td>Ann<td>1<span style="background:URL(a/*/b.png);display:/* off */none">x</span>7
-    </table>
-
-    """
-  expected = """
-    Page -
-
-    Table 1 at line 1: 2 rows, 2 columns
-      R1 C1 "Name" (column header)
-      R1 C2 "Age" (column header)
-      R2 C1 "Ann" | column: "Name" (guess)
-      R2 C2 "17" | column: "Age" (guess)
-
-    Problems: 0 errors, 0 warnings, 1 note
-      -:1:1: note: table 1: the report leaves out 1 hidden cell [hidden-cells]
     """
   expect run_on(html) == reported(expected, exit_code: 0)
 }

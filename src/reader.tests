@@ -1,12 +1,6 @@
-import random
 import html/appearance
-import ./drawn
 import ./page { GroupKind }
-import ./samples { outline, parse }
-
-fn cell_text(html: Str) -> Text {
-  parse("<table><td>{html}").tables[0].row_groups[0].rows[0][0].text
-}
+import ./samples { cell_text, outline, parse }
 
 test "end tags and the start tags of rows and bodies can be left out" {
   expect outline("<table><thead><th>a<th>b<tbody><tr><td>c<td>d<tr><td>e</table>")
@@ -148,137 +142,4 @@ test "words are kept apart just where a browser's own style parts them" {
 
   expect cell_text("a<plaintext>b") == "a b"
   expect cell_text("<svg><title>Up</title>5</svg>") == "Up 5"
-}
-
-// Expects this text of a <td>, of a caption and of an ARIA cell that each hold `html`.
-fn expect_heard(html: Str, text: Str) {
-  in_aria = outline("<x-grid role=grid><x-row role=row><x-cell role=cell>{html}")
-  expect (html, cell_text(html)) == (html, text)
-  expect (html, parse("<table><caption>{html}").tables[0].caption) == (html, text)
-  expect (html, in_aria) == (html, "tbody({text})")
-}
-
-test "a hidden element gives no label, title or control, and nothing in it is brought back" {
-  expect_heard("<i hidden aria-label=A></i><b hidden><i title=B></i></b><i title=C></i>", "C")
-  expect_heard("<button hidden></button><b hidden><a href=x></a></b>", "")
-  expect_heard("a<b hidden><i aria-hidden=false>x</i><i hidden>y</i>z</b>b", "ab")
-  expect_heard("a<b hidden><b>x</b>y</p></br></div></b>b", "ab")
-}
-
-test "a hidden element ends where any other would" {
-  expect_heard("a<svg aria-hidden='true'/>b<textarea hidden>x</textarea>c<i hidden />x", "abc")
-  expect_heard("<select><option hidden>x<option>a</select>", "[select] a")
-  expect_heard("a<p hidden>x<p hidden>y</p>b", "ab")
-  expect_heard("<b>a<div hidden>x</b>b", "ab")
-  expect_heard("<div>a<b hidden>x</div>b", "a b")
-}
-
-test "a paragraph or an item that a hidden one ends still keeps words apart" {
-  for name in ["p", "li", "dd", "option"] {
-    expect_heard("<{name}>a</{name}><{name} hidden>x</{name}>b", "a b")
-    expect_heard("<{name}>a<{name} hidden>x</{name}>b", "a b")
-  }
-}
-
-test "a hidden element that's left open hides nothing after its cell or caption" {
-  expect outline("<table><caption><b hidden>x<td>a<b hidden>x<td>b<i hidden></td><td>c")
-    == "tbody(a,b,c)"
-  expect outline("<ul role=grid><li role=row><i role=cell>a<b hidden>x</i><i role=cell>b")
-    == "tbody(a,b)"
-}
-
-test "a caption that's itself hidden still gives its text" {
-  expect parse("<table><caption hidden>a<b hidden>x</b>").tables[0].caption == "a"
-}
-
-test "a table that's hidden in a cell isn't mentioned there, but has its number and its text" {
-  cells = ["<table><td>", "<ul role=grid><li role=row><i role=cell>"]
-  tables = [
-    "<table LOOK><td>x<u hidden>y</u>z<u hidden></table>",
-    "<div role=grid LOOK><p role=row><b role=cell>x<u hidden>y</u>z<u hidden></div>",
-  ]
-  for cell in cells {
-    for table in tables {
-      (shown, hidden) = (table.replace("LOOK", ""), table.replace("LOOK", "hidden"))
-      for inner in [hidden, "<nav hidden>y{shown}y</nav>", "<nav hidden>y{hidden}y</nav>"] {
-        expect (inner, outline("{cell}a{inner}b{shown}c"))
-          == (inner, "tbody(ab [table 3] c) | tbody(xz) | tbody(xz)")
-      }
-    }
-  }
-}
-
-test "a hidden table that lacks its end tag hides nothing after it ends" {
-  expect cell_text("a<table hidden><tr><table></table>b") == "a [table 3] b"
-  expect cell_text("<div>a<b role=grid hidden><i role=row><u role=cell>x</div>b") == "a b"
-  expect cell_text("a<br role=grid hidden>b") == "ab"
-  expect cell_text("<p>a<table hidden></table>b") == "a b"
-}
-
-// An element's look goes in place of its "?", and what it holds in place of any "$".
-const shapes: List<Text> = [
-  "<span?>$</span>",
-  "<div?>$</div>",
-  "<i title=Tip?>$</i>",
-  "<b aria-label=Label?>$</b>",
-  "<a href=x?>$</a>",
-  "<u role=checkbox?>$</u>",
-  "<ul?><li>$</li></ul>",
-  "<svg?><title>Icon</title><path /></svg>",
-  "<svg? />",
-  "<img alt=Alt?>",
-  "<input?>",
-  "<br?>",
-  "<table?><tr><td>$</table>",
-  "<div role=grid?><div role=row><div role=cell>$</div></div></div>",
-]
-
-// Returns some HTML, and the same with its hidden elements never written.
-fn draw_content(edit rng: random.Rng, depth: Int) -> (Text, Text) {
-  var whole = "", shown = ""
-  for _ in 0..rng.between(0, 3) {
-    if depth == 0 or rng.chance(0.3) {
-      word = drawn.pick(edit rng, ["a", "b", " "])
-      whole.add(word)
-      shown.add(word)
-      continue
-    }
-
-    shape = drawn.pick(edit rng, shapes)
-    look = if rng.chance(0.5) { drawn.pick(edit rng, drawn.Look.all) } else { :plain }
-    (inside, shown_inside) = draw_content(edit rng, depth - 1)
-    whole.add(shape.replace("?", look.attribute).replace("$", inside))
-    if not look.is_hidden { shown.add(shape.replace("?", "").replace("$", shown_inside)) }
-  }
-
-  (whole, shown)
-}
-
-// Hidden tables are numbered too, so the numbers of the others are left out.
-fn first_table_text(html: Str) -> Text {
-  table = parse(html).tables[0]
-  cells = table.row_groups.flat_map(group => group.rows.flat_map(row => row))
-  text = "{table.caption}|{cells.map(cell => cell.text).join("|")}"
-  text.split_in(digits).list().join("")
-}
-
-const digits = ascii_set("0123456789")
-
-test "a cell or a caption has the text that it would if what's hidden weren't written" (seed: u64) {
-  var rng = random.new(seed)
-  for around in [
-    "<table><caption>$<th>$<td>$<td>end",
-    "<nav role=grid><nav role=row><nav role=rowheader>$</nav><nav role=cell>$</nav><i role=cell>end",
-  ] {
-    for _ in 0..5 {
-      (whole, shown) = draw_content(edit rng, 3)
-      expect (whole, first_table_text(around.replace("$", whole)))
-        == (whole, first_table_text(around.replace("$", shown)))
-    }
-  }
-}
-
-test "a hidden row group still ends a run of rows that have no group" {
-  expect outline("<table><tr><td>a<tbody hidden>{each("", "<tr><td>x")}</tbody><tr><td>b")
-    == "tbody(a) tbody(b)"
 }

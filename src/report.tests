@@ -106,63 +106,3 @@ test "leaving out optional end tags changes nothing in the report" (seed: u64) {
     expect report_lines(with_ends_left_out(html, edit rng)) == report_lines(html)
   }
 }
-
-// These are the parts of a table that can be written after a tag without closing anything.
-table parts_after(tag: Str) -> Str {
-  "tr" or "/td" or "/th"                 => "td th"
-  "thead" or "tbody" or "tfoot" or "/tr" => "td th tr"
-  "/thead" or "/tbody" or "/tfoot" or "/caption" => "td th tr thead tbody tfoot"
-  else                                   => ""
-}
-
-fn draw_hidden(edit rng: random.Rng, name: Str) -> Text {
-  look = drawn.hidden_look(edit rng)
-  inside = if name is "td" | "th" { "unheard" } else { "<th rowspan=0>unheard<td colspan=x>" }
-  "<{name} colspan=2 rowspan=3 scope=row headers=gone{look.attribute}>{inside}</{name}>"
-}
-
-test "hidden cells, rows and row groups change nothing in the report but one note" (seed: u64) {
-  var rng = random.new(seed)
-  for table in drawn.tables(seed, 4) {
-    // Spaces take each hidden part's place, so that the positions in the report stay the same.
-    var written = "", unwritten = ""
-    for piece in table.html().trim_suffix(">").split('>') {
-      parts = parts_after(piece.cut('<').1 else panic("a piece ends in a tag")).words().list()
-      hidden = if rng.chance(0.3) and rng.choice(parts) is some(name) {
-        draw_hidden(edit rng, name)
-      } else {
-        ""
-      }
-
-      written.add("{piece}>{hidden}")
-      unwritten.add("{piece}>{" ".repeat(hidden.size)}")
-    }
-
-    expect without_hidden_note(written) == without_hidden_note(unwritten)
-  }
-}
-
-test "hidden parts and wrappers change nothing in an ARIA table's report but one note" (seed: u64) {
-  var rng = random.new(seed)
-  inside = "<u role=row><i role=columnheader aria-colindex=1 aria-rowspan=0>unheard</i></u>"
-  for table in drawn.aria_tables(seed, 4) {
-    var written = "", unwritten = ""
-    for piece in table.html().trim_suffix(">").split('>') {
-      begins_cell =
-        ["role=cell", "role=columnheader", "role=rowheader"].any(role => piece.contains(role))
-      role = drawn.pick(edit rng, ["none", "rowgroup", "row", "rowheader"])
-      look = drawn.hidden_look(edit rng)
-      is_added = rng.chance(0.3) and not begins_cell
-      hidden = if is_added { "<b role={role} colspan=2{look.attribute}>{inside}</b>" } else { "" }
-      written.add("{piece}>{hidden}")
-      unwritten.add("{piece}>{" ".repeat(hidden.size)}")
-    }
-
-    expect without_hidden_note(written) == without_hidden_note(unwritten)
-  }
-}
-
-fn without_hidden_note(html: Str) -> List<Text> {
-  report_lines(html)
-    .filter(line => not line.ends_with("[hidden-cells]") and not line.starts_with("Problems: "))
-}

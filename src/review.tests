@@ -56,11 +56,6 @@ test "two tables get the same headers with one inside the other as they do alone
   }
 }
 
-test "a layout table gets no note for its hidden cells" {
-  html = "<table role=none><td hidden>1</table>"
-  expect samples.problems_in(html, problems.Kind.all).is_empty()
-}
-
 fn places_of(kind: problems.Kind, html: Str) -> List<Position> {
   parsed = samples.parse(html)
   Review.of(parsed).problems.filter(problem => problem.kind == kind).map(problem => problem.at)

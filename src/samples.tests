@@ -53,3 +53,8 @@ pub fn outline(html: Str) -> Text {
     )
     .join(" | ")
 }
+
+// Returns the text of a <td> that has this inside it.
+pub fn cell_text(html: Str) -> Text {
+  parse("<table><td>{html}").tables[0].row_groups[0].rows[0][0].text
+}
