@@ -1,12 +1,14 @@
 import random
+import server/scenarios
 import ./drawn
+import ./main { reported, run_on, run_on_files }
 import ./problems { Kind }
 import ./samples { outline }
 import ./wording
 
 fn row(text: Str) -> Text { "<div role=row><i role=cell>{text}</i></div>" }
 fn group(inside: Str) -> Text { "<div role=rowgroup>{inside}</div>" }
-fn grid(inside: Str) -> Text { "<div role=grid>{inside}</div>" }
+pub fn grid(inside: Str) -> Text { "<div role=grid>{inside}</div>" }
 
 test "an ARIA table has one of three roles, and isn't a part of a <table>" {
   for role in ["table", "GRID", "' treegrid table'"] {
@@ -33,6 +35,37 @@ test "a part where it can't be one is only a wrapper" {
     == "tbody(a)"
 }
 
+test "an ARIA table's headers come from their roles, whatever is wrapped around its parts"
+    with scenarios {
+  html = """
+    <div role=grid aria-label=Orders>
+    <div role=rowgroup><div role=row>
+    <div role=columnheader abbr=No>Order</div><div role=columnheader scope=row>Item</div>
+    </div></div>
+    <div class=scroll><div role=ROW>
+    <div role=rowheader>A1</div>
+    <div class=pad><div role=gridcell><div>Pen</div><div role=cell>blue</div></div></div>
+    <div role=gridcell>3</div>
+    </div></div>
+    </div>
+
+    """
+  expected = """
+    Page -
+
+    Table 1 (ARIA grid) "Orders" at line 1: 2 rows, 3 columns
+      R1 C1 "Order" (column header)
+      R1 C2 "Item" (column header)
+      R2 C1 "A1" (row header) | column: "Order" (scope)
+      R2 C2 "Pen blue" | row: "A1" (scope) | column: "Item" (scope)
+      R2 C3 "3" | row: "A1" (scope)
+
+    Problems: 0 errors, 1 warning, 0 notes
+      -:8:1: warning: table 1: R2 C3 "3" has no column header, though other cells do [no-column-header]
+    """
+  expect run_on(html) == reported(expected, exit_code: 0)
+}
+
 test "a void element holds nothing" {
   expect outline(grid("<hr role=row><div role=row><input role=cell aria-label=A>x<br role=cell>y"))
     == "tbody(/A,)"
@@ -57,6 +90,43 @@ test "either kind of table may hold either, and keeps its parts to itself" {
   expect outline(html) == "tbody(a [table 2]/e) | tbody(b) | tbody(c [table 4]) | tbody(d)"
   expect samples.parse(html).tables.map(table => (table.parent, table.depth))
     == [(none, 1), (some(1), 2), (some(1), 2), (some(3), 3)]
+}
+
+test "tables of the two kinds hold each other, and none borrows" with scenarios {
+  html = """
+    <table><tr><th id=o>Order<tr><td>
+    <div role=table>
+    <div role=row><b role=columnheader id=i>Item</b><b role=columnheader>Parts</b></div>
+    <div role=row>
+    <div role=cell headers="o i">Pen</div>
+    <div role=cell><table><tr><th>Part<tr role=row><td></div><b role=cell>Nib</b></table></div>
+    </div>
+    </div>
+    </table>
+
+    """
+  expected = """
+    Page -
+
+    Table 1 at line 1: 2 rows, 1 column
+      R1 C1 "Order" (column header)
+      R2 C1 "[table 2]" | column: "Order" (guess)
+
+    Table 2 (ARIA table) at line 2, inside table 1: 2 rows, 2 columns
+      R1 C1 "Item" (column header)
+      R1 C2 "Parts" (column header)
+      R2 C1 "Pen" | column: "Item" (named)
+      R2 C2 "[table 3]" | column: "Parts" (scope)
+
+    Table 3 at line 6, inside table 2: 2 rows, 1 column
+      R1 C1 "Part" (column header)
+      R2 C1 "Nib" | column: "Part" (guess)
+
+    Problems: 1 error, 1 warning, 0 notes
+      -:5:1: error: table 2: R2 C1 "Pen" names the header "o", but the element with that id, at 1:12, isn't a cell of this table [broken-reference]
+      -:5:1: warning: table 2: R2 C1 "Pen" has headers, which browsers only heed in a <table> [html-only]
+    """
+  expect run_on(html) == reported(expected, exit_code: 1)
 }
 
 test "a table inside a hidden part is still checked" {
@@ -96,6 +166,31 @@ test "a table is unclosed only if it needs an end tag, and lacks its own" {
   }
 }
 
+test "an ARIA table ends with the element around it, and its parts' end tags may be left out"
+    with scenarios {
+  html = """
+    <section><div role=table><ul role=rowgroup>
+    <li role=row><p role=columnheader>Item<p role=columnheader>Price
+    <li role=row><p role=cell>Red<br>pen</span><p role=cell><b>3
+    </ul></section>
+    <div role=row><i role=cell>After</i></div>
+
+    """
+  expected = """
+    Page -
+
+    Table 1 (ARIA table) at line 1: 2 rows, 2 columns
+      R1 C1 "Item" (column header)
+      R1 C2 "Price" (column header)
+      R2 C1 "Red pen" | column: "Item" (scope)
+      R2 C2 "3" | column: "Price" (scope)
+
+    Problems: 0 errors, 1 warning, 0 notes
+      -:1:10: warning: table 1: the table has no </div>, so it may not end where its author meant it to [unclosed-table]
+    """
+  expect run_on(html) == reported(expected, exit_code: 0)
+}
+
 test "scope means nothing on an ARIA cell, and no message calls one a <td>" {
   cells = "<b role=columnheader scope=colgroup>A</b><b role=rowheader scope=x>B</b><i role=cell scope=col id=c>C</i><i role=cell headers=c>D</i>"
   html = grid("<div role=row>{cells}</div>")
@@ -120,12 +215,81 @@ test "a cell in no row is misplaced unless it's hidden, and a table may be left 
   expect samples.problems_in("<table role=grid></table>", Kind.all).is_empty()
 }
 
+test "an ARIA cell in no row is an error, and an ARIA table with no cells gets a warning"
+    with scenarios {
+  pages: List<(Str, [u8])> = [
+    (
+      "a.html",
+      "<div role=table>\n<div class=head><b role=columnheader>Item</b></div>\n<div role=row><i role=cell>Pen</i><i role=cell>3</i></div>\n</div>\n",
+    ),
+    (
+      "b.html",
+      "<div role=grid>\n<table role=presentation><tr role=row><td role=gridcell>1</table>\n</div>\n",
+    ),
+  ]
+  expected = """
+    Page a.html
+
+    Table 1 (ARIA table) at line 1: 1 row, 2 columns
+      R1 C1 "Pen" | no headers
+      R1 C2 "3" | no headers
+
+    Problems: 2 errors, 0 warnings, 0 notes
+      a.html:1:1: error: table 1: there are no headers, which orphans 2 cells; add cells with role="columnheader" or role="rowheader" [no-headers]
+      a.html:2:17: error: table 1: this cell isn't in a row, so it's left out [misplaced-cell]
+
+    Page b.html
+
+    Table 1 (ARIA grid) at line 1: 0 rows, 0 columns
+
+    Table 2 at line 2, inside table 1: marked as layout, so no headers are announced
+
+    Problems: 0 errors, 1 warning, 0 notes
+      b.html:1:1: warning: table 1: the table has no cells that can be checked [empty-table]
+    """
+  expect run_on_files(pages) == reported(expected, exit_code: 1)
+}
+
 test "each attribute that's only for a <table> gets a warning, in a fixed order" {
   html = grid("<div role=row><i role=cell headers rowspan=70000 colspan=x>a</i></div>")
   expect samples.problems_in(html, [:html_only, :absurd_span, :invalid_span])
     == ["colspan", "rowspan", "headers"].map(
       name => "html_only: R1 C1 \"a\" has {name}, which browsers only heed in a <table>"
     )
+}
+
+test "an ARIA cell has ARIA's spans, and not HTML's" with scenarios {
+  html = """
+    <div role=table>
+    <div role=row><b role=columnheader>Day</b><b role=columnheader aria-colspan=2>Hours</b></div>
+    <div role=rowgroup>
+    <div role=row><b role=rowheader aria-rowspan=3>Mon</b><i role=cell>9</i><i role=cell>12</i></div>
+    <div role=row><i role=cell colspan=2>13</i><i role=cell>17</i></div>
+    </div>
+    <div role=row><b role=rowheader>Sun</b><i role=cell aria-colspan=5000>Shut</i></div>
+    </div>
+
+    """
+  expected = """
+    Page -
+
+    Table 1 (ARIA table) at line 1: 4 rows, 1,001 columns
+      R1 C1 "Day" (column header)
+      R1 C2-3 "Hours" (column header)
+      R2-3 C1 "Mon" (row header) | column: "Day" (scope)
+      R2 C2 "9" | row: "Mon" (scope) | column: "Hours" (scope)
+      R2 C3 "12" | row: "Mon" (scope) | column: "Hours" (scope)
+      R3 C2 "13" | row: "Mon" (scope) | column: "Hours" (scope)
+      R3 C3 "17" | row: "Mon" (scope) | column: "Hours" (scope)
+      R4 C1 "Sun" (row header) | column: "Day" (scope)
+      R4 C2-1001 "Shut" | row: "Sun" (scope) | column: "Hours" (scope)
+
+    Problems: 0 errors, 3 warnings, 0 notes
+      -:4:15: warning: table 1: aria-rowspan="3" runs past the end of its row group, so it counts as 2 [long-span]
+      -:5:15: warning: table 1: R3 C2 "13" has colspan, which browsers only heed in a <table> [html-only]
+      -:7:40: warning: table 1: aria-colspan="5000" is absurdly large, so it counts as 1000 [absurd-span]
+    """
+  expect run_on(html) == reported(expected, exit_code: 0)
 }
 
 test "an index is read as a span's number is, and has to be from 1 to 100,000" {
@@ -147,8 +311,39 @@ test "an index is read as a span's number is, and has to be from 1 to 100,000" {
   expect samples.problems_in("<table><td aria-colindex=0>", [:invalid_index]).is_empty()
 }
 
+test "aria-colindex gives a cell its column, even out of order" with scenarios {
+  html = """
+    <div role=treegrid>
+    <div role=row><b role=columnheader>Name</b><b role=columnheader aria-colindex=7>July</b><b role=columnheader>August</b></div>
+    <div role=row><i role=gridcell aria-colindex=8>80</i><b role=rowheader aria-colindex=1>Ann</b><i role=gridcell aria-colindex=7>70</i></div>
+    <div role=row><b role=rowheader aria-colindex=0>Bob</b><i role=gridcell aria-colindex=7 aria-colspan=2>Away</i>
+    <i role=gridcell aria-colindex=8>81</i></div>
+    </div>
+
+    """
+  expected = """
+    Page -
+
+    Table 1 (ARIA treegrid) at line 1: 3 rows, 8 columns
+      R1 C1 "Name" (column header)
+      R1 C7 "July" (column header)
+      R1 C8 "August" (column header)
+      R2 C1 "Ann" (row header) | column: "Name" (scope)
+      R2 C7 "70" | row: "Ann" (scope) | column: "July" (scope)
+      R2 C8 "80" | row: "Ann" (scope) | column: "August" (scope)
+      R3 C1 "Bob" (row header) | column: "Name" (scope)
+      R3 C7-8 "Away" | row: "Bob" (scope) | column: "July" (scope), "August" (scope)
+      R3 C8 "81" | row: "Bob" (scope) | column: "August" (scope)
+
+    Problems: 1 error, 1 warning, 0 notes
+      -:5:1: error: table 1: R3 C8 "81" overlaps R3 C7-8 "Away", so screen readers may disagree on their headers [overlap]
+      -:4:15: warning: table 1: aria-colindex="0" isn't a valid column, so it's ignored [invalid-index]
+    """
+  expect run_on(html) == reported(expected, exit_code: 1)
+}
+
 const names = "div div span p li dd svg br table td tr caption col"
-const roles = "none grid rowgroup row row cell cell columnheader"
+pub const table_roles = "none grid rowgroup row row cell cell columnheader"
 
 test "whatever the tags are, each table is numbered, and no cell is in two" (seed: u64) {
   var rng = random.new(seed)
@@ -156,7 +351,7 @@ test "whatever the tags are, each table is numbered, and no cell is in two" (see
     var html = "", tables = List<Int>()
     for line in 1..=rng.between(1, 60) {
       name = drawn.pick(edit rng, names.words().list())
-      role = drawn.pick(edit rng, roles.words().list())
+      role = drawn.pick(edit rng, table_roles.words().list())
       if rng.chance(0.3) {
         html.add("</{name}>\n")
         continue
@@ -181,56 +376,5 @@ test "whatever the tags are, each table is numbered, and no cell is in two" (see
     }
 
     expect Set.of(cells).size == cells.size
-  }
-}
-
-// These are ARIA's abstract roles, some that came after 1.2, and words that only look like roles.
-const non_roles = "command composite input landmark range roletype section sectionhead select structure widget window comment image mark suggestion datagrid cells doc graphics x-doc-toc lin\u{212a}"
-
-test "a role means the same after words that aren't roles, and before any others" (seed: u64) {
-  var rng = random.new(seed)
-  for table in drawn.both_kinds(seed, 3) {
-    plain = "{table.html()}<table role=none><td><table><td><i role=switch></i></table></table>"
-    var padded = ""
-    for index, part in plain.split_text("role=").list() {
-      if index == 0 {
-        padded.add(part)
-        continue
-      }
-
-      end = part.find_in(ascii_set(" >")) else panic("the tag is closed")
-      before = rng.sample(non_roles.words().list(), rng.between(0, 3)).join(" ")
-      after = rng.sample("{roles} {non_roles}".words().list(), rng.between(0, 2)).join(" ")
-      padded.add("role='{before}\t{part[..end].upper_ascii()} {after}'{part[end..]}")
-    }
-
-    // With each tag on its own line, the padding moves none of them.
-    expect samples.report_lines(padded.replace("<", "\n<"))
-      == samples.report_lines(plain.replace("<", "\n<"))
-  }
-}
-
-// These are WAI-ARIA 1.2's own categories, without the parts of a table.
-const other_roles = """
-  button checkbox link menuitem menuitemcheckbox menuitemradio option progressbar radio scrollbar
-  searchbox separator slider spinbutton switch tab tabpanel textbox treeitem
-
-  combobox listbox menu menubar radiogroup tablist tree
-
-  application article blockquote caption code definition deletion directory document emphasis feed
-  figure generic group heading img insertion list listitem math meter none note paragraph
-  presentation strong subscript superscript term time toolbar tooltip
-
-  banner complementary contentinfo form main navigation region search
-
-  alert log marquee status timer
-
-  alertdialog dialog
-  """
-
-test "an element whose first real role is another is no table, and no part of one" {
-  for role in "{other_roles} doc-toc DOC-x Graphics-symbol".words() {
-    cells = "<i role='x {role} cell'>a</i><i role='{role} grid'></i><i role=cell>b</i>"
-    expect (role, outline(grid("<div role=row>{cells}</div>"))) == (role, "tbody(b)")
   }
 }

@@ -375,31 +375,6 @@ test "an image with no alt is weak context, unless its header has an abbreviatio
   expect run_on(html) == reported(expected, exit_code: 0)
 }
 
-test "an ARIA table ends with the element around it, and its parts' end tags may be left out"
-    with scenarios {
-  html = """
-    <section><div role=table><ul role=rowgroup>
-    <li role=row><p role=columnheader>Item<p role=columnheader>Price
-    <li role=row><p role=cell>Red<br>pen</span><p role=cell><b>3
-    </ul></section>
-    <div role=row><i role=cell>After</i></div>
-
-    """
-  expected = """
-    Page -
-
-    Table 1 (ARIA table) at line 1: 2 rows, 2 columns
-      R1 C1 "Item" (column header)
-      R1 C2 "Price" (column header)
-      R2 C1 "Red pen" | column: "Item" (scope)
-      R2 C2 "3" | column: "Price" (scope)
-
-    Problems: 0 errors, 1 warning, 0 notes
-      -:1:10: warning: table 1: the table has no </div>, so it may not end where its author meant it to [unclosed-table]
-    """
-  expect run_on(html) == reported(expected, exit_code: 0)
-}
-
 test "an ARIA table in a shadow root gets a warning, and ARIA's spans mean nothing on a <td>"
     with scenarios {
   pages: List<(Str, [u8])> = [
@@ -430,174 +405,6 @@ test "an ARIA table in a shadow root gets a warning, and ARIA's spans mean nothi
     Problems: none
     """
   expect run_on_files(pages) == reported(expected, exit_code: 0)
-}
-
-test "an ARIA table's headers come from their roles, whatever is wrapped around its parts"
-    with scenarios {
-  html = """
-    <div role=grid aria-label=Orders>
-    <div role=rowgroup><div role=row>
-    <div role=columnheader abbr=No>Order</div><div role=columnheader scope=row>Item</div>
-    </div></div>
-    <div class=scroll><div role=ROW>
-    <div role=rowheader>A1</div>
-    <div class=pad><div role=gridcell><div>Pen</div><div role=cell>blue</div></div></div>
-    <div role=gridcell>3</div>
-    </div></div>
-    </div>
-
-    """
-  expected = """
-    Page -
-
-    Table 1 (ARIA grid) "Orders" at line 1: 2 rows, 3 columns
-      R1 C1 "Order" (column header)
-      R1 C2 "Item" (column header)
-      R2 C1 "A1" (row header) | column: "Order" (scope)
-      R2 C2 "Pen blue" | row: "A1" (scope) | column: "Item" (scope)
-      R2 C3 "3" | row: "A1" (scope)
-
-    Problems: 0 errors, 1 warning, 0 notes
-      -:8:1: warning: table 1: R2 C3 "3" has no column header, though other cells do [no-column-header]
-    """
-  expect run_on(html) == reported(expected, exit_code: 0)
-}
-
-test "an ARIA cell in no row is an error, and an ARIA table with no cells gets a warning"
-    with scenarios {
-  pages: List<(Str, [u8])> = [
-    (
-      "a.html",
-      "<div role=table>\n<div class=head><b role=columnheader>Item</b></div>\n<div role=row><i role=cell>Pen</i><i role=cell>3</i></div>\n</div>\n",
-    ),
-    (
-      "b.html",
-      "<div role=grid>\n<table role=presentation><tr role=row><td role=gridcell>1</table>\n</div>\n",
-    ),
-  ]
-  expected = """
-    Page a.html
-
-    Table 1 (ARIA table) at line 1: 1 row, 2 columns
-      R1 C1 "Pen" | no headers
-      R1 C2 "3" | no headers
-
-    Problems: 2 errors, 0 warnings, 0 notes
-      a.html:1:1: error: table 1: there are no headers, which orphans 2 cells; add cells with role="columnheader" or role="rowheader" [no-headers]
-      a.html:2:17: error: table 1: this cell isn't in a row, so it's left out [misplaced-cell]
-
-    Page b.html
-
-    Table 1 (ARIA grid) at line 1: 0 rows, 0 columns
-
-    Table 2 at line 2, inside table 1: marked as layout, so no headers are announced
-
-    Problems: 0 errors, 1 warning, 0 notes
-      b.html:1:1: warning: table 1: the table has no cells that can be checked [empty-table]
-    """
-  expect run_on_files(pages) == reported(expected, exit_code: 1)
-}
-
-test "an ARIA cell has ARIA's spans, and not HTML's" with scenarios {
-  html = """
-    <div role=table>
-    <div role=row><b role=columnheader>Day</b><b role=columnheader aria-colspan=2>Hours</b></div>
-    <div role=rowgroup>
-    <div role=row><b role=rowheader aria-rowspan=3>Mon</b><i role=cell>9</i><i role=cell>12</i></div>
-    <div role=row><i role=cell colspan=2>13</i><i role=cell>17</i></div>
-    </div>
-    <div role=row><b role=rowheader>Sun</b><i role=cell aria-colspan=5000>Shut</i></div>
-    </div>
-
-    """
-  expected = """
-    Page -
-
-    Table 1 (ARIA table) at line 1: 4 rows, 1,001 columns
-      R1 C1 "Day" (column header)
-      R1 C2-3 "Hours" (column header)
-      R2-3 C1 "Mon" (row header) | column: "Day" (scope)
-      R2 C2 "9" | row: "Mon" (scope) | column: "Hours" (scope)
-      R2 C3 "12" | row: "Mon" (scope) | column: "Hours" (scope)
-      R3 C2 "13" | row: "Mon" (scope) | column: "Hours" (scope)
-      R3 C3 "17" | row: "Mon" (scope) | column: "Hours" (scope)
-      R4 C1 "Sun" (row header) | column: "Day" (scope)
-      R4 C2-1001 "Shut" | row: "Sun" (scope) | column: "Hours" (scope)
-
-    Problems: 0 errors, 3 warnings, 0 notes
-      -:4:15: warning: table 1: aria-rowspan="3" runs past the end of its row group, so it counts as 2 [long-span]
-      -:5:15: warning: table 1: R3 C2 "13" has colspan, which browsers only heed in a <table> [html-only]
-      -:7:40: warning: table 1: aria-colspan="5000" is absurdly large, so it counts as 1000 [absurd-span]
-    """
-  expect run_on(html) == reported(expected, exit_code: 0)
-}
-
-test "tables of the two kinds hold each other, and none borrows" with scenarios {
-  html = """
-    <table><tr><th id=o>Order<tr><td>
-    <div role=table>
-    <div role=row><b role=columnheader id=i>Item</b><b role=columnheader>Parts</b></div>
-    <div role=row>
-    <div role=cell headers="o i">Pen</div>
-    <div role=cell><table><tr><th>Part<tr role=row><td></div><b role=cell>Nib</b></table></div>
-    </div>
-    </div>
-    </table>
-
-    """
-  expected = """
-    Page -
-
-    Table 1 at line 1: 2 rows, 1 column
-      R1 C1 "Order" (column header)
-      R2 C1 "[table 2]" | column: "Order" (guess)
-
-    Table 2 (ARIA table) at line 2, inside table 1: 2 rows, 2 columns
-      R1 C1 "Item" (column header)
-      R1 C2 "Parts" (column header)
-      R2 C1 "Pen" | column: "Item" (named)
-      R2 C2 "[table 3]" | column: "Parts" (scope)
-
-    Table 3 at line 6, inside table 2: 2 rows, 1 column
-      R1 C1 "Part" (column header)
-      R2 C1 "Nib" | column: "Part" (guess)
-
-    Problems: 1 error, 1 warning, 0 notes
-      -:5:1: error: table 2: R2 C1 "Pen" names the header "o", but the element with that id, at 1:12, isn't a cell of this table [broken-reference]
-      -:5:1: warning: table 2: R2 C1 "Pen" has headers, which browsers only heed in a <table> [html-only]
-    """
-  expect run_on(html) == reported(expected, exit_code: 1)
-}
-
-test "aria-colindex gives a cell its column, even out of order" with scenarios {
-  html = """
-    <div role=treegrid>
-    <div role=row><b role=columnheader>Name</b><b role=columnheader aria-colindex=7>July</b><b role=columnheader>August</b></div>
-    <div role=row><i role=gridcell aria-colindex=8>80</i><b role=rowheader aria-colindex=1>Ann</b><i role=gridcell aria-colindex=7>70</i></div>
-    <div role=row><b role=rowheader aria-colindex=0>Bob</b><i role=gridcell aria-colindex=7 aria-colspan=2>Away</i>
-    <i role=gridcell aria-colindex=8>81</i></div>
-    </div>
-
-    """
-  expected = """
-    Page -
-
-    Table 1 (ARIA treegrid) at line 1: 3 rows, 8 columns
-      R1 C1 "Name" (column header)
-      R1 C7 "July" (column header)
-      R1 C8 "August" (column header)
-      R2 C1 "Ann" (row header) | column: "Name" (scope)
-      R2 C7 "70" | row: "Ann" (scope) | column: "July" (scope)
-      R2 C8 "80" | row: "Ann" (scope) | column: "August" (scope)
-      R3 C1 "Bob" (row header) | column: "Name" (scope)
-      R3 C7-8 "Away" | row: "Bob" (scope) | column: "July" (scope), "August" (scope)
-      R3 C8 "81" | row: "Bob" (scope) | column: "August" (scope)
-
-    Problems: 1 error, 1 warning, 0 notes
-      -:5:1: error: table 1: R3 C8 "81" overlaps R3 C7-8 "Away", so screen readers may disagree on their headers [overlap]
-      -:4:15: warning: table 1: aria-colindex="0" isn't a valid column, so it's ignored [invalid-index]
-    """
-  expect run_on(html) == reported(expected, exit_code: 1)
 }
 
 test "a subtotal row that takes over the column headers gets a warning" with scenarios {
@@ -671,54 +478,6 @@ test "a header may be repeated in the same words, or replaced by one that has a 
 
     Problems: 0 errors, 1 warning, 0 notes
       -:4:21: warning: table 1: R3 C3 "Sold" is guessed to be a column header, and replaces one above it; give it a scope, or make it a <td> [replaced-header]
-    """
-  expect run_on(html) == reported(expected, exit_code: 0)
-}
-
-test "an ARIA table and its parts are found after words that aren't roles" with scenarios {
-  html = """
-    <div role="datagrid grid">
-    <div role="widget ROW"><div role="head columnheader">A</div><div role=columnheader>B</div></div>
-    <div role=row><div role="button cell">x</div><div role="datacell cell">1</div><div role="cell rowheader">2</div></div>
-    </div>
-
-    """
-  expected = """
-    Page -
-
-    Table 1 (ARIA grid) at line 1: 2 rows, 2 columns
-      R1 C1 "A" (column header)
-      R1 C2 "B" (column header)
-      R2 C1 "1" | column: "A" (scope)
-      R2 C2 "2" | column: "B" (scope)
-
-    Problems: none
-    """
-  expect run_on(html) == reported(expected, exit_code: 0)
-}
-
-test "a <table>'s layout, header and control roles are found after words that aren't roles"
-    with scenarios {
-  html = """
-    <table role="layout presentation"><tr><td>Menu</table>
-    <table>
-    <tr><th>Name<th>Paid
-    <tr><td role="name rowheader">Ann<td><span role="toggle switch"></span>
-    </table>
-
-    """
-  expected = """
-    Page -
-
-    Table 1 at line 1: marked as layout, so no headers are announced
-
-    Table 2 at line 2: 2 rows, 2 columns
-      R1 C1 "Name" (column header)
-      R1 C2 "Paid" (column header)
-      R2 C1 "Ann" (row header) | column: "Name" (guess)
-      R2 C2 "[switch]" | row: "Ann" (scope) | column: "Paid" (guess)
-
-    Problems: none
     """
   expect run_on(html) == reported(expected, exit_code: 0)
 }
