@@ -1,7 +1,9 @@
 import glue
 import html
 import random
+import server/scenarios
 import ./drawn
+import ./main { reported, run_on }
 import ./tokenizer { Attribute, Event, Tag }
 
 fn summary(page: Str) -> Text {
@@ -201,6 +203,50 @@ test "any reference is read as the standard says, in an attribute or outside one
     page = "{value}<td a=\"{value}\" b c = '{value}' d={value}>{value}<br e='{value}'/>\n"
     expect our_reading(page) == standard_reading(page)
   }
+}
+
+test "a bare & in an attribute stays as it's written" with scenarios {
+  html = """
+    <table>
+    <tr><th abbr="Country&region">C<th><img alt="Terms&notes"><th aria-label="&copy=1 &copy2 &copy 3 &copy;4 &amp;reg">R
+    <tr><td>1<td>2<td>Acme&reg5
+    </table>
+
+    """
+  expected = """
+    Page -
+
+    Table 1 at line 1: 2 rows, 3 columns
+      R1 C1 "C" (column header)
+      R1 C2 "Terms&notes" (column header)
+      R1 C3 "&copy=1 &copy2 © 3 ©4 &reg" (column header)
+      R2 C1 "1" | column: "Country&region" (guess)
+      R2 C2 "2" | column: "Terms&notes" (guess)
+      R2 C3 "Acme®5" | column: "&copy=1 &copy2 © 3 ©4 &reg" (guess)
+
+    Problems: none
+    """
+  expect run_on(html) == reported(expected, exit_code: 0)
+}
+
+test "an id with a bare & is found by a name that escapes it" with scenarios {
+  html = """
+    <table>
+    <tr><th id="name&region">Place
+    <tr><td headers="name&amp;region">York
+    </table>
+
+    """
+  expected = """
+    Page -
+
+    Table 1 at line 1: 2 rows, 1 column
+      R1 C1 "Place" (column header)
+      R2 C1 "York" | column: "Place" (named)
+
+    Problems: none
+    """
+  expect run_on(html) == reported(expected, exit_code: 0)
 }
 
 test "whatever is in an element that holds no markup, it ends where the standard says" (seed: u64) {

@@ -1,3 +1,5 @@
+import server/scenarios
+import ../main { reported, run_on }
 import ../samples
 
 fn faults(html: Str) -> List<Text> { samples.problems_in("<table>{html}</table>", Kind.all) }
@@ -77,6 +79,65 @@ test "a header with only an icon button is still blank, and gives no context" {
   ]
 }
 
+test "a title alone is weak context, except for a cell that's as wide" with scenarios {
+  html = """
+    <table>
+    <tr><th colspan=2>Prices
+    <tr><td colspan=2>From May
+    <tr><td>Item<td>Cost
+    <tr><th scope=row>Pen<td>3
+    </table>
+
+    """
+  expected = """
+    Page -
+
+    Table 1 at line 1: 4 rows, 2 columns
+      R1 C1-2 "Prices" (column header)
+      R2 C1-2 "From May" | column: "Prices" (guess)
+      R3 C1 "Item" | column: "Prices" (guess)
+      R3 C2 "Cost" | column: "Prices" (guess)
+      R4 C1 "Pen" (row header) | column: "Prices" (guess)
+      R4 C2 "3" | row: "Pen" (scope) | column: "Prices" (guess)
+
+    Problems: 0 errors, 1 warning, 3 notes
+      -:4:5: warning: table 1: R3 C1 "Item" is the first cell whose headers are only titles or images with no alt [weak-context]
+      -:3:5: note: table 1: R2 C1-2 "From May" has no row header, though other cells do [no-row-header]
+      -:4:5: note: table 1: R3 C1 "Item" has no row header, though other cells do [no-row-header]
+      -:4:13: note: table 1: R3 C2 "Cost" has no row header, though other cells do [no-row-header]
+    """
+  expect run_on(html) == reported(expected, exit_code: 0)
+}
+
+test "an image with no alt is weak context, unless its header has an abbreviation" with scenarios {
+  html = """
+    <table>
+    <tr><th><img src=a.png alt=Gold><th abbr=Silver><img src=b.png><th><img src=c.png>
+    <tr><td>1<td>2<td>
+    <tr><td>4<td>5<td>6
+    </table>
+
+    """
+  expected = """
+    Page -
+
+    Table 1 at line 1: 3 rows, 3 columns
+      R1 C1 "Gold" (column header)
+      R1 C2 "[image]" (column header)
+      R1 C3 "[image]" (column header)
+      R2 C1 "1" | column: "Gold" (guess)
+      R2 C2 "2" | column: "Silver" (guess)
+      R2 C3 "" | column: "[image]" (guess)
+      R3 C1 "4" | column: "Gold" (guess)
+      R3 C2 "5" | column: "Silver" (guess)
+      R3 C3 "6" | column: "[image]" (guess)
+
+    Problems: 0 errors, 1 warning, 0 notes
+      -:4:15: warning: table 1: R3 C3 "6" is the first cell whose headers are only titles or images with no alt [weak-context]
+    """
+  expect run_on(html) == reported(expected, exit_code: 0)
+}
+
 test "context is weak by what's announced, and a nested table is context enough" {
   for (html, count) in [
     ("<th>Title<tr><td>1", 0),
@@ -95,6 +156,81 @@ fn taking_over(html: Str) -> Text {
   samples.problems_in("<table>{html}", [:replaced_header])
     .map(problem => problem.trim_prefix("replaced_header: ").cut_text(" \"").0)
     .join(", ")
+}
+
+test "a subtotal row that takes over the column headers gets a warning" with scenarios {
+  html = """
+    <table>
+    <thead><tr><th>Item<th>Cost
+    <tbody><tr><td>Fig<td>2
+    <tr><th>Subtotal<th>2
+    <tr><td>Pea<td>3
+    </table>
+
+    """
+  expected = """
+    Page -
+
+    Table 1 at line 1: 4 rows, 2 columns
+      R1 C1 "Item" (column header)
+      R1 C2 "Cost" (column header)
+      R2 C1 "Fig" | column: "Item" (guess)
+      R2 C2 "2" | column: "Cost" (guess)
+      R3 C1 "Subtotal" (column header) | column: "Item" (guess)
+      R3 C2 "2" (column header) | column: "Cost" (guess)
+      R4 C1 "Pea" | column: "Subtotal" (guess)
+      R4 C2 "3" | column: "2" (guess)
+
+    Problems: 0 errors, 1 warning, 0 notes
+      -:4:5: warning: table 1: R3 C1 "Subtotal" is guessed to be a column header, and replaces one above it; give it a scope, or make it a <td> [replaced-header]
+    """
+  expect run_on(html) == reported(expected, exit_code: 0)
+}
+
+test "a header may be repeated in the same words, or replaced by one that has a scope"
+    with scenarios {
+  html = """
+    <table>
+    <tr><th>Item<th abbr=Cost>Cost in pounds<th>Stock
+    <tr><td>Fig<td>2<td>5
+    <tr><th>Item<th>Cost<th>Sold
+    <tr><td>Pea<td>3<td>6
+    </table>
+    <table>
+    <tr><th>Fruit
+    <tr><td>Fig
+    <tr><th scope=col>Nuts
+    <tr><td>Pecan
+    </table>
+
+    """
+  expected = """
+    Page -
+
+    Table 1 at line 1: 4 rows, 3 columns
+      R1 C1 "Item" (column header)
+      R1 C2 "Cost in pounds" (column header)
+      R1 C3 "Stock" (column header)
+      R2 C1 "Fig" | column: "Item" (guess)
+      R2 C2 "2" | column: "Cost" (guess)
+      R2 C3 "5" | column: "Stock" (guess)
+      R3 C1 "Item" (column header) | column: "Item" (guess)
+      R3 C2 "Cost" (column header) | column: "Cost" (guess)
+      R3 C3 "Sold" (column header) | column: "Stock" (guess)
+      R4 C1 "Pea" | column: "Item" (guess)
+      R4 C2 "3" | column: "Cost" (guess)
+      R4 C3 "6" | column: "Sold" (guess)
+
+    Table 2 at line 7: 4 rows, 1 column
+      R1 C1 "Fruit" (column header)
+      R2 C1 "Fig" | column: "Fruit" (guess)
+      R3 C1 "Nuts" (column header) | column: "Fruit" (guess)
+      R4 C1 "Pecan" | column: "Nuts" (scope)
+
+    Problems: 0 errors, 1 warning, 0 notes
+      -:4:21: warning: table 1: R3 C3 "Sold" is guessed to be a column header, and replaces one above it; give it a scope, or make it a <td> [replaced-header]
+    """
+  expect run_on(html) == reported(expected, exit_code: 0)
 }
 
 test "a header and the one that it replaces are compared by all that's announced" {
