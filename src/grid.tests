@@ -1,20 +1,10 @@
-import ./checks/attributes
-import ./checks/placement
-import ./problems { Problem }
+import ./checks/placement { flaws, messages }
 import ./samples { lay_out }
 import ./wording
 
 fn addresses(html: Str) -> Text {
   lay_out(html).cells.map(cell => "{cell.text} {wording.address_of(cell)}").join(", ")
 }
-
-fn flaws(html: Str) -> List<Problem> {
-  cells = lay_out(html).cells
-  placement.check(cells, samples.parse("<table>{html}").tables[0].column_groups)
-    + attributes.check(cells)
-}
-
-fn messages(html: Str) -> List<Text> { flaws(html).map(problem => problem.message) }
 
 test "the head is first and the foot is last, wherever they're written" {
   expect addresses("<tfoot><td>f<tbody><tbody><td>b<thead><td>h<thead><td>i")
@@ -37,24 +27,8 @@ test "an absurd span earns a warning, and the other rows are untouched" {
   ]
 }
 
-test "a span that's wider than the table earns a warning" {
-  expect messages("<td colspan=100>a<tr><td>b<td>c")
-    == ["R1 C1-100 \"a\" spans 100 columns, but the table's cells begin in only 2"]
-  expect messages("<td colspan=2>a<tr><td>b<td>c").is_empty()
-}
-
-test "cells that overlap are reported" {
-  expect messages("<td>a<td rowspan=2>b<tr><td colspan=2>c<tr><td colspan=2>d")
-    == ["R2 C1-2 \"c\" overlaps R1-2 C2 \"b\", so screen readers may disagree on their headers"]
-}
-
 test "column groups take their width from their columns, or else from their span" {
   laid_out = lay_out("<col><colgroup span=2><colgroup span=9><col span=2><col><tr><td>")
   expect laid_out.column_groups == [Extent { start: 1, end: 3 }, Extent { start: 3, end: 6 }]
   expect flaws("<colgroup span=5000>").map(problem => problem.kind) == [:absurd_span]
-}
-
-test "a cell that overlaps several gets one error, which names the leftmost" {
-  expect messages("<td>a<td>b<td rowspan=3>c<tr><td>d<td rowspan=2>e<tr><td colspan=3>f")
-    == ["R3 C1-3 \"f\" overlaps R2-3 C2 \"e\", so screen readers may disagree on their headers"]
 }

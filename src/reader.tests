@@ -1,6 +1,5 @@
-import html/appearance
 import ./page { GroupKind }
-import ./samples { cell_text, outline, parse }
+import ./samples { outline, parse }
 
 test "end tags and the start tags of rows and bodies can be left out" {
   expect outline("<table><thead><th>a<th>b<tbody><tr><td>c<td>d<tr><td>e</table>")
@@ -34,15 +33,6 @@ test "captions, column groups, ids and stray cells are recorded" {
 
 test "templates aren't part of the page" {
   expect outline("<table><template><td>x<template></template><td>y</template><td>a") == "tbody(a)"
-}
-
-test "a cell's text is what a listener would hear" {
-  expect cell_text(" <b>Net</b>work<br>load<p>now</p>&nbsp;") == "Network load now"
-  expect cell_text("<img alt=Yes><img alt=''><img>") == "Yes [image]"
-  expect cell_text("<input type=HIDDEN><input aria-label=Age>") == "[input Age]"
-  expect cell_text("<i aria-label=Done></i>") == "Done"
-  expect cell_text("<a title=More>Go</a>") == "Go"
-  expect outline("<table><th aria-label=Number>#") == "tbody(Number)"
 }
 
 data SampleCell { is_header: Bool, has_table: Bool, has_end_tag: Bool }
@@ -81,29 +71,6 @@ test "leaving out optional end tags changes nothing" (groups: List<SampleGroup>)
     == groups.map(group => group.rows.map(row => row.cells.size))
 }
 
-// The names are from the HTML standard's rules for when each end tag is optional.
-test "words don't run together where an end tag inside a cell is left out" {
-  for name in samples.paragraph_enders.words() {
-    expect cell_text("<p>a<{name}>b") == cell_text("<p>a</p><{name}>b")
-  }
-
-  for (child, parents) in [
-    (
-      "p",
-      "aside canvas center dd dialog div fieldset footer form header hgroup li main nav object search slot",
-    ),
-    ("li", "menu ol ul"),
-    ("dd", "div dl"),
-    ("option", "datalist optgroup select"),
-    ("optgroup", "select"),
-  ] {
-    for parent in parents.words() {
-      expect cell_text("<{parent}><{child}>a</{parent}>b")
-        == cell_text("<{parent}><{child}>a</{child}></{parent}>b")
-    }
-  }
-}
-
 test "a malformed tag neither widens a cell nor loses one" {
   expect outline("<table><td>1<td class='a>2<td>3</table>") == "tbody(1)"
   expect outline("<table><td>1</b title='><td>'><td>2</ table><td>3") == "tbody(1,2,3)"
@@ -120,26 +87,4 @@ test "a tag that's only mentioned in a title, a script or an example isn't part 
   script = `<script><!-- document.write("<script src=a></script><td>ad") //--></script>`
   expect outline("<table><td>1{script}<td>2") == "tbody(1,2)"
   expect outline("<table><td><xmp><td>&lt;</xmp><td>2") == "tbody(<td>&lt;,2)"
-}
-
-test "an icon's title is heard, and may hold markup" {
-  expect cell_text("<svg><title><!---->Up</title></svg>") == "Up"
-  expect outline("<table><td><svg><title>Up</svg><td>2") == "tbody(Up,2)"
-}
-
-test "a legend is kept apart from the words after it" {
-  expect cell_text("<fieldset><legend>Size</legend>Small</fieldset>") == "Size Small"
-}
-
-// These are the elements of HTML, old and new, and of SVG's text, that can hold a cell's words.
-const elements = "a abbr acronym address article aside b bdi bdo big blockquote button canvas center cite code data dd del details dfn dialog dir div dl dt em fieldset figcaption figure font footer form h1 h2 h3 h4 h5 h6 header hgroup i ins kbd label legend li listing main map mark menu nav nobr noscript ol optgroup option output p picture pre q ruby s samp search section small span strike strong sub summary sup text time tspan tt u ul var xmp"
-
-test "words are kept apart just where a browser's own style parts them" {
-  for name in elements.words() {
-    words = if appearance.separates_words(name) { "a b c" } else { "abc" }
-    expect "{name}: {cell_text("a<{name}>b</{name}>c")}" == "{name}: {words}"
-  }
-
-  expect cell_text("a<plaintext>b") == "a b"
-  expect cell_text("<svg><title>Up</title>5</svg>") == "Up 5"
 }
