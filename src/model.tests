@@ -1,5 +1,5 @@
-// A slow, plain version of the rules in NOTES.md, to compare the program with. It starts from a
-// drawn table and not from its HTML, and mustn't call the code that it checks.
+// A slow, plain version of the rules in README.md and NOTES.md, to compare the program with. It
+// starts from a drawn table and not from its HTML, and mustn't call the code that it checks.
 import random
 import ./drawn
 import ./headers { Basis, Header, Relation }
