@@ -200,6 +200,33 @@ test "a page that was saved as a single file isn't reported on" with scenarios {
   })
 }
 
+test "an archive doesn't stop the pages after it" with scenarios {
+  archive = """
+    MIME-Version: 1.0
+    Content-Type: multipart/related; boundary=part
+
+    --part
+
+    <table><td>1</table>
+    --part--
+
+    """
+  expected = """
+    Page b.html
+
+    Table 1 at line 1: 2 rows, 1 column
+      R1 C1 "A" (column header)
+      R2 C1 "1" | column: "A" (guess)
+
+    Problems: none
+    """
+  run = run_on_files([("a.mhtml", archive), ("b.html", "<table><tr><th>A<tr><td>1</table>\n")])
+  expect run == CommandResult {
+    ..reported(expected, exit_code: 2),
+    stderr: "table-headers: a.mhtml: it's a web archive (MHTML) or a mail message; save the page as HTML\n",
+  }
+}
+
 test "an empty page, or UTF-16 with no byte-order mark, is refused" with scenarios {
   run = run_on_files([
     ("a.html", ""),

@@ -1,3 +1,5 @@
+import server/scenarios
+import ./main { reported, run_on }
 import ./samples { lay_out }
 
 // Lists each data cell as "text=column headers/row headers".
@@ -50,6 +52,48 @@ test "a row group header reaches the end of its group, or the next one" {
   expect heard(
     "<th>A<th>B<tr><th colspan=2>S<tr><td>1<td>2<tr><th colspan=2>T<tr><td>3<tfoot><td>4"
   ) == "1=A/S 2=B/S 3=A/T 4=A/"
+}
+
+test "group headers are announced in their groups, and one with none gets a note" with scenarios {
+  html = """
+    <table>
+    <colgroup></colgroup><colgroup span=2></colgroup>
+    <thead><tr><td><th scope=colgroup>2026<td>
+    <tbody><tr><th scope=rowgroup>North<td>1<td>2
+    <tr><th scope=row>York<td>3<td>4
+    <tbody><tr><th scope=row>Bath<td>5<td>6
+    </table>
+    <table>
+    <tr><th scope=colgroup>A
+    <tr><td>7
+    </table>
+
+    """
+  expected = """
+    Page -
+
+    Table 1 at line 1: 4 rows, 3 columns
+      R1 C1 "" | no headers
+      R1 C2 "2026" (column group header)
+      R1 C3 "" | column: "2026" (scope)
+      R2 C1 "North" (row group header)
+      R2 C2 "1" | row: "North" (scope) | column: "2026" (scope)
+      R2 C3 "2" | row: "North" (scope) | column: "2026" (scope)
+      R3 C1 "York" (row header) | row: "North" (scope)
+      R3 C2 "3" | row: "North" (scope), "York" (scope) | column: "2026" (scope)
+      R3 C3 "4" | row: "North" (scope), "York" (scope) | column: "2026" (scope)
+      R4 C1 "Bath" (row header)
+      R4 C2 "5" | row: "Bath" (scope) | column: "2026" (scope)
+      R4 C3 "6" | row: "Bath" (scope) | column: "2026" (scope)
+
+    Table 2 at line 8: 2 rows, 1 column
+      R1 C1 "A" (column group header)
+      R2 C1 "7" | column: "A" (scope)
+
+    Problems: 0 errors, 0 warnings, 1 note
+      -:9:5: note: table 2: R1 C1 "A" has scope="colgroup" but is in no <colgroup>, so it heads just its own columns [no-column-group]
+    """
+  expect run_on(html) == reported(expected, exit_code: 0)
 }
 
 test "a column group header reaches its group, or else its own columns" {

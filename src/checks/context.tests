@@ -271,6 +271,52 @@ test "a subtotal after a spacer row of blank headers gets no warning, since they
   expect taking_over("{top}<tr><th><th>{subtotal}") == ""
 }
 
+test "stacked headers that are repeated get the warning, and a subtotal after a spacer doesn't"
+    with scenarios {
+  html = """
+    <table>
+    <tr><th>Cost<tr><th>Pounds<tr><td>1
+    <tr><th>Cost<tr><th>Pounds<tr><td>2
+    </table>
+    <table>
+    <tr><th>Item<th>Cost
+    <tr><td>Fig<td>2
+    <tr><th><th>
+    <tr><th>Subtotal<th>2
+    <tr><td>Pea<td>3
+    </table>
+
+    """
+  expected = """
+    Page -
+
+    Table 1 at line 1: 6 rows, 1 column
+      R1 C1 "Cost" (column header)
+      R2 C1 "Pounds" (column header) | column: "Cost" (guess)
+      R3 C1 "1" | column: "Cost" (guess), "Pounds" (guess)
+      R4 C1 "Cost" (column header) | column: "Cost" (guess), "Pounds" (guess)
+      R5 C1 "Pounds" (column header) | column: "Cost" (guess)
+      R6 C1 "2" | column: "Cost" (guess), "Pounds" (guess)
+
+    Table 2 at line 5: 5 rows, 2 columns
+      R1 C1 "Item" (column header)
+      R1 C2 "Cost" (column header)
+      R2 C1 "Fig" | column: "Item" (guess)
+      R2 C2 "2" | column: "Cost" (guess)
+      R3 C1 "" (column header) | column: "Item" (guess)
+      R3 C2 "" (column header) | column: "Cost" (guess)
+      R4 C1 "Subtotal" (column header)
+      R4 C2 "2" (column header)
+      R5 C1 "Pea" | column: "Subtotal" (guess)
+      R5 C2 "3" | column: "2" (guess)
+
+    Problems: 0 errors, 2 warnings, 0 notes
+      -:3:5: warning: table 1: R4 C1 "Cost" is guessed to be a column header, and replaces one above it; give it a scope, or make it a <td> [replaced-header]
+      -:8:9: warning: table 2: R3 C2 "" is a header with nothing to announce [blank-header]
+    """
+  expect run_on(html) == reported(expected, exit_code: 0)
+}
+
 test "an abbr doesn't stop a header that's empty, or all hidden, from being blank" {
   expect faults("<th>A<th abbr=Status>{each("", "<i aria-hidden=true>*</i>")}<tr><td>1<td>2") == [
     `orphan: R2 C2 "2" has no headers`,

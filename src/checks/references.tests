@@ -1,3 +1,5 @@
+import server/scenarios
+import ../main { reported, run_on }
 import ../samples
 
 fn faults(html: Str) -> List<Text> {
@@ -41,6 +43,39 @@ test "a named header that's blank or isn't a header is reported, as is an empty 
     `weak_reference: R1 C2 "B" is named as the header "b", but it's a <td>, which some screen readers skip`,
     `empty_reference: R1 C2 "B" has an empty headers attribute, so its position is used`,
   ]
+}
+
+test "a named header is announced even if its id is shadowed, or it's a <td>" with scenarios {
+  html = """
+    <p id=a>
+    <table>
+    <tr><th id=a>A
+    <th id=a>B
+    <th id=c>C
+    <tr><td id=d headers="a c">1
+    <td>2
+    <td headers="c d">3
+    </table>
+
+    """
+  expected = """
+    Page -
+
+    Table 1 at line 2: 2 rows, 3 columns
+      R1 C1 "A" (column header)
+      R1 C2 "B" (column header)
+      R1 C3 "C" (column header)
+      R2 C1 "1" | column: "A" (named) | other: "C" (named)
+      R2 C2 "2" | column: "B" (guess)
+      R2 C3 "3" | row: "1" (named) | column: "C" (named)
+
+    Problems: 1 error, 2 warnings, 1 note
+      -:3:5: error: table 1: R1 C1 "A" is named as the header "a", but a browser finds the element with that id at 1:1 first [shadowed-id]
+      -:4:1: warning: table 1: R1 C2 "B" is named as the header "a", but another cell of this table has that id, and is used [duplicate-id]
+      -:6:5: warning: table 1: R2 C1 "1" is named as the header "d", but it's a <td>, which some screen readers skip [weak-reference]
+      -:7:1: note: table 1: R2 C2 "2" has no row header, though other cells do [no-row-header]
+    """
+  expect run_on(html) == reported(expected, exit_code: 1)
 }
 
 test "a hidden cell's id still counts in the page" {

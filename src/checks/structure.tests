@@ -41,6 +41,29 @@ test "nesting is bounded, and the page goes on after it" {
     and last.grid.cells[0].text == "last"
 }
 
+test "the first table that's too deep is listed, and those inside it only use up numbers"
+    with scenarios {
+  nest = "<table role=none><td>\n".repeat(34) + "</table>".repeat(34)
+  var expected = "Page -\n\n"
+  for number in 1..=32 {
+    expected.add("Table {number} at line {number}")
+    if number > 1 { expected.add(", inside table {number - 1}") }
+    expected.add(": marked as layout, so no headers are announced\n\n")
+  }
+
+  expected += """
+    Table 33 at line 33, inside table 32: nested too deeply to check
+
+    Table 35 at line 36: 2 rows, 1 column
+      R1 C1 "A" (column header)
+      R2 C1 "1" | column: "A" (guess)
+
+    Problems: 0 errors, 1 warning, 0 notes
+      -:33:1: warning: table 33: tables are nested more than 32 deep, so this one and any inside it aren't checked [too-deep]
+    """
+  expect run_on("{nest}\n<table><tr><th>A<tr><td>1</table>\n") == reported(expected, exit_code: 0)
+}
+
 test "markup that's never closed is an error, and the tables before it are reported"
     with scenarios {
   pages: List<(Str, [u8])> = [
