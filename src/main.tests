@@ -10,6 +10,8 @@ import ./tokenizer
 
 const sound = "<table><caption>Stock</caption><tr><th>Item<tr><td>Pen</table>"
 const overlapping = "<table><td>a<td rowspan=2>b<tr><td colspan=2>c</table>"
+const readme: [u8] = embed "../README.md"
+const example: [u8] = embed "../examples/trains.html"
 
 fn with_tool(scene: fn()) {
   scenarios.run(main, autostart: false, files: [("sound", sound), ("bad", overlapping)], scene)
@@ -103,6 +105,15 @@ test "the report has the cells, then the problems, and says that screen readers 
   with_tool(() => {
     expect run_command("-", input: "{sound}\n<td><table role=Presentation><td>x")
       == CommandResult { stdout: expected }
+  })
+}
+
+test "README.md shows the example page, and the report that it gets" with scenarios {
+  scenarios.run(main, autostart: false, files: [("examples/trains.html", example)], () => {
+    for text in [example.utf8_lossy(), run_command("examples/trains.html").stdout] {
+      indented = text.lines().map(line => if line.is_empty() { "" } else { "    {line}" })
+      expect readme.contains(":\n\n{indented.join("\n")}\n\n")
+    }
   })
 }
 
