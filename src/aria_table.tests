@@ -6,7 +6,7 @@ import ./problems { Kind }
 import ./samples { outline }
 import ./wording
 
-fn row(text: Str) -> Text { "<div role=row><i role=cell>{text}</i></div>" }
+pub fn row(text: Str) -> Text { "<div role=row><i role=cell>{text}</i></div>" }
 fn group(inside: Str) -> Text { "<div role=rowgroup>{inside}</div>" }
 pub fn grid(inside: Str) -> Text { "<div role=grid>{inside}</div>" }
 
@@ -127,10 +127,6 @@ test "tables of the two kinds hold each other, and none borrows" with scenarios 
       -:5:1: warning: table 2: R2 C1 "Pen" has headers, which browsers only heed in a <table> [html-only]
     """
   expect run_on(html) == reported(expected, exit_code: 1)
-}
-
-test "a table inside a hidden part is still checked" {
-  expect outline(grid("<div hidden>{row(grid(row("a")))}</div>{row("b")}")) == "tbody(b) | tbody(a)"
 }
 
 test "whatever ends a <td> ends the ARIA table inside it" {

@@ -1,6 +1,7 @@
 // What hiding does to a table and to a cell's text. visibility.tests covers the reading of a style.
 import random
 import server/scenarios
+import ./aria_table { grid, row }
 import ./drawn
 import ./main { reported, run_on }
 import ./problems
@@ -135,6 +136,10 @@ test "a rowspan skips a hidden row, and a table that's hidden is still checked" 
       -:1:1: note: table 1: the report leaves out 1 hidden cell [hidden-cells]
     """
   expect run_on(html) == reported(expected, exit_code: 0)
+}
+
+test "a table inside a hidden part is still checked" {
+  expect outline(grid("<div hidden>{row(grid(row("a")))}</div>{row("b")}")) == "tbody(b) | tbody(a)"
 }
 
 test "naming a hidden header is a broken reference" with scenarios {
